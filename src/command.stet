@@ -1,0 +1,56 @@
+// Turns a typed line into a command.
+import ./kitchen { Act, Region }
+
+pub type Nights = Int where it >= 1
+
+pub type Command = act(Act) | ignore(Nights) | help | quit
+
+pub table Mistake | advice: Str {
+  unknown         | "The kitchen offers no such thing. Try \"help\"."
+  bad_region      | "Name one part of the cheese: crown, foot, point, rind or heart."
+  bad_nights      | "Say how many nights, as in \"ignore 7\"."
+}
+
+// These are dropped, so that "turn the cheese over" and "ignore it for 3 days" work.
+const filler: List<Text> = ["the", "cheese", "it", "on", "over", "for", "days", "nights"]
+
+// Returns none for a blank line.
+pub fn parse(line: Str) -> Command? {
+  if line.is_blank() { return none }
+  lowered = line.lower_ascii()
+  words = lowered.words().filter(word => not filler.has(word))
+  match words {
+    ["chill"] => :act(:chill)
+    ["warm"] => :act(:warm)
+    ["turn"] => :act(:turn)
+    ["wash"] => :act(:wash)
+    ["knock"] => :act(:knock)
+    ["slice"] => :act(:slice(:point))
+    ["slice", part] => :act(:slice(parse_region(part)))
+    ["sniff"] => :act(:sniff(:rind))
+    ["sniff", part] => :act(:sniff(parse_region(part)))
+    ["ignore" | "wait"] => :ignore(1)
+    ["ignore" | "wait", count] => :ignore(parse_nights(count) else fail Mistake.bad_nights)
+    ["help" | "?"] => :help
+    ["quit" | "exit"] => :quit
+    else => fail Mistake.unknown
+  }
+}
+
+fn parse_region(word: Str) -> Region { Region.from_name(word) else fail Mistake.bad_region }
+fn parse_nights(word: Str) -> Nights? { Nights.of(try word.to_int()) }
+
+test "commands may be written as plain sentences" {
+  expect parse("  Turn the cheese over ") == :act(:turn)
+  expect parse("slice the HEART") == :act(:slice(:heart))
+  expect parse("ignore it for 12 days") == :ignore(12)
+  expect parse(" ") is none
+}
+
+test "a mistake is named" {
+  expect parse("grate") fails :unknown
+  expect parse("the cheese") fails :unknown
+  expect parse("chill heart") fails :unknown
+  expect parse("slice moon") fails :bad_region
+  expect parse("ignore {each("0", "-1", "x", "99999999999999999999")}") fails :bad_nights
+}

@@ -1,0 +1,63 @@
+// What the narrator tells the player. Unlike the worms, the narrator sees the whole kitchen.
+import ./kitchen { Act, Cheese, Region }
+import ./page { Page, listed }
+
+pub const introduction = """
+  THEOLOGY OF THE CHEESE
+
+  There is a wedge of cheese in your kitchen, and there are worms in it. They
+  live in its two faces (the Crown and the Foot), its thin end (the Point), its
+  back (the Rind) and its middle (the Heart). They have never heard of kitchens.
+
+  Each day, see what they are up to. Each night, do something to the cheese:
+  chill, warm, turn, wash, knock, slice, sniff or ignore. "help" says more.
+  """
+
+pub const help = """
+  Each of these takes a night, and reaches only part of the cheese:
+    chill          the top, Point and Rind. A second night running, everywhere
+    warm           the top and Point. A second night running, Rind and Heart too
+    turn           all but the Heart, and the other face is then on top
+    wash           the Crown, Foot and Rind
+    knock          the Crown, Heart and Foot
+    slice [PART]   the Point, or PART. A cut to the Heart crosses both faces
+    sniff [PART]   the Rind, or PART. No nose reaches the Heart
+    ignore [N]     nowhere, for one night or for N
+  These take no time:
+    help, quit
+  """
+
+pub fn regions_listed(regions: [Region]) -> Text {
+  "the {listed(regions.map(region => "{region.title}"))}"
+}
+
+// `cheese` is the cheese as it was before the act.
+pub fn tell_act(edit page: Page, cheese: Cheese, act: Act) {
+  reached = Region.all.filter(region => cheese.is_reached(region, act))
+  where_felt = if reached.is_empty() {
+    "Nobody feels a thing."
+  } else {
+    "It is felt in {regions_listed(reached)}."
+  }
+
+  page.paragraph("{deed(cheese, act)} {where_felt}")
+}
+
+pub fn tell_neglect(edit page: Page, nights: Int) {
+  page.paragraph("You forget about the cheese for {nights.with_noun("night")}.")
+}
+
+fn deed(cheese: Cheese, act: Act) -> Text {
+  match act {
+    :ignore => "You have other things to do."
+    :chill => "You put the cheese in the fridge, next to the mustard."
+    :warm => "You leave the cheese out by the stove."
+    :turn => "You turn the cheese over, so that the {cheese.underside().title} is on top."
+    :wash => "You wipe the cheese with a salty cloth."
+    :knock => "You knock on the cheese, as you once saw an expert do."
+    :slice(:heart) => "You cut a sliver right down the middle, which is bad manners."
+    :slice(part) => "You cut a sliver from the {part.title} and eat it standing up."
+    :sniff(:heart) => "You sniff, but the Heart lies too deep for any nose."
+    :sniff(part) => "You sniff the {part.title}. It is probably still fine."
+  }
+}

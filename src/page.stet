@@ -1,0 +1,32 @@
+// Lays text out as whole lines for an 80-column terminal.
+import unicode/wrapping
+
+const width = 78
+
+pub type Page { pub readonly lines: List<Text> = [] }
+
+pub fn Page.new() -> Page { Page {} }
+pub fn Page.line(edit self, text: Str) { @lines.push(text) }
+pub fn Page.gap(edit self) { @lines.push("") }
+
+// Wraps the text, with `lead` before its first line and as many spaces before the others.
+pub fn Page.paragraph(edit self, text: Str, lead: Str = "") {
+  indent = " ".repeat(lead.size)
+  rows = wrapping.at_spaces(text, F64(width - lead.size), word => F64(word.size))
+  for index, row in rows { @lines.push("{if index == 0 { lead } else { indent }}{row}") }
+}
+
+// Joins names as "a", "a and b" or "a, b and c".
+pub fn listed(names: [Text]) -> Text {
+  last = names.last() else return ""
+  if names.size == 1 { last } else { "{names[..names.size - 1].join(", ")} and {last}" }
+}
+
+expect listed(["a"]) == "a"
+expect listed(["a", "b", "c"]) == "a, b and c"
+
+test "a long paragraph hangs from its lead" {
+  var page = Page {}
+  page.paragraph("{"a".repeat(70)} bb cc dd", lead: "1:1 ")
+  expect page.lines == ["1:1 {"a".repeat(70)} bb", "    cc dd"]
+}
