@@ -3,7 +3,7 @@ import ./kitchen { Act, Region }
 
 pub type Nights = Int where it >= 1
 
-pub type Command = act(Act) | ignore(Nights) | help | quit
+pub type Command = act(Act) | ignore(Nights) | look | annals(Region) | help | quit
 
 pub table Mistake | advice: Str {
   unknown         | "The kitchen offers no such thing. Try \"help\"."
@@ -12,7 +12,7 @@ pub table Mistake | advice: Str {
 }
 
 // These are dropped, so that "turn the cheese over" and "ignore it for 3 days" work.
-const filler: List<Text> = ["the", "cheese", "it", "on", "over", "for", "days", "nights"]
+const filler: List<Text> = ["the", "cheese", "it", "of", "on", "over", "for", "days", "nights"]
 
 // Returns none for a blank line.
 pub fn parse(line: Str) -> Command? {
@@ -31,6 +31,9 @@ pub fn parse(line: Str) -> Command? {
     ["sniff", part] => :act(:sniff(parse_region(part)))
     ["ignore" | "wait"] => :ignore(1)
     ["ignore" | "wait", count] => :ignore(parse_nights(count) else fail Mistake.bad_nights)
+    ["look"] => :look
+    ["annals"] => fail Mistake.bad_region
+    ["annals", part] => :annals(parse_region(part))
     ["help" | "?"] => :help
     ["quit" | "exit"] => :quit
     else => fail Mistake.unknown

@@ -1,16 +1,20 @@
 // A game as a function from typed lines to printed lines. It uses no ports.
 import ./command { Command }
-import ./kitchen { Cheese }
 import ./narration
 import ./page { Page }
+import ./screens
+import ./world { World }
 
-pub type Game { cheese: Cheese = Cheese(), pub readonly is_over: Bool = false }
+pub type Game { world: World, pub readonly is_over: Bool = false }
 
-pub fn Game.new() -> Game { Game {} }
+pub fn Game.new(seed: u64) -> Game { Game { world: World(seed) } }
 
 pub fn Game.opening(self) -> Page {
   var page = Page()
+  page.line("THEOLOGY OF THE CHEESE (cheese number {@world.seed})")
+  page.gap()
   for line in narration.introduction.lines() { page.line(line) }
+  @greet_morning(edit page)
   page
 }
 
@@ -28,14 +32,23 @@ pub fn Game.answer(edit self, line: Str) -> Page {
 fn Game.obey(edit self, edit page: Page, order: Command) {
   match order {
     :act(act) => {
-      narration.tell_act(edit page, @cheese, act)
-      @cheese.undergo(act)
+      narration.tell_act(edit page, @world.cheese, act)
+      @world.pass_night(act)
+      @greet_morning(edit page)
     }
     :ignore(nights) => {
       narration.tell_neglect(edit page, nights)
-      @cheese.undergo(:ignore)
+      for _ in 0..nights { @world.pass_night(:ignore) }
+      @greet_morning(edit page)
     }
+    :look => screens.show_morning(edit page, @world)
+    :annals(region) => screens.show_annals(edit page, @world, region)
     :help => for line in narration.help.lines() { page.line(line) }
     :quit => @is_over = true
   }
+}
+
+fn Game.greet_morning(self, edit page: Page) {
+  page.gap()
+  screens.show_morning(edit page, @world)
 }

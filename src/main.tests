@@ -23,6 +23,16 @@ test "the game goes on after a mistake, and ends with its input" with scenarios 
 
 test "nothing is read after quit" with scenarios {
   with_tool(() => {
-    expect run_command("", input: "quit\nchill\n") == run_command("", input: "")
+    expect run_command("--seed 1", input: "quit\nchill\n") == run_command("--seed 1", input: "")
+  })
+}
+
+test "a seed repeats its game" with scenarios {
+  with_tool(() => {
+    input = "chill\nignore 9\nannals of the rind\n"
+    first = run_command("--seed 7", input: input)
+    expect first.stdout.contains("Day 11\n") and first.stdout.contains("Then the Cold.")
+    expect first == run_command("--seed 7", input: input)
+    expect run_command("--seed x").exit_code == 2
   })
 }

@@ -3,8 +3,6 @@ import ./kitchen { Act, Cheese, Region }
 import ./page { Page, listed }
 
 pub const introduction = """
-  THEOLOGY OF THE CHEESE
-
   There is a wedge of cheese in your kitchen, and there are worms in it. They
   live in its two faces (the Crown and the Foot), its thin end (the Point), its
   back (the Rind) and its middle (the Heart). They have never heard of kitchens.
@@ -24,6 +22,8 @@ pub const help = """
     sniff [PART]   the Rind, or PART. No nose reaches the Heart
     ignore [N]     nowhere, for one night or for N
   These take no time:
+    look           what the worms are doing today
+    annals PART    all that one part has done and felt
     help, quit
   """
 

@@ -1,0 +1,19 @@
+// The views of a world that the player can ask for.
+import ./kitchen { Region }
+import ./page { Page }
+import ./world { World }
+
+pub fn show_morning(edit page: Page, world: World) {
+  page.line("Day {world.today + 1}")
+  for region in Region.all {
+    page.line("  {region.title.pad_end(5)}  {world.conduct_in(region).gerund}")
+  }
+}
+
+pub fn show_annals(edit page: Page, world: World, region: Region) {
+  page.line("THE ANNALS OF THE {region.title.upper_ascii()}")
+  if world.today == 0 { page.line("  Nothing has happened yet.") }
+  for index, day in world.chronicle.annals_of(region).days {
+    page.line("  Day {index + 1}: we {day.conduct.past}. Then the {day.sign.title}.")
+  }
+}

@@ -1,0 +1,33 @@
+import ./kitchen { Sign }
+
+fn played(seed: u64, acts: [Act]) -> World {
+  var world = World(seed)
+  for act in acts { world.pass_night(act) }
+  world
+}
+
+fn signs_in(world: World, region: Region) -> List<Sign> {
+  world.chronicle.annals_of(region).days.map(day => day.sign)
+}
+
+test "a region's annals hold only what reached it" {
+  world = played(1, [:chill, :chill, :slice(:point), :turn, :warm])
+  expect signs_in(world, :crown) == [:cold, :cold, :stillness, :overturning, :stillness]
+  expect signs_in(world, :point) == [:cold, :cold, :blade, :overturning, :glow]
+  expect signs_in(world, :heart) == [:stillness, :cold, :stillness, :stillness, :stillness]
+}
+
+test "the annals hold the conduct that the player was shown" (seed: u64, acts: List<Act>) {
+  var world = World(seed)
+  for today, act in acts {
+    shown = Region.all.map(region => world.conduct_in(region))
+    world.pass_night(act)
+    expect Region.all.map(region => world.chronicle.annals_of(region).days[today].conduct) == shown
+  }
+}
+
+test "left alone, every region does everything" {
+  world = played(u64(each(0..5)), List.filled(60, Act.ignore))
+  days = world.chronicle.annals_of(each(Region.all)).days
+  expect Conduct.all.all(conduct => days.any(day => day.conduct == conduct))
+}
