@@ -29,3 +29,49 @@ pub fn Annals.has_felt(self, sign: Sign) -> Bool {
 
   @signs_felt.has(sign)
 }
+
+// The belief that a conduct brings a sign.
+pub data Doctrine { conduct: Conduct, sign: Sign }
+
+// The evidence for a doctrine over the days `from..to`.
+pub data Tally {
+  doctrine: Doctrine,
+  from: Size,
+  to: Size,
+  trials: Size,      // days with the conduct
+  hits: Size,        // days with the conduct and the sign
+  other_hits: Size,  // days with the sign but some other conduct
+}
+
+pub fn Tally.other_days(self) -> Int { @to - @from - @trials }
+
+pub spec fn is_correct(tally: Tally, days: [Day]) -> Bool {
+  tally.from <= tally.to <= days.size and has_counts(tally, days[tally.from..tally.to])
+}
+
+spec fn has_counts(tally: Tally, span: [Day]) -> Bool {
+  conduct = tally.doctrine.conduct
+  sign = tally.doctrine.sign
+  tally.trials == span.count(day => day.conduct == conduct)
+    and tally.hits == span.count(day => day.conduct == conduct and day.sign == sign)
+    and tally.other_hits == span.count(day => day.conduct != conduct and day.sign == sign)
+}
+
+// Counts from the given day up to the latest.
+pub fn Annals.tally(self, doctrine: Doctrine, from: Size) -> Tally {
+  require from <= @days.size
+  claim result.doctrine == doctrine and result.from == from and result.to == @days.size
+  claim is_correct(result, @days)
+
+  var tally = Tally { doctrine, from, to: @days.size, trials: 0, hits: 0, other_hits: 0 }
+  for day in @days[from..] {
+    if day.conduct == doctrine.conduct {
+      tally.trials += 1
+      if day.sign == doctrine.sign { tally.hits += 1 }
+    } else if day.sign == doctrine.sign {
+      tally.other_hits += 1
+    }
+  }
+
+  tally
+}

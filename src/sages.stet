@@ -1,0 +1,61 @@
+// How a sage weighs coincidences. Everything here sees the annals of just one region.
+import ./annals { Annals, Conduct, Doctrine, Tally, is_correct }
+
+// Sages count only this many days back, so that a long game doesn't set in its ways.
+const living_memory = 14
+
+// A doctrine that pilgrims bring needs less evidence than one that nobody holds yet.
+pub table Standard | min_hits: Int | min_percent: Int {
+  hunch            | 1             | 0
+  hearsay          | 2             | 50
+  revelation       | 2             | 66
+}
+
+pub fn recent_tally(annals: Annals, doctrine: Doctrine) -> Tally {
+  claim result.doctrine == doctrine and is_correct(result, annals.days)
+
+  annals.tally(doctrine, max(annals.days.size - living_memory, 0))
+}
+
+// How many more hits there were than chance would give, times the number of days counted. It's
+// positive just when the sign came more often after the conduct than after anything else.
+pub fn strength(tally: Tally) -> Int {
+  tally.hits * tally.other_days() - tally.other_hits * tally.trials
+}
+
+pub fn meets(tally: Tally, standard: Standard) -> Bool {
+  // Nothing happening is less striking than something happening.
+  min_hits = standard.min_hits + if tally.doctrine.sign == :stillness { 1 } else { 0 }
+  tally.hits >= min_hits
+    and tally.hits * 100 >= tally.trials * standard.min_percent
+    and strength(tally) > 0
+}
+
+// The evidence that this conduct brings whatever followed it last time. Sages look at nothing else,
+// so they never take up a doctrine that has just let them down.
+pub fn latest_coincidence(annals: Annals, conduct: Conduct) -> Tally? {
+  claim if result is some(tally) { is_correct(tally, annals.days) }
+
+  last_time = try annals.days.last_items(living_memory).last_where(day => day.conduct == conduct)
+  recent_tally(annals, Doctrine { conduct, sign: last_time.sign })
+}
+
+// The strongest coincidence that's good enough to become doctrine, among the conducts that have
+// none yet. `preached` is what other regions believe.
+pub fn strongest(annals: Annals, open: [Conduct], preached: [Doctrine]) -> Tally? {
+  claim if result is some(best) { is_correct(best, annals.days) and best.hits >= 2 }
+  claim every conduct in open {
+    if latest_coincidence(annals, conduct) is some(rival) and is_convincing(rival, preached) {
+      result is some(best) and strength(best) >= strength(rival)
+    }
+  }
+
+  open
+    .filter_map(conduct => latest_coincidence(annals, conduct))
+    .filter(tally => is_convincing(tally, preached))
+    .max_by(strength)
+}
+
+fn is_convincing(tally: Tally, preached: [Doctrine]) -> Bool {
+  meets(tally, if preached.has(tally.doctrine) { :hearsay } else { :revelation })
+}
