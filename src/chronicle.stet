@@ -1,8 +1,35 @@
-// The permanent record: each region's annals.
-import ./annals { Annals, Day }
+// The permanent record: each region's annals, and the book. The spec's three rules are claims on
+// this type, so they hold whatever the rest of the program tries to write.
+import ./annals { Annals, Day, Doctrine, is_correct }
 import ./kitchen { Region }
+import ./verse { Citation, Draft, Verse }
 
-pub type Chronicle { pub readonly annals: [Annals; 5] }
+pub data Chapter { subject: Doctrine, size: Size }
+
+pub type Chronicle {
+  pub readonly annals: [Annals; 5],
+  pub readonly verses: List<Verse> = [],  // in the order written
+  pub readonly chapters: List<Chapter> = [],
+}
+  claim every verse in @verses {
+    is_honest(verse.draft, @annals[Int(verse.draft.region)].days)
+  }
+
+  // Old scripture is never rewritten, and nor is the past that it cites.
+  claim every method { @verses.starts_with(old @verses) }
+  claim every method {
+    every i in 0..5 { @annals[i].days.starts_with((old @annals)[i].days) }
+  }
+
+spec fn is_honest(draft: Draft, days: [Day]) -> Bool {
+  is_correct(draft.evidence, days)
+    and is_grounded(draft)
+    and days[..draft.evidence.to].any(day => day.sign == draft.evidence.doctrine.sign)
+}
+
+spec fn is_grounded(draft: Draft) -> Bool {
+  not draft.kind.is_profession or draft.evidence.hits >= 2
+}
 
 pub fn Chronicle.new() -> Chronicle {
   Chronicle { annals: [Annals(), Annals(), Annals(), Annals(), Annals()] }
@@ -17,4 +44,23 @@ pub fn Chronicle.record(edit self, region: Region, day: Day) {
   }
 
   @annals[Int(region)].record(day)
+}
+
+// Adds the draft to the end of its doctrine's chapter.
+pub fn Chronicle.write(edit self, draft: Draft, sage: Str, phrasing: Size) -> Verse {
+  proved require is_correct(draft.evidence, @annals_of(draft.region).days) and is_grounded(draft)
+  require draft.evidence.to == @annals_of(draft.region).days.size
+  require @annals_of(draft.region).has_felt(draft.doctrine().sign)
+  claim @verses == old @verses + [result] and result.draft == draft
+
+  verse = Verse { citation: next_citation(edit @chapters, draft.doctrine()), sage, phrasing, draft }
+  @verses.push(verse)
+  verse
+}
+
+fn next_citation(edit chapters: List<Chapter>, subject: Doctrine) -> Citation {
+  index = chapters.find_where(chapter => chapter.subject == subject) else chapters.size
+  if index == chapters.size { chapters.push(Chapter { subject, size: 0 }) }
+  chapters[index].size += 1
+  Citation { chapter: index + 1, number: chapters[index].size }
 }

@@ -1,0 +1,33 @@
+// One entry in the book. Its words are a function of these fields alone (see scripture.stet), so a
+// verse that isn't changed always reads the same.
+import ./annals { Doctrine, Tally }
+import ./kitchen { Region }
+
+// In a profession, the author's region takes up the doctrine.
+pub table Kind | heading: Str | is_profession: Bool {
+  revelation   | "Revelation" | true
+  conversion   | "Conversion" | true
+}
+
+pub data Citation { chapter: Size, number: Size }
+
+pub Citation is Shown {
+  fn text(self) -> Text { "{@chapter}:{@number}" }
+}
+
+// What a sage has to say, before it has a place in the book.
+pub data Draft {
+  kind: Kind,
+  region: Region,
+  evidence: Tally,
+  on: Citation? = none,  // the earlier verse that this one annotates
+}
+
+pub data Verse {
+  citation: Citation,
+  sage: Text,
+  phrasing: Size,  // chooses among the wordings for its kind
+  draft: Draft,
+}
+
+pub fn Draft.doctrine(self) -> Doctrine { @evidence.doctrine }
