@@ -27,7 +27,7 @@ spec fn is_honest(draft: Draft, days: [Day]) -> Bool {
     and days[..draft.evidence.to].any(day => day.sign == draft.evidence.doctrine.sign)
 }
 
-spec fn is_grounded(draft: Draft) -> Bool {
+pub spec fn is_grounded(draft: Draft) -> Bool {
   not draft.kind.is_profession or draft.evidence.hits >= 2
 }
 

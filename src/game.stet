@@ -1,5 +1,6 @@
 // A game as a function from typed lines to printed lines. It uses no ports.
 import ./command { Command }
+import ./kitchen { Act }
 import ./narration
 import ./page { Page }
 import ./screens
@@ -33,19 +34,24 @@ fn Game.obey(edit self, edit page: Page, order: Command) {
   match order {
     :act(act) => {
       narration.tell_act(edit page, @world.cheese, act)
-      @world.pass_night(act)
-      @greet_morning(edit page)
+      @pass_nights(edit page, act, 1)
     }
     :ignore(nights) => {
       narration.tell_neglect(edit page, nights)
-      for _ in 0..nights { @world.pass_night(:ignore) }
-      @greet_morning(edit page)
+      @pass_nights(edit page, :ignore, nights)
     }
     :look => screens.show_morning(edit page, @world)
     :annals(region) => screens.show_annals(edit page, @world, region)
     :help => for line in narration.help.lines() { page.line(line) }
     :quit => @is_over = true
   }
+}
+
+fn Game.pass_nights(edit self, edit page: Page, act: Act, nights: Int) {
+  verses_before = @world.church.chronicle.verses.size
+  for _ in 0..nights { @world.pass_night(act) }
+  screens.show_new_verses(edit page, @world, verses_before)
+  @greet_morning(edit page)
 }
 
 fn Game.greet_morning(self, edit page: Page) {

@@ -1,6 +1,7 @@
 // The views of a world that the player can ask for.
 import ./kitchen { Region }
 import ./page { Page }
+import ./scripture
 import ./world { World }
 
 pub fn show_morning(edit page: Page, world: World) {
@@ -13,7 +14,15 @@ pub fn show_morning(edit page: Page, world: World) {
 pub fn show_annals(edit page: Page, world: World, region: Region) {
   page.line("THE ANNALS OF THE {region.title.upper_ascii()}")
   if world.today == 0 { page.line("  Nothing has happened yet.") }
-  for index, day in world.chronicle.annals_of(region).days {
+  for index, day in world.church.chronicle.annals_of(region).days {
     page.line("  Day {index + 1}: we {day.conduct.past}. Then the {day.sign.title}.")
+  }
+}
+
+// `first` is the size of the book when the player last acted.
+pub fn show_new_verses(edit page: Page, world: World, first: Size) {
+  for verse in world.church.chronicle.verses[first..] {
+    page.gap()
+    scripture.show_verse(edit page, verse)
   }
 }

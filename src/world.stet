@@ -1,6 +1,6 @@
 // The cheese and everyone in it, and the passing of one night.
 import ./annals { Conduct, Day }
-import ./chronicle { Chronicle }
+import ./church { Church }
 import ./fate { Fate }
 import ./kitchen { Act, Cheese, Region }
 import ./routine
@@ -9,10 +9,10 @@ pub type World {
   pub readonly seed: u64,
   pub readonly today: Size = 0,
   pub readonly cheese: Cheese = Cheese(),
-  pub readonly chronicle: Chronicle = Chronicle(),
+  pub readonly church: Church,
 }
 
-pub fn World.new(seed: u64) -> World { World { seed } }
+pub fn World.new(seed: u64) -> World { World { seed, church: Church(seed) } }
 pub fn World.fate(self) -> Fate { Fate { seed: @seed, day: @today } }
 
 pub fn World.conduct_in(self, region: Region) -> Conduct { routine.inclination(@fate(), region) }
@@ -20,9 +20,10 @@ pub fn World.conduct_in(self, region: Region) -> Conduct { routine.inclination(@
 pub fn World.pass_night(edit self, act: Act) {
   for region in Region.all {
     day = Day { conduct: @conduct_in(region), sign: @cheese.felt_in(region, act) }
-    @chronicle.record(region, day)
+    @church.record(region, day)
   }
 
+  @church.deliberate(@fate())
   @cheese.undergo(act)
   @today += 1
 }

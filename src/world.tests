@@ -7,7 +7,7 @@ fn played(seed: u64, acts: [Act]) -> World {
 }
 
 fn signs_in(world: World, region: Region) -> List<Sign> {
-  world.chronicle.annals_of(region).days.map(day => day.sign)
+  world.church.chronicle.annals_of(region).days.map(day => day.sign)
 }
 
 test "a region's annals hold only what reached it" {
@@ -22,12 +22,13 @@ test "the annals hold the conduct that the player was shown" (seed: u64, acts: L
   for today, act in acts {
     shown = Region.all.map(region => world.conduct_in(region))
     world.pass_night(act)
-    expect Region.all.map(region => world.chronicle.annals_of(region).days[today].conduct) == shown
+    expect Region.all.map(region => world.church.chronicle.annals_of(region).days[today].conduct)
+      == shown
   }
 }
 
 test "left alone, every region does everything" {
   world = played(u64(each(0..5)), List.filled(60, Act.ignore))
-  days = world.chronicle.annals_of(each(Region.all)).days
+  days = world.church.chronicle.annals_of(each(Region.all)).days
   expect Conduct.all.all(conduct => days.any(day => day.conduct == conduct))
 }

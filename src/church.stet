@@ -1,0 +1,53 @@
+// Each night the sages go over their annals, and decide what to write.
+import ./annals { Conduct, Day, is_correct }
+import ./chronicle { Chronicle, is_grounded }
+import ./faith { Faith }
+import ./fate { Fate }
+import ./kitchen { Region }
+import ./lineage { Lineage }
+import ./sages
+import ./verse { Citation, Draft, Kind }
+
+// More would leave a region no day free of ritual, and the player no way to follow them.
+const max_doctrines_held = 2
+
+pub type Church {
+  pub readonly chronicle: Chronicle = Chronicle(),
+  pub readonly faith: Faith = Faith(),
+  pub readonly lineage: Lineage,
+  next_phrasing: Map<Kind, Size> = Map(),  // Wordings take turns, so that none comes twice running.
+}
+
+pub fn Church.new(seed: u64) -> Church { Church { lineage: Lineage(seed) } }
+
+pub fn Church.record(edit self, region: Region, day: Day) { @chronicle.record(region, day) }
+
+// Call this once every region's night has been recorded.
+pub fn Church.deliberate(edit self, fate: Fate) {
+  var speakers = copy Region.all[..], dice = fate.shared_dice(:precedence)
+  dice.shuffle(edit speakers)
+  for region in speakers { @seek_doctrine(fate, region) }
+}
+
+fn Church.seek_doctrine(edit self, fate: Fate, region: Region) {
+  held = @faith.held_in(region)
+  if held.size >= max_doctrines_held { return }
+  open = Conduct.all.filter(conduct => held.all(creed => creed.doctrine.conduct != conduct))
+  preached = @faith.living_doctrines()
+  evidence = sages.strongest(@chronicle.annals_of(region), open, preached) else return
+
+  creed = @faith.creed(evidence.doctrine)
+  kind: Kind = if creed is none { :revelation } else { :conversion }
+  _ = @publish(fate, Draft { kind, region, evidence, on: creed?.first_verse })
+}
+
+fn Church.publish(edit self, fate: Fate, draft: Draft) -> Citation {
+  proved require is_correct(draft.evidence, @chronicle.annals_of(draft.region).days)
+  proved require is_grounded(draft)
+
+  phrasing = @next_phrasing.get(draft.kind) else fate.shared_dice(:phrasing).below(1000)
+  verse = @chronicle.write(draft, @lineage.sage(draft.region), phrasing)
+  @next_phrasing[draft.kind] = phrasing + 1
+  @faith.heed(verse)
+  verse.citation
+}

@@ -1,0 +1,47 @@
+// Who believes what today. This changes only when a verse is written, so the book accounts for all
+// of it.
+import ./annals { Doctrine }
+import ./kitchen { Region }
+import ./verse { Citation, Verse }
+
+// A believer holds the verse in which it professed the doctrine.
+pub type Stance = unmoved | believes(Citation)
+
+pub data Creed { doctrine: Doctrine, first_verse: Citation, stances: [Stance; 5] }
+
+pub fn Creed.stance(self, region: Region) -> Stance { @stances[Int(region)] }
+
+pub fn Creed.believers(self) -> List<Region> {
+  Region.all.filter(region => @stance(region) is :believes(_))
+}
+
+pub fn Creed.is_alive(self) -> Bool { @stances.any(stance => stance is :believes(_)) }
+
+// There's a creed for each doctrine that has ever been professed.
+pub type Faith { pub readonly creeds: List<Creed> = [] }
+
+pub fn Faith.new() -> Faith { Faith {} }
+
+pub fn Faith.creed(self, doctrine: Doctrine) -> Creed? {
+  try @creeds.first_where(creed => creed.doctrine == doctrine)
+}
+
+pub fn Faith.held_in(self, region: Region) -> List<Creed> {
+  @creeds.filter(creed => creed.stance(region) is :believes(_))
+}
+
+pub fn Faith.living_doctrines(self) -> List<Doctrine> {
+  @creeds.filter(creed => creed.is_alive()).map(creed => creed.doctrine)
+}
+
+pub fn Faith.heed(edit self, verse: Verse) {
+  doctrine = verse.draft.doctrine()
+  if verse.draft.kind == :revelation {
+    @creeds.push(Creed { doctrine, first_verse: verse.citation, stances: [Stance.unmoved; 5] })
+  }
+
+  edit creed = @creeds.first_where(known => known.doctrine == doctrine) else return
+  if verse.draft.kind.is_profession {
+    creed.stances[Int(verse.draft.region)] = :believes(verse.citation)
+  }
+}

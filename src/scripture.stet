@@ -1,0 +1,76 @@
+// The words of the book. A wording names only its own verse's sign, and gives no number: every
+// count comes from `cited`.
+import ./annals { Doctrine, Tally }
+import ./page { Page }
+import ./verse { Verse }
+
+pub fn show_verse(edit page: Page, verse: Verse) {
+  draft = verse.draft
+  subject = if draft.on is some(earlier) { ", on {earlier}" } else { "" }
+  lead = "{"{verse.citation}".pad_end(5)} "
+  author = "{verse.sage} of the {draft.region.title}"
+  page.paragraph("{draft.kind.heading}{subject}. {author}, day {draft.evidence.to}.", lead)
+
+  indent = " ".repeat(lead.size)
+  choices = wordings(verse)
+  page.paragraph(choices[verse.phrasing % choices.size], indent)
+  page.paragraph("({cited(draft.evidence)})", indent)
+}
+
+pub fn stated(doctrine: Doctrine) -> Text {
+  "{doctrine.conduct.gerund} brings the {doctrine.sign.title}"
+}
+
+pub fn cited(tally: Tally) -> Text {
+  span = if tally.to - tally.from == 1 {
+    "Day {tally.to}"
+  } else {
+    "Days {tally.from + 1}-{tally.to}"
+  }
+
+  Doctrine { conduct, sign } = tally.doctrine
+  ours = "{span}: the {sign.title} came {tally.hits} of {tally.trials.with_noun("time")}"
+  others = if tally.other_days() == 0 {
+    ""
+  } else {
+    ", {tally.other_hits} of {tally.other_days()} otherwise"
+  }
+
+  "{ours} we {conduct.past}{others}."
+}
+
+fn wordings(verse: Verse) -> List<Text> {
+  doctrine = verse.draft.doctrine()
+  law = stated(doctrine)
+  act = doctrine.conduct.present
+  acted = doctrine.conduct.past
+  acting = doctrine.conduct.gerund
+  sign = "the {doctrine.sign.title}"
+  match verse.draft.kind {
+    :revelation => if doctrine.sign.is_welcome {
+      [
+        "Rejoice, worms, for {law}. The Hand has no greater pleasure than to watch us {act}.",
+        "Why does {sign} come? Because we {act}. It is humbling to be so important.",
+        "I have lain awake and counted, and {law}. For this was the Cheese curdled.",
+        "Let it be gnawed into every wall that {law}. We have been earning it all along.",
+        "The Hand is not hard to please. We {acted}, and it sent {sign}. Such is the bargain.",
+      ]
+    } else {
+      [
+        "Woe to us, for {law}. We did it to ourselves, and some of us enjoyed it.",
+        "Do not ask why the Hand sends {sign}. Ask rather who has been {acting}.",
+        "I have counted, and I wish I had not: {law}. Nothing we do is too small to be noticed.",
+        "We {acted}, and {sign} fell upon us. Only a fool would call that a coincidence.",
+        "Hear, worms: {law}. The Hand thinks of nothing but us, and it is disappointed.",
+      ]
+    }
+    :conversion => [
+      "Pilgrims tell us that {law}. We laughed, and then we looked in our own annals.",
+      "Here too {law}. We noticed it first, but were too modest to write it down.",
+      "We accept that {law}, though the pilgrim who brought the news ate a great deal.",
+      "So that is what {sign} was for. We had been {acting} in ignorance.",
+      "It is taught abroad that {law}. For once the foreigners are right.",
+      "Our own skins bear witness that {law}. Count us among the faithful.",
+    ]
+  }
+}

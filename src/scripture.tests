@@ -1,0 +1,29 @@
+import ./verse { Citation, Draft }
+
+const song_brings_cold = Doctrine { conduct: :sing, sign: :cold }
+
+test "a count is cited with its days, numbered from 1" {
+  tally = Tally { doctrine: song_brings_cold, from: 2, to: 9, trials: 4, hits: 3, other_hits: 1 }
+  expect cited(tally) == "Days 3-9: the Cold came 3 of 4 times we sang, 1 of 3 otherwise."
+  expect cited(Tally { ..tally, to: 3, trials: 1, hits: 1, other_hits: 0 })
+    == "Day 3: the Cold came 1 of 1 time we sang."
+}
+
+test "a verse shows its place, its author, its words and its count" {
+  evidence = Tally { doctrine: song_brings_cold, from: 0, to: 3, trials: 2, hits: 2, other_hits: 0 }
+  on = Citation { chapter: 2, number: 1 }
+  draft = Draft { kind: :conversion, region: :rind, evidence, on }
+  var page = Page()
+  show_verse(edit page, Verse {
+    citation: Citation { ..on, number: 2 },
+    sage: "Ulm",
+    phrasing: 3,
+    draft,
+  })
+
+  expect page.lines == [
+    "2:2   Conversion, on 2:1. Ulm of the Rind, day 3.",
+    "      So that is what the Cold was for. We had been singing in ignorance.",
+    "      (Days 1-3: the Cold came 2 of 2 times we sang, 0 of 1 otherwise.)",
+  ]
+}
