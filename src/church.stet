@@ -1,5 +1,5 @@
 // Each night the sages go over their annals, and decide what to write.
-import ./annals { Conduct, Day, is_correct }
+import ./annals { Day, is_correct }
 import ./chronicle { Chronicle, is_grounded }
 import ./faith { Faith }
 import ./fate { Fate }
@@ -30,11 +30,10 @@ pub fn Church.deliberate(edit self, fate: Fate) {
 }
 
 fn Church.seek_doctrine(edit self, fate: Fate, region: Region) {
-  held = @faith.held_in(region)
+  held = @faith.held_in(region).map(creed => creed.doctrine)
   if held.size >= max_doctrines_held { return }
-  open = Conduct.all.filter(conduct => held.all(creed => creed.doctrine.conduct != conduct))
   preached = @faith.living_doctrines()
-  evidence = sages.strongest(@chronicle.annals_of(region), open, preached) else return
+  evidence = sages.strongest(@chronicle.annals_of(region), held, preached) else return
 
   creed = @faith.creed(evidence.doctrine)
   kind: Kind = if creed is none { :revelation } else { :conversion }

@@ -1,3 +1,4 @@
+import ./annals { Conduct }
 import ./kitchen { Sign }
 import ./verse { Verse }
 

@@ -3,16 +3,28 @@ import ./kitchen { Act, Region }
 
 pub type Nights = Int where it >= 1
 
-pub type Command = act(Act) | ignore(Nights) | look | annals(Region) | help | quit
+pub type Command =
+  | act(Act)
+  | ignore(Nights)
+  | look
+  | annals(Region)
+  | contents
+  | read_chapter(Int)
+  | read_all
+  | help
+  | quit
 
 pub table Mistake | advice: Str {
   unknown         | "The kitchen offers no such thing. Try \"help\"."
   bad_region      | "Name one part of the cheese: crown, foot, point, rind or heart."
+  bad_chapter     | "Name a chapter, as in \"read 2\". \"book\" lists them."
   bad_nights      | "Say how many nights, as in \"ignore 7\"."
 }
 
 // These are dropped, so that "turn the cheese over" and "ignore it for 3 days" work.
-const filler: List<Text> = ["the", "cheese", "it", "of", "on", "over", "for", "days", "nights"]
+const filler: List<Text> = [
+  "the", "cheese", "chapter", "it", "of", "on", "over", "for", "days", "nights",
+]
 
 // Returns none for a blank line.
 pub fn parse(line: Str) -> Command? {
@@ -34,6 +46,9 @@ pub fn parse(line: Str) -> Command? {
     ["look"] => :look
     ["annals"] => fail Mistake.bad_region
     ["annals", part] => :annals(parse_region(part))
+    ["book"] | ["read"] | ["read", "book"] => :contents
+    ["read", "all"] => :read_all
+    ["read" | "book", chapter] => :read_chapter(chapter.to_int() else fail Mistake.bad_chapter)
     ["help" | "?"] => :help
     ["quit" | "exit"] => :quit
     else => fail Mistake.unknown
@@ -47,6 +62,7 @@ test "commands may be written as plain sentences" {
   expect parse("  Turn the cheese over ") == :act(:turn)
   expect parse("slice the HEART") == :act(:slice(:heart))
   expect parse("ignore it for 12 days") == :ignore(12)
+  expect parse("read chapter 3") == :read_chapter(3)
   expect parse(" ") is none
 }
 

@@ -3,6 +3,7 @@ import ./command { Command }
 import ./kitchen { Act }
 import ./narration
 import ./page { Page }
+import ./reading
 import ./screens
 import ./world { World }
 
@@ -42,6 +43,9 @@ fn Game.obey(edit self, edit page: Page, order: Command) {
     }
     :look => screens.show_morning(edit page, @world)
     :annals(region) => screens.show_annals(edit page, @world, region)
+    :contents => reading.show_contents(edit page, @world.church)
+    :read_chapter(number) => reading.show_chapter(edit page, @world.church, number)
+    :read_all => reading.show_book(edit page, @world.church)
     :help => for line in narration.help.lines() { page.line(line) }
     :quit => @is_over = true
   }

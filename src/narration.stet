@@ -23,6 +23,8 @@ pub const help = """
     ignore [N]     nowhere, for one night or for N
   These take no time:
     look           what the worms are doing today
+    book           the chapters of their scripture, and who believes each
+    read N         chapter N with all its commentary, or "read all"
     annals PART    all that one part has done and felt
     help, quit
   """

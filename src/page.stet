@@ -22,6 +22,12 @@ pub fn listed(names: [Text]) -> Text {
   if names.size == 1 { last } else { "{names[..names.size - 1].join(", ")} and {last}" }
 }
 
+pub fn capitalized(text: Str) -> Text {
+  first = text.first_bytes(1)
+  "{first.upper_ascii()}{text[first.size..]}"
+}
+
+expect capitalized("the Cold") == "The Cold"
 expect listed(["a"]) == "a"
 expect listed(["a", "b", "c"]) == "a, b and c"
 

@@ -24,11 +24,17 @@ pub fn strength(tally: Tally) -> Int {
 }
 
 pub fn meets(tally: Tally, standard: Standard) -> Bool {
-  // Nothing happening is less striking than something happening.
-  min_hits = standard.min_hits + if tally.doctrine.sign == :stillness { 1 } else { 0 }
-  tally.hits >= min_hits
+  tally.hits >= standard.min_hits
     and tally.hits * 100 >= tally.trials * standard.min_percent
     and strength(tally) > 0
+    and is_remarkable(tally)
+}
+
+// Nothing happening is worth explaining only if it keeps recurring in a life that's mostly
+// eventful. Otherwise doctrines of the Stillness would crowd out all the rest.
+fn is_remarkable(tally: Tally) -> Bool {
+  tally.doctrine.sign != :stillness
+    or (tally.hits >= 3 and tally.other_hits * 2 < tally.other_days())
 }
 
 // The evidence that this conduct brings whatever followed it last time. Sages look at nothing else,
@@ -40,22 +46,25 @@ pub fn latest_coincidence(annals: Annals, conduct: Conduct) -> Tally? {
   recent_tally(annals, Doctrine { conduct, sign: last_time.sign })
 }
 
-// The strongest coincidence that's good enough to become doctrine, among the conducts that have
-// none yet. `preached` is what other regions believe.
-pub fn strongest(annals: Annals, open: [Conduct], preached: [Doctrine]) -> Tally? {
+// The strongest coincidence that's good enough to become doctrine. `held` is what the region
+// believes already, and `preached` is what anyone does.
+pub fn strongest(annals: Annals, held: [Doctrine], preached: [Doctrine]) -> Tally? {
   claim if result is some(best) { is_correct(best, annals.days) and best.hits >= 2 }
-  claim every conduct in open {
-    if latest_coincidence(annals, conduct) is some(rival) and is_convincing(rival, preached) {
+  claim every conduct in Conduct.all {
+    if latest_coincidence(annals, conduct) is some(rival) and is_convincing(rival, held, preached) {
       result is some(best) and strength(best) >= strength(rival)
     }
   }
 
-  open
+  Conduct.all
     .filter_map(conduct => latest_coincidence(annals, conduct))
-    .filter(tally => is_convincing(tally, preached))
+    .filter(tally => is_convincing(tally, held, preached))
     .max_by(strength)
 }
 
-fn is_convincing(tally: Tally, preached: [Doctrine]) -> Bool {
-  meets(tally, if preached.has(tally.doctrine) { :hearsay } else { :revelation })
+// A region gives each conduct one effect, and each sign one cause.
+fn is_convincing(tally: Tally, held: [Doctrine], preached: [Doctrine]) -> Bool {
+  Doctrine { conduct, sign } = tally.doctrine
+  held.all(other => other.conduct != conduct and other.sign != sign)
+    and meets(tally, if preached.has(tally.doctrine) { :hearsay } else { :revelation })
 }

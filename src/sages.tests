@@ -16,7 +16,7 @@ fn annals_from(text: Str) -> Annals {
 }
 
 fn found(days: Str, preached: [Doctrine] = []) -> Doctrine? {
-  strongest(annals_from(days), Conduct.all, preached)?.doctrine
+  strongest(annals_from(days), [], preached)?.doctrine
 }
 
 const song_brings_cold = Doctrine { conduct: :sing, sign: :cold }
@@ -42,9 +42,11 @@ test "the stronger of two coincidences wins" {
     == song_brings_cold
 }
 
-test "a conduct that has a doctrine gets no second one" {
+test "a conduct or a sign that has a doctrine gets no second one" {
   annals = annals_from("sing cold, feast glow, sing cold")
-  expect strongest(annals, [:feast, :tunnel], []) is none
+  expect strongest(annals, [Doctrine { conduct: :sing, sign: :glow }], []) is none
+  expect strongest(annals, [Doctrine { conduct: :feast, sign: :cold }], []) is none
+  expect strongest(annals, [Doctrine { conduct: :feast, sign: :glow }], []) is not none
 }
 
 test "pilgrims lower the bar, but can't stand in for experience" {
@@ -61,6 +63,10 @@ test "a coincidence that has just failed isn't taken up" {
 test "the Stillness has to come three times" {
   expect found("sing stillness, sing stillness, feast glow") is none
   expect found("sing stillness, sing stillness, sing stillness, feast glow")?.sign == :stillness
+}
+
+test "the Stillness is no doctrine where it's usual" {
+  expect found("{"sing stillness, ".repeat(3)}feast glow, tunnel stillness") is none
 }
 
 test "sages forget what is more than fourteen days old" {

@@ -1,0 +1,66 @@
+import ./annals { Conduct }
+import ./kitchen { Region }
+
+// The answer, with its line breaks and indentation taken out.
+fn Game.say(edit self, line: Str) -> Text { @answer(line).lines.join(" ").words().list().join(" ") }
+
+// Gives the command whenever the region has that conduct, until an answer has the awaited words.
+fn Game.train(edit self, region: Region, conduct: Conduct, line: Str, awaited: Str) -> Text {
+  for _ in 0..60 {
+    answer = @say(if @world.conduct_in(region) == conduct { line } else { "ignore" })
+    if answer.contains(awaited) { return answer }
+  }
+
+  panic("the awaited words never came")
+}
+
+test "a player can teach a doctrine, and then read it" {
+  var game = Game(u64(each(0..5)))
+  expect game.say("book").contains("still blank")
+  _ = game.train(:rind, :sing, "sniff rind", "times we sang")
+
+  expect game.say("book").contains("Singing brings the Breath")
+  expect game.say("book").contains("Believed in the Rind.")
+  expect game.say("read all").contains("SINGING BRINGS THE BREATH")
+}
+
+test "a chapter that isn't there is refused" {
+  var game = Game(1)
+  number = each(0, 1, -1, Int.min_value(), Int.max_value())
+  expect game.say("read {number}") == "There is no chapter {number} yet. \"book\" lists them."
+}
+
+test "an annotated verse points to its commentary" {
+  var game = Game(1)
+  _ = game.train(:crown, :feast, "turn", "Conversion")
+  expect game.say("read all").contains("[Annotated in ")
+}
+
+table Idle | line: Str {
+  look     | "look"
+  contents | "book"
+  read_all | "read all"
+  annals   | "annals rind"
+  help     | "help"
+  typo     | "chil"
+  bad_part | "slice moon"
+  blank    | ""
+}
+
+table Deed | line: Str {
+  chill    | "chill"
+  warm     | "warm"
+  turn     | "turn"
+  slice    | "slice"
+  ignore   | "ignore 2"
+}
+
+test "looking, reading and mistyping change nothing" (seed: u64, turns: List<(Idle, Deed)>) {
+  var curious = Game(seed), brisk = Game(seed)
+  for (idle, deed) in turns {
+    _ = curious.say(idle.line)
+    expect curious.say(deed.line) == brisk.say(deed.line)
+  }
+
+  expect curious == brisk
+}
