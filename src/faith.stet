@@ -7,7 +7,15 @@ import ./verse { Citation, Verse }
 // A believer holds the verse in which it professed the doctrine.
 pub type Stance = unmoved | believes(Citation)
 
-pub data Creed { doctrine: Doctrine, first_verse: Citation, stances: [Stance; 5] }
+pub data Creed {
+  doctrine: Doctrine,
+  first_verse: Citation,
+  founded: Size,  // the day after its revelation
+  stances: [Stance; 5],
+}
+
+// All of a creed's believers keep its ritual together, on every third day.
+pub fn Creed.days_to_ritual(self, today: Size) -> Int { (@founded - today).floor_mod(3) }
 
 pub fn Creed.stance(self, region: Region) -> Stance { @stances[Int(region)] }
 
@@ -37,7 +45,12 @@ pub fn Faith.living_doctrines(self) -> List<Doctrine> {
 pub fn Faith.heed(edit self, verse: Verse) {
   doctrine = verse.draft.doctrine()
   if verse.draft.kind == :revelation {
-    @creeds.push(Creed { doctrine, first_verse: verse.citation, stances: [Stance.unmoved; 5] })
+    @creeds.push(Creed {
+      doctrine,
+      first_verse: verse.citation,
+      founded: verse.draft.evidence.to,
+      stances: [Stance.unmoved; 5],
+    })
   }
 
   edit creed = @creeds.first_where(known => known.doctrine == doctrine) else return

@@ -7,7 +7,7 @@ fn Game.say(edit self, line: Str) -> Text { @answer(line).lines.join(" ").words(
 // Gives the command whenever the region has that conduct, until an answer has the awaited words.
 fn Game.train(edit self, region: Region, conduct: Conduct, line: Str, awaited: Str) -> Text {
   for _ in 0..60 {
-    answer = @say(if @world.conduct_in(region) == conduct { line } else { "ignore" })
+    answer = @say(if @world.plan_in(region).conduct == conduct { line } else { "ignore" })
     if answer.contains(awaited) { return answer }
   }
 
@@ -19,6 +19,7 @@ test "a player can teach a doctrine, and then read it" {
   expect game.say("book").contains("still blank")
   _ = game.train(:rind, :sing, "sniff rind", "times we sang")
 
+  expect game.say("look").contains("Rind singing, to keep the Fragrant Hymn")
   expect game.say("book").contains("Singing brings the Breath")
   expect game.say("book").contains("Believed in the Rind.")
   expect game.say("read all").contains("SINGING BRINGS THE BREATH")

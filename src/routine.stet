@@ -1,11 +1,35 @@
-// How a region decides what to do with its day.
-import ./annals { Conduct }
+// How a region decides what to do with its day: by whim, unless its faith has other ideas.
+import ./annals { Conduct, Doctrine }
+import ./faith { Creed }
 import ./fate { Fate, pick }
 import ./kitchen { Region }
 
+pub type Motive = whim | ritual(Doctrine) | abstinence(Doctrine) | sin
+
+pub data Plan { conduct: Conduct, motive: Motive }
+
+// `held` is what the region believes. Every doctrine has a ritual, so that it keeps being put to
+// the test. One with a dreaded sign also bans its conduct on the days between.
+pub fn plan_day(fate: Fate, region: Region, held: [Creed]) -> Plan {
+  var dice = fate.dice(region, :piety)
+  due = held.filter(creed => creed.days_to_ritual(fate.day) == 0)
+  if dice.choice(due) is some(creed) {
+    return Plan { conduct: creed.doctrine.conduct, motive: :ritual(creed.doctrine) }
+  }
+
+  wish = inclination(fate, region)
+  bans = held.map(creed => creed.doctrine).filter(doctrine => not doctrine.sign.is_welcome)
+  ban = bans.first_where(doctrine => doctrine.conduct == wish)
+    else return Plan { conduct: wish, motive: :whim }
+
+  if dice.below(3) == 0 { return Plan { conduct: wish, motive: :sin } }
+  allowed = Conduct.all.filter(conduct => bans.all(doctrine => doctrine.conduct != conduct))
+  Plan { conduct: pick(edit dice, allowed), motive: :abstinence(ban) }
+}
+
 // Regions often follow a mood that runs through the whole cheese, which gives them coincidences in
 // common.
-pub fn inclination(fate: Fate, region: Region) -> Conduct {
+fn inclination(fate: Fate, region: Region) -> Conduct {
   var shared = fate.shared_dice(:mood), own = fate.dice(region, :conduct)
   if own.below(2) == 0 { pick(edit shared, Conduct.all) } else { pick(edit own, Conduct.all) }
 }

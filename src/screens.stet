@@ -1,13 +1,24 @@
 // The views of a world that the player can ask for.
 import ./kitchen { Region }
 import ./page { Page }
+import ./routine { Plan }
 import ./scripture
 import ./world { World }
 
 pub fn show_morning(edit page: Page, world: World) {
   page.line("Day {world.today + 1}")
   for region in Region.all {
-    page.line("  {region.title.pad_end(5)}  {world.conduct_in(region).gerund}")
+    page.line("  {region.title.pad_end(5)}  {described(world.plan_in(region))}")
+  }
+}
+
+fn described(plan: Plan) -> Text {
+  doing = plan.conduct.gerund
+  match plan.motive {
+    :whim => doing
+    :ritual(doctrine) => "{doing}, to keep {scripture.ritual_name(doctrine)}"
+    :abstinence(ban) => "{doing}, so as not to {ban.conduct.present}"
+    :sin => "{doing}, though it is forbidden"
   }
 }
 

@@ -1,6 +1,7 @@
 // The words of the book. A wording names only its own verse's sign, and gives no number: every
 // count comes from `cited`.
-import ./annals { Doctrine, Tally }
+import ./annals { Conduct, Doctrine, Tally }
+import ./kitchen { Sign }
 import ./page { Page }
 import ./verse { Verse }
 
@@ -12,8 +13,8 @@ pub fn show_verse(edit page: Page, verse: Verse) {
   page.paragraph("{draft.kind.heading}{subject}. {author}, day {draft.evidence.to}.", lead)
 
   indent = " ".repeat(lead.size)
-  choices = wordings(verse)
-  page.paragraph(choices[verse.phrasing % choices.size], indent)
+  rubric = if draft.kind == :revelation { rubric_of(verse) } else { "" }
+  page.paragraph("{chosen(wordings(verse), verse)} {rubric}", indent)
   page.paragraph("({cited(draft.evidence)})", indent)
 }
 
@@ -37,6 +38,55 @@ pub fn cited(tally: Tally) -> Text {
   }
 
   "{ours} we {conduct.past}{others}."
+}
+
+pub fn ritual_name(doctrine: Doctrine) -> Text {
+  "the {ritual_adjective(doctrine.sign)} {ritual_noun(doctrine.conduct)}"
+}
+
+table ritual_adjective(sign: Sign) -> Str {
+  :stillness   => "Quiet"
+  :cold        => "Shivering"
+  :glow        => "Golden"
+  :overturning => "Dizzy"
+  :brine       => "Salt"
+  :thunder     => "Rumbling"
+  :blade       => "Thin"
+  :breath      => "Fragrant"
+}
+
+table ritual_noun(conduct: Conduct) -> Str {
+  :tunnel  => "Procession"
+  :sing    => "Hymn"
+  :quarrel => "Disputation"
+  :feast   => "Supper"
+}
+
+fn chosen(choices: [Text], verse: Verse) -> Text { choices[verse.phrasing % choices.size] }
+
+// How a revelation institutes its ritual.
+fn rubric_of(verse: Verse) -> Text {
+  doctrine = verse.draft.doctrine()
+  ritual = ritual_name(doctrine)
+  act = doctrine.conduct.present
+  manner = chosen(
+    [
+      "backward",
+      "in order of length",
+      "with a crumb upon the head",
+      "in a ring, each holding the tail before",
+      "with both ends bowed",
+      "slowly, and without enjoying it",
+      "wearing a little mold",
+    ],
+    verse,
+  )
+
+  if doctrine.sign.is_welcome {
+    "Let us keep {ritual} every third day, and {act} {manner}."
+  } else {
+    "Let none {act}, save every third day at {ritual}, {manner}, to get it over with."
+  }
 }
 
 fn wordings(verse: Verse) -> List<Text> {

@@ -1,9 +1,9 @@
 // The cheese and everyone in it, and the passing of one night.
-import ./annals { Conduct, Day }
+import ./annals { Day }
 import ./church { Church }
 import ./fate { Fate }
 import ./kitchen { Act, Cheese, Region }
-import ./routine
+import ./routine { Plan }
 
 pub type World {
   pub readonly seed: u64,
@@ -15,11 +15,13 @@ pub type World {
 pub fn World.new(seed: u64) -> World { World { seed, church: Church(seed) } }
 pub fn World.fate(self) -> Fate { Fate { seed: @seed, day: @today } }
 
-pub fn World.conduct_in(self, region: Region) -> Conduct { routine.inclination(@fate(), region) }
+pub fn World.plan_in(self, region: Region) -> Plan {
+  routine.plan_day(@fate(), region, @church.faith.held_in(region))
+}
 
 pub fn World.pass_night(edit self, act: Act) {
   for region in Region.all {
-    day = Day { conduct: @conduct_in(region), sign: @cheese.felt_in(region, act) }
+    day = Day { conduct: @plan_in(region).conduct, sign: @cheese.felt_in(region, act) }
     @church.record(region, day)
   }
 

@@ -1,3 +1,4 @@
+import ./annals { Conduct }
 import ./kitchen { Sign }
 
 fn played(seed: u64, acts: [Act]) -> World {
@@ -20,7 +21,7 @@ test "a region's annals hold only what reached it" {
 test "the annals hold the conduct that the player was shown" (seed: u64, acts: List<Act>) {
   var world = World(seed)
   for today, act in acts {
-    shown = Region.all.map(region => world.conduct_in(region))
+    shown = Region.all.map(region => world.plan_in(region).conduct)
     world.pass_night(act)
     expect Region.all.map(region => world.church.chronicle.annals_of(region).days[today].conduct)
       == shown

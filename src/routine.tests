@@ -1,0 +1,33 @@
+import ./faith { Stance }
+import ./kitchen { Sign }
+import ./verse { Citation }
+
+// The plans for the 90 days from the founding of a doctrine that singing brings this sign.
+fn plans_under(sign: Sign) -> List<Plan> {
+  creed = Creed {
+    doctrine: Doctrine { conduct: :sing, sign },
+    first_verse: Citation { chapter: 1, number: 1 },
+    founded: 4,
+    stances: [Stance.unmoved; 5],
+  }
+
+  List.filled_by(90, day => plan_day(Fate { seed: 1, day: 4 + day }, :rind, [creed]))
+}
+
+test "believers keep the ritual on every third day, and on no other" {
+  for day, plan in plans_under(each(Sign.glow, Sign.cold)) {
+    expect (plan.motive is :ritual(_)) == (day % 3 == 0)
+    if day % 3 == 0 { expect plan.conduct == :sing }
+  }
+}
+
+test "a conduct that brings a welcome sign is never a sin" {
+  expect plans_under(:glow).all(plan => plan.motive is :whim | :ritual(_))
+}
+
+test "a conduct that brings a dreaded sign is banned, and the ban is sometimes broken" {
+  plans = plans_under(:cold)
+  expect plans.all(plan => (plan.conduct == :sing) == (plan.motive is :sin | :ritual(_)))
+  expect plans.any(plan => plan.motive == :sin)
+  expect plans.any(plan => plan.motive is :abstinence(_))
+}
