@@ -28,7 +28,10 @@ spec fn is_honest(draft: Draft, days: [Day]) -> Bool {
 }
 
 pub spec fn is_grounded(draft: Draft) -> Bool {
-  not draft.kind.is_profession or draft.evidence.hits >= 2
+  match draft.kind.role {
+    :profession => draft.evidence.hits >= 2
+    :renunciation => draft.evidence.hits == 0 and draft.evidence.trials >= 3
+  }
 }
 
 pub fn Chronicle.new() -> Chronicle {

@@ -1,7 +1,7 @@
 // Each night the sages go over their annals, and decide what to write.
 import ./annals { Day, is_correct }
 import ./chronicle { Chronicle, is_grounded }
-import ./faith { Faith }
+import ./faith { Creed, Faith }
 import ./fate { Fate }
 import ./kitchen { Region }
 import ./lineage { Lineage }
@@ -26,7 +26,17 @@ pub fn Church.record(edit self, region: Region, day: Day) { @chronicle.record(re
 pub fn Church.deliberate(edit self, fate: Fate) {
   var speakers = copy Region.all[..], dice = fate.shared_dice(:precedence)
   dice.shuffle(edit speakers)
+  for region in speakers {
+    for creed in @faith.held_in(region) { @review_doctrine(fate, region, creed) }
+  }
+
   for region in speakers { @seek_doctrine(fate, region) }
+}
+
+fn Church.review_doctrine(edit self, fate: Fate, region: Region, creed: Creed) {
+  evidence = sages.failure(@chronicle.annals_of(region), creed.doctrine) else return
+  kind: Kind = if creed.believers() == [region] { :recantation } else { :lapse }
+  _ = @publish(fate, Draft { kind, region, evidence, on: creed.profession(region) })
 }
 
 fn Church.seek_doctrine(edit self, fate: Fate, region: Region) {
@@ -36,7 +46,11 @@ fn Church.seek_doctrine(edit self, fate: Fate, region: Region) {
   evidence = sages.strongest(@chronicle.annals_of(region), held, preached) else return
 
   creed = @faith.creed(evidence.doctrine)
-  kind: Kind = if creed is none { :revelation } else { :conversion }
+  kind: Kind = match creed {
+    none => :revelation
+    some(known) => if known.is_alive() { :conversion } else { :revival }
+  }
+
   _ = @publish(fate, Draft { kind, region, evidence, on: creed?.first_verse })
 }
 

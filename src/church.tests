@@ -31,7 +31,7 @@ fn Church.believers(self) -> List<Region> {
 test "one region reveals a doctrine, and others that have met it convert" {
   var church = on_the_brink([:crown, :rind])
   written = church.live(:sing, :cold, [:crown, :rind, :foot])
-  expect kinds(written).filter(kind => kind.is_profession) == [:revelation, :conversion]
+  expect kinds(written).filter(kind => kind.role == :profession) == [:revelation, :conversion]
   expect written.last()?.draft.on == written[0].citation
   expect church.believers() == [:crown, :rind]
 }
@@ -45,4 +45,45 @@ test "a region holds at most two doctrines" {
   }
 
   expect church.faith.held_in(:crown).map(creed => creed.doctrine.sign) == [:cold, :glow]
+}
+
+fn believing(regions: [Region]) -> Church {
+  var church = on_the_brink(regions)
+  _ = church.live(:sing, :cold, regions)
+  church
+}
+
+// Sings on three nights, of which only these regions get the Cold. Returns the last night's verses.
+fn Church.sing_thrice(edit self, reached: [Region]) -> List<Verse> {
+  for _ in 0..2 { _ = @live(:sing, :cold, reached) }
+  @live(:sing, :cold, reached)
+}
+
+test "a doctrine that fails everywhere is recanted, in a note on its profession" {
+  var church = believing([:crown, :rind])
+  professed = church.faith.creeds[0]
+  written = church.sing_thrice([])
+  expect kinds(written) == [:lapse, :recantation]
+  expect written.all(verse => verse.draft.on == professed.profession(verse.draft.region))
+  expect church.believers().is_empty()
+}
+
+test "one success restores a region's patience" {
+  var church = believing([:crown])
+  for sign in [Sign.stillness, :glow, :cold, :stillness, :blade] {
+    _ = church.live(:sing, sign, [:crown])
+  }
+
+  expect church.believers() == [:crown]
+  expect kinds(church.live(:sing, :stillness, [])) == [:recantation]
+}
+
+test "an abandoned doctrine is revived in its old chapter" {
+  var church = believing([:crown])
+  _ = church.sing_thrice([])
+  for _ in 0..14 { _ = church.live(:feast, :stillness, []) }
+  _ = church.live(:sing, :cold, [:foot])
+  written = church.live(:sing, :cold, [:foot])
+  expect kinds(written) == [:revival] and written[0].draft.on == church.faith.creeds[0].first_verse
+  expect church.believers() == [:foot]
 }

@@ -19,6 +19,10 @@ pub fn Creed.days_to_ritual(self, today: Size) -> Int { (@founded - today).floor
 
 pub fn Creed.stance(self, region: Region) -> Stance { @stances[Int(region)] }
 
+pub fn Creed.profession(self, region: Region) -> Citation? {
+  if @stance(region) is :believes(verse) { verse } else { none }
+}
+
 pub fn Creed.believers(self) -> List<Region> {
   Region.all.filter(region => @stance(region) is :believes(_))
 }
@@ -53,8 +57,11 @@ pub fn Faith.heed(edit self, verse: Verse) {
     })
   }
 
-  edit creed = @creeds.first_where(known => known.doctrine == doctrine) else return
-  if verse.draft.kind.is_profession {
-    creed.stances[Int(verse.draft.region)] = :believes(verse.citation)
+  edit creed = @creeds.first_where(known => known.doctrine == doctrine)
+    else panic("a doctrine's first verse is its revelation")
+
+  creed.stances[Int(verse.draft.region)] = match verse.draft.kind.role {
+    :profession => :believes(verse.citation)
+    :renunciation => :unmoved
   }
 }

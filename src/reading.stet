@@ -58,4 +58,6 @@ fn margin_notes(verses: [Verse]) -> Map<Citation, List<Text>> {
 
 fn title(chapter: Chapter) -> Text { capitalized(scripture.stated(chapter.subject)) }
 
-fn standing(creed: Creed) -> Text { "Believed in {regions_listed(creed.believers())}." }
+fn standing(creed: Creed) -> Text {
+  if creed.is_alive() { "Believed in {regions_listed(creed.believers())}." } else { "Abandoned." }
+}

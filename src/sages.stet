@@ -4,6 +4,9 @@ import ./annals { Annals, Conduct, Doctrine, Tally, is_correct }
 // Sages count only this many days back, so that a long game doesn't set in its ways.
 const living_memory = 14
 
+// A doctrine fails in a region when it has let the region down this many times running.
+const patience = 3
+
 // A doctrine that pilgrims bring needs less evidence than one that nobody holds yet.
 pub table Standard | min_hits: Int | min_percent: Int {
   hunch            | 1             | 0
@@ -67,4 +70,21 @@ fn is_convincing(tally: Tally, held: [Doctrine], preached: [Doctrine]) -> Bool {
   Doctrine { conduct, sign } = tally.doctrine
   held.all(other => other.conduct != conduct and other.sign != sign)
     and meets(tally, if preached.has(tally.doctrine) { :hearsay } else { :revelation })
+}
+
+// The trials since the doctrine last came true, all of which were disappointments.
+pub fn doubts(annals: Annals, doctrine: Doctrine) -> Tally {
+  claim result.doctrine == doctrine and is_correct(result, annals.days) and result.hits == 0
+
+  last_hit = annals.days.find_last_where(
+    day => day.conduct == doctrine.conduct and day.sign == doctrine.sign
+  )
+
+  annals.tally(doctrine, if last_hit is some(index) { index + 1 } else { 0 })
+}
+
+// The evidence that the doctrine has failed here, if it has.
+pub fn failure(annals: Annals, doctrine: Doctrine) -> Tally? {
+  evidence = doubts(annals, doctrine)
+  if evidence.trials >= patience { evidence } else { none }
 }

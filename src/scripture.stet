@@ -96,6 +96,7 @@ fn wordings(verse: Verse) -> List<Text> {
   acted = doctrine.conduct.past
   acting = doctrine.conduct.gerund
   sign = "the {doctrine.sign.title}"
+  ritual = ritual_name(doctrine)
   match verse.draft.kind {
     :revelation => if doctrine.sign.is_welcome {
       [
@@ -121,6 +122,26 @@ fn wordings(verse: Verse) -> List<Text> {
       "So that is what {sign} was for. We had been {acting} in ignorance.",
       "It is taught abroad that {law}. For once the foreigners are right.",
       "Our own skins bear witness that {law}. Count us among the faithful.",
+    ]
+    :revival => [
+      "The old ones said that {law}, and were laughed at. Let the laughers now apologize.",
+      "We found this teaching in a disused tunnel, and behold, it works. Restore {ritual}.",
+      "After all, {law}. The recantation is to be understood as a test.",
+      "What was given up was only sleeping, for {law}. We never really doubted it.",
+    ]
+    :lapse => [
+      "We {act} and we {act}, and there is no {doctrine.sign.title}. We say nothing against those who still wait.",
+      "We have not left the faith. We have merely stopped attending {ritual}.",
+      "It may be that {law} somewhere. We have other things to chew.",
+      "We set down {ritual} for a moment, and cannot now think where we put it.",
+      "Our own annals have become embarrassing. Let others teach that {law}.",
+    ]
+    :recantation => [
+      "It is not so that {law}. Let the old verses stand, so the young may see how sure we were.",
+      "We were wrong, and {ritual} is abolished. It must be something else that we did.",
+      "The Hand has lost interest in our {acting}. Our next doctrine will be correct.",
+      "We alone still taught that {law}, and we are tired. Strike out nothing, but read it as poetry.",
+      "We {acted}, and {sign} stayed away. The covenant has evidently been fulfilled, and is over.",
     ]
   }
 }

@@ -3,10 +3,15 @@
 import ./annals { Doctrine, Tally }
 import ./kitchen { Region }
 
-// In a profession, the author's region takes up the doctrine.
-pub table Kind | heading: Str | is_profession: Bool {
-  revelation   | "Revelation" | true
-  conversion   | "Conversion" | true
+// Whether the author's region takes the doctrine up or gives it up.
+pub type Role = profession | renunciation
+
+pub table Kind | heading: Str  | role: Role {
+  revelation   | "Revelation"  | :profession    // the first time that anyone holds it
+  conversion   | "Conversion"  | :profession    // while others hold it
+  revival      | "Revival"     | :profession    // after everyone gave it up
+  lapse        | "Misgiving"   | :renunciation  // while others hold it
+  recantation  | "Recantation" | :renunciation  // by its last believers
 }
 
 pub data Citation { chapter: Size, number: Size }
