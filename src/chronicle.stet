@@ -31,6 +31,7 @@ pub spec fn is_grounded(draft: Draft) -> Bool {
   match draft.kind.role {
     :profession => draft.evidence.hits >= 2
     :renunciation => draft.evidence.hits == 0 and draft.evidence.trials >= 3
+    :testimony => draft.evidence.hits >= 1
   }
 }
 

@@ -6,7 +6,8 @@ import ./fate { Fate }
 import ./kitchen { Region }
 import ./lineage { Lineage }
 import ./sages
-import ./verse { Citation, Draft, Kind }
+import ./schools { nth_schism }
+import ./verse { Draft, Kind, Verse }
 
 // More would leave a region no day free of ritual, and the player no way to follow them.
 const max_doctrines_held = 2
@@ -35,8 +36,30 @@ pub fn Church.deliberate(edit self, fate: Fate) {
 
 fn Church.review_doctrine(edit self, fate: Fate, region: Region, creed: Creed) {
   evidence = sages.failure(@chronicle.annals_of(region), creed.doctrine) else return
-  kind: Kind = if creed.believers() == [region] { :recantation } else { :lapse }
-  _ = @publish(fate, Draft { kind, region, evidence, on: creed.profession(region) })
+  witness = creed.believers().first_where(
+    other => sages.vindication(@chronicle.annals_of(other), creed.doctrine) is not none
+  )
+
+  kind = renunciation(creed.believers() == [region], creed.schism is not none, witness is not none)
+  schism = if kind == :schism { some(nth_schism(@turn(fate, :schism))) } else { creed.schism }
+  verse = @publish(fate, Draft { kind, region, evidence, on: creed.profession(region), schism })
+  if kind == :schism and witness is some(keeper) { @condemn(fate, keeper, verse) }
+}
+
+table renunciation(is_last: Bool, is_split: Bool, holds_elsewhere: Bool) -> Kind {
+  true  | true  | _     => :surrender
+  true  | false | _     => :recantation
+  false | true  | _     => :defection
+  false | false | true  => :schism
+  false | false | false => :lapse
+}
+
+fn Church.condemn(edit self, fate: Fate, region: Region, heresy: Verse) {
+  evidence = sages.vindication(@chronicle.annals_of(region), heresy.draft.doctrine())
+    else panic("a schism has a witness")
+
+  on = heresy.citation
+  _ = @publish(fate, Draft { kind: :anathema, region, evidence, on, schism: heresy.draft.schism })
 }
 
 fn Church.seek_doctrine(edit self, fate: Fate, region: Region) {
@@ -48,19 +71,30 @@ fn Church.seek_doctrine(edit self, fate: Fate, region: Region) {
   creed = @faith.creed(evidence.doctrine)
   kind: Kind = match creed {
     none => :revelation
+    some(known) if known.stance(region) == :dissents => :homecoming
     some(known) => if known.is_alive() { :conversion } else { :revival }
   }
 
-  _ = @publish(fate, Draft { kind, region, evidence, on: creed?.first_verse })
+  _ = @publish(fate, Draft {
+    kind,
+    region,
+    evidence,
+    on: creed?.first_verse,
+    schism: creed?.schism,
+  })
 }
 
-fn Church.publish(edit self, fate: Fate, draft: Draft) -> Citation {
+fn Church.publish(edit self, fate: Fate, draft: Draft) -> Verse {
   proved require is_correct(draft.evidence, @chronicle.annals_of(draft.region).days)
   proved require is_grounded(draft)
 
-  phrasing = @next_phrasing.get(draft.kind) else fate.shared_dice(:phrasing).below(1000)
+  phrasing = @turn(fate, draft.kind)
   verse = @chronicle.write(draft, @lineage.sage(draft.region), phrasing)
   @next_phrasing[draft.kind] = phrasing + 1
   @faith.heed(verse)
-  verse.citation
+  verse
+}
+
+fn Church.turn(self, fate: Fate, kind: Kind) -> Size {
+  @next_phrasing.get(kind) else fate.shared_dice(:phrasing).below(1000)
 }

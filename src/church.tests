@@ -1,6 +1,5 @@
 import ./annals { Conduct }
 import ./kitchen { Sign }
-import ./verse { Verse }
 
 // Every region has this conduct, but only these feel the sign. Returns what is written that night.
 fn Church.live(edit self, conduct: Conduct, sign: Sign, reached: [Region]) -> List<Verse> {
@@ -86,4 +85,42 @@ test "an abandoned doctrine is revived in its old chapter" {
   written = church.live(:sing, :cold, [:foot])
   expect kinds(written) == [:revival] and written[0].draft.on == church.faith.creeds[0].first_verse
   expect church.believers() == [:foot]
+}
+
+test "a doctrine that fails in one region and holds in another splits them" {
+  var church = believing([:crown, :rind])
+  [schism, anathema] = church.sing_thrice([:crown]) else panic("expected two verses")
+  expect schism.draft.kind == :schism and schism.draft.region == :rind
+  expect anathema.draft.kind == :anathema and anathema.draft.region == :crown
+  expect anathema.draft.on == schism.citation
+
+  creed = church.faith.creeds[0]
+  expect creed.believers() == [:crown] and creed.dissenters() == [:rind]
+  expect creed.schism is not none and creed.schism == schism.draft.schism
+}
+
+test "regions where it fails on the same night form one school" {
+  var church = believing([:crown, :foot, :rind])
+  expect kinds(church.sing_thrice([:crown])) == [:schism, :anathema, :defection]
+  expect church.faith.creeds[0].dissenters() == [:foot, :rind]
+}
+
+test "there's no schism if the others have just been let down too" {
+  var church = believing([:crown, :rind])
+  for _ in 0..2 { _ = church.live(:sing, :cold, [:crown]) }
+  expect kinds(church.live(:sing, :cold, [])) == [:lapse]
+}
+
+test "a schism ends when the doctrine fails its last keepers" {
+  var church = believing([:crown, :rind])
+  _ = church.sing_thrice([:crown])
+  expect kinds(church.sing_thrice([])) == [:surrender]
+  expect church.faith.creeds[0].schism is none and church.faith.denied_in(:rind).is_empty()
+}
+
+test "a schism ends when its last dissenters come home" {
+  var church = believing([:crown, :rind])
+  _ = church.sing_thrice([:crown])
+  expect kinds(church.live(:sing, :cold, [:crown, :rind])) == [:homecoming]
+  expect church.faith.creeds[0].schism is none and church.believers() == [:crown, :rind]
 }

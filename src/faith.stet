@@ -2,16 +2,18 @@
 // of it.
 import ./annals { Doctrine }
 import ./kitchen { Region }
+import ./schools { Schism }
 import ./verse { Citation, Verse }
 
 // A believer holds the verse in which it professed the doctrine.
-pub type Stance = unmoved | believes(Citation)
+pub type Stance = unmoved | believes(Citation) | dissents
 
 pub data Creed {
   doctrine: Doctrine,
   first_verse: Citation,
   founded: Size,  // the day after its revelation
   stances: [Stance; 5],
+  schism: Schism? = none,
 }
 
 // All of a creed's believers keep its ritual together, on every third day.
@@ -27,6 +29,10 @@ pub fn Creed.believers(self) -> List<Region> {
   Region.all.filter(region => @stance(region) is :believes(_))
 }
 
+pub fn Creed.dissenters(self) -> List<Region> {
+  Region.all.filter(region => @stance(region) == :dissents)
+}
+
 pub fn Creed.is_alive(self) -> Bool { @stances.any(stance => stance is :believes(_)) }
 
 // There's a creed for each doctrine that has ever been professed.
@@ -40,6 +46,10 @@ pub fn Faith.creed(self, doctrine: Doctrine) -> Creed? {
 
 pub fn Faith.held_in(self, region: Region) -> List<Creed> {
   @creeds.filter(creed => creed.stance(region) is :believes(_))
+}
+
+pub fn Faith.denied_in(self, region: Region) -> List<Creed> {
+  @creeds.filter(creed => creed.stance(region) == :dissents)
 }
 
 pub fn Faith.living_doctrines(self) -> List<Doctrine> {
@@ -60,8 +70,19 @@ pub fn Faith.heed(edit self, verse: Verse) {
   edit creed = @creeds.first_where(known => known.doctrine == doctrine)
     else panic("a doctrine's first verse is its revelation")
 
-  creed.stances[Int(verse.draft.region)] = match verse.draft.kind.role {
-    :profession => :believes(verse.citation)
-    :renunciation => :unmoved
+  creed.heed(verse)
+}
+
+fn Creed.heed(edit self, verse: Verse) {
+  author = Int(verse.draft.region)
+  match verse.draft.kind {
+    :revelation | :conversion | :revival | :homecoming =>
+      @stances[author] = :believes(verse.citation)
+    :lapse => @stances[author] = :unmoved
+    :schism | :defection => @stances[author] = :dissents
+    :recantation | :surrender => @stances = [Stance.unmoved; 5]  // There's nothing left to deny.
+    :anathema => {}
   }
+
+  @schism = if @stances.has(:dissents) { verse.draft.schism } else { none }
 }

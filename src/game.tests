@@ -65,3 +65,10 @@ test "looking, reading and mistyping change nothing" (seed: u64, turns: List<(Id
 
   expect curious == brisk
 }
+
+test "a player can start a schism by favoring one region" {
+  var game = Game(1)
+  _ = game.train(:crown, :feast, "slice heart", "Conversion")
+  _ = game.train(:crown, :feast, "slice crown", "Schism")
+  expect game.say("book").contains("Feasters, in the Crown. Denied by the ")
+}

@@ -59,5 +59,10 @@ fn margin_notes(verses: [Verse]) -> Map<Citation, List<Text>> {
 fn title(chapter: Chapter) -> Text { capitalized(scripture.stated(chapter.subject)) }
 
 fn standing(creed: Creed) -> Text {
-  if creed.is_alive() { "Believed in {regions_listed(creed.believers())}." } else { "Abandoned." }
+  if not creed.is_alive() { return "Abandoned." }
+  believers = regions_listed(creed.believers())
+  schism = creed.schism else return "Believed in {believers}."
+  "Kept by the {schism.keepers(creed.doctrine)}, in {believers}. "
+    + "Denied by the {schism.dissenters(creed.doctrine)}, in {regions_listed(creed.dissenters())}, "
+    + "who teach that {schism.teaching(creed.doctrine)}."
 }

@@ -4,26 +4,32 @@ import ./faith { Creed }
 import ./fate { Fate, pick }
 import ./kitchen { Region }
 
-pub type Motive = whim | ritual(Doctrine) | abstinence(Doctrine) | sin
+pub type Motive = whim | ritual(Doctrine) | abstinence(Doctrine) | sin | protest(Doctrine)
 
 pub data Plan { conduct: Conduct, motive: Motive }
 
-// `held` is what the region believes. Every doctrine has a ritual, so that it keeps being put to
-// the test. One with a dreaded sign also bans its conduct on the days between.
-pub fn plan_day(fate: Fate, region: Region, held: [Creed]) -> Plan {
+// `held` is what the region believes, and `denied` is what it dissents from. Every doctrine has a
+// ritual, so that it keeps being put to the test. One with a dreaded sign also bans its conduct on
+// the days between.
+pub fn plan_day(fate: Fate, region: Region, held: [Creed], denied: [Creed]) -> Plan {
   var dice = fate.dice(region, :piety)
   due = held.filter(creed => creed.days_to_ritual(fate.day) == 0)
   if dice.choice(due) is some(creed) {
     return Plan { conduct: creed.doctrine.conduct, motive: :ritual(creed.doctrine) }
   }
 
-  wish = inclination(fate, region)
   bans = held.map(creed => creed.doctrine).filter(doctrine => not doctrine.sign.is_welcome)
+  allowed = Conduct.all.filter(conduct => bans.all(doctrine => doctrine.conduct != conduct))
+  if denied.first_where(creed => creed.days_to_ritual(fate.day) == 0) is some(creed) {
+    others = allowed.filter(conduct => conduct != creed.doctrine.conduct)
+    return Plan { conduct: pick(edit dice, others), motive: :protest(creed.doctrine) }
+  }
+
+  wish = inclination(fate, region)
   ban = bans.first_where(doctrine => doctrine.conduct == wish)
     else return Plan { conduct: wish, motive: :whim }
 
   if dice.below(3) == 0 { return Plan { conduct: wish, motive: :sin } }
-  allowed = Conduct.all.filter(conduct => bans.all(doctrine => doctrine.conduct != conduct))
   Plan { conduct: pick(edit dice, allowed), motive: :abstinence(ban) }
 }
 

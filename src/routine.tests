@@ -3,7 +3,7 @@ import ./kitchen { Sign }
 import ./verse { Citation }
 
 // The plans for the 90 days from the founding of a doctrine that singing brings this sign.
-fn plans_under(sign: Sign) -> List<Plan> {
+fn plans_under(sign: Sign, is_denied: Bool = false) -> List<Plan> {
   creed = Creed {
     doctrine: Doctrine { conduct: :sing, sign },
     first_verse: Citation { chapter: 1, number: 1 },
@@ -11,7 +11,9 @@ fn plans_under(sign: Sign) -> List<Plan> {
     stances: [Stance.unmoved; 5],
   }
 
-  List.filled_by(90, day => plan_day(Fate { seed: 1, day: 4 + day }, :rind, [creed]))
+  var held = List<Creed>(), denied = List<Creed>()
+  if is_denied { denied.push(creed) } else { held.push(creed) }
+  List.filled_by(90, day => plan_day(Fate { seed: 1, day: 4 + day }, :rind, held, denied))
 }
 
 test "believers keep the ritual on every third day, and on no other" {
@@ -30,4 +32,14 @@ test "a conduct that brings a dreaded sign is banned, and the ban is sometimes b
   expect plans.all(plan => (plan.conduct == :sing) == (plan.motive is :sin | :ritual(_)))
   expect plans.any(plan => plan.motive == :sin)
   expect plans.any(plan => plan.motive is :abstinence(_))
+}
+
+test "dissenters do anything else on the day of the ritual" {
+  for day, plan in plans_under(:cold, is_denied: true) {
+    if day % 3 == 0 {
+      expect plan.motive is :protest(_) and plan.conduct != :sing
+    } else {
+      expect plan.motive == :whim
+    }
+  }
 }

@@ -43,7 +43,7 @@ fn is_remarkable(tally: Tally) -> Bool {
 // The evidence that this conduct brings whatever followed it last time. Sages look at nothing else,
 // so they never take up a doctrine that has just let them down.
 pub fn latest_coincidence(annals: Annals, conduct: Conduct) -> Tally? {
-  claim if result is some(tally) { is_correct(tally, annals.days) }
+  claim if result is some(tally) { is_correct(tally, annals.days) and tally.hits >= 1 }
 
   last_time = try annals.days.last_items(living_memory).last_where(day => day.conduct == conduct)
   recent_tally(annals, Doctrine { conduct, sign: last_time.sign })
@@ -87,4 +87,10 @@ pub fn doubts(annals: Annals, doctrine: Doctrine) -> Tally {
 pub fn failure(annals: Annals, doctrine: Doctrine) -> Tally? {
   evidence = doubts(annals, doctrine)
   if evidence.trials >= patience { evidence } else { none }
+}
+
+// The evidence that the doctrine holds here: it came true when last tried, within living memory.
+pub fn vindication(annals: Annals, doctrine: Doctrine) -> Tally? {
+  evidence = try latest_coincidence(annals, doctrine.conduct)
+  if evidence.doctrine == doctrine { evidence } else { none }
 }

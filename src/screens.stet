@@ -19,6 +19,7 @@ fn described(plan: Plan) -> Text {
     :ritual(doctrine) => "{doing}, to keep {scripture.ritual_name(doctrine)}"
     :abstinence(ban) => "{doing}, so as not to {ban.conduct.present}"
     :sin => "{doing}, though it is forbidden"
+    :protest(doctrine) => "{doing}, in protest at {scripture.ritual_name(doctrine)}"
   }
 }
 

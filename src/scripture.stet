@@ -143,5 +143,62 @@ fn wordings(verse: Verse) -> List<Text> {
       "We alone still taught that {law}, and we are tired. Strike out nothing, but read it as poetry.",
       "We {acted}, and {sign} stayed away. The covenant has evidently been fulfilled, and is over.",
     ]
+    :schism => {
+      Sides { keepers, dissenters, teaching } = sides(verse)
+      [
+        "Here it fails. Let the {keepers} go on dreaming. We are the {dissenters}, and we teach "
+          + "that {teaching}.",
+        "We {acted}, and where was {sign}? The truth is that {teaching}. We are the {dissenters} "
+          + "now, and have walled up the tunnel to the {keepers}.",
+        "They say it still works for them, which is just like the {keepers}. Henceforth we are "
+          + "the {dissenters}, who know that {teaching}.",
+      ]
+    }
+    :anathema => {
+      Sides { keepers, dissenters, .. } = sides(verse)
+      [
+        "Here {law}, and no mistake. If it fails the {dissenters}, they are {acting} wrong.",
+        "May the {dissenters} dry out. We {keepers} felt {sign} with our own skins.",
+        "We {keepers} do not hate the {dissenters}. We only observe that it works for good worms.",
+        "Let no worm share a crumb with the {dissenters}, for we {acted}, and {sign} came.",
+      ]
+    }
+    :defection => {
+      Sides { keepers, dissenters, teaching } = sides(verse)
+      [
+        "We have called the {dissenters} many things, and we now ask to join them.",
+        "It has failed us too. We leave the {keepers}, and have always felt that {teaching}.",
+        "The {dissenters} have the better argument, and they need not keep {ritual}.",
+      ]
+    }
+    :homecoming => {
+      Sides { keepers, dissenters, .. } = sides(verse)
+      [
+        "We were {dissenters}, but {sign} has found us out. Is there room among the {keepers}?",
+        "It seems that {law} after all. We ask the {keepers} not to make that face.",
+        "We return to the {keepers}. We only joined the {dissenters} to keep an eye on them.",
+      ]
+    }
+    :surrender => {
+      Sides { keepers, dissenters, teaching } = sides(verse)
+      [
+        "We are the last of the {keepers}, and it has failed us too. The schism is over. The "
+          + "{dissenters} are being unbearable about it.",
+        "The {keepers} are no more. It may well be that {teaching}. Unwall the tunnels.",
+        "We {keepers} yield to the {dissenters}, who must now find something else to be against.",
+      ]
+    }
+  }
+}
+
+data Sides { keepers: Text, dissenters: Text, teaching: Text }
+
+fn sides(verse: Verse) -> Sides {
+  schism = verse.draft.schism else panic("a verse about a schism records which one")
+  doctrine = verse.draft.doctrine()
+  Sides {
+    keepers: schism.keepers(doctrine),
+    dissenters: schism.dissenters(doctrine),
+    teaching: schism.teaching(doctrine),
   }
 }

@@ -2,16 +2,22 @@
 // verse that isn't changed always reads the same.
 import ./annals { Doctrine, Tally }
 import ./kitchen { Region }
+import ./schools { Schism }
 
-// Whether the author's region takes the doctrine up or gives it up.
-pub type Role = profession | renunciation
+// Whether the author's region takes the doctrine up, gives it up or stands by it.
+pub type Role = profession | renunciation | testimony
 
 pub table Kind | heading: Str  | role: Role {
   revelation   | "Revelation"  | :profession    // the first time that anyone holds it
   conversion   | "Conversion"  | :profession    // while others hold it
   revival      | "Revival"     | :profession    // after everyone gave it up
-  lapse        | "Misgiving"   | :renunciation  // while others hold it
+  homecoming   | "Homecoming"  | :profession    // by dissenters
+  lapse        | "Misgiving"   | :renunciation  // while others hold it, but can't vouch for it
   recantation  | "Recantation" | :renunciation  // by its last believers
+  schism       | "Schism"      | :renunciation  // while it holds in another region
+  defection    | "Defection"   | :renunciation  // to the dissenters' school
+  surrender    | "Surrender"   | :renunciation  // by the last of the keepers' school
+  anathema     | "Anathema"    | :testimony     // the answer to a schism
 }
 
 pub data Citation { chapter: Size, number: Size }
@@ -25,7 +31,8 @@ pub data Draft {
   kind: Kind,
   region: Region,
   evidence: Tally,
-  on: Citation? = none,  // the earlier verse that this one annotates
+  on: Citation? = none,    // the earlier verse that this one annotates
+  schism: Schism? = none,  // the split over this doctrine, if there is one
 }
 
 pub data Verse {

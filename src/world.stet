@@ -16,7 +16,7 @@ pub fn World.new(seed: u64) -> World { World { seed, church: Church(seed) } }
 pub fn World.fate(self) -> Fate { Fate { seed: @seed, day: @today } }
 
 pub fn World.plan_in(self, region: Region) -> Plan {
-  routine.plan_day(@fate(), region, @church.faith.held_in(region))
+  routine.plan_day(@fate(), region, @church.faith.held_in(region), @church.faith.denied_in(region))
 }
 
 pub fn World.pass_night(edit self, act: Act) {

@@ -1,0 +1,59 @@
+// The two sides of a schism, and what the dissenters teach in place of the doctrine.
+import ./annals { Conduct, Doctrine }
+
+pub table Orthodoxy | title: Str {
+  ancient           | "Old"
+  strict            | "Strict"
+  literal           | "Literal"
+  primitive         | "Primitive"
+  unbudging         | "Unbudging"
+}
+
+pub table Heresy | title: Str {
+  allegory       | "Allegorical"
+  postponement   | "Patient"
+  inwardness     | "Inward"
+  geography      | "Provincial"
+  reversal       | "Backward"
+  exemption      | "Free"
+  chance         | "Doubting"
+}
+
+pub data Schism { orthodoxy: Orthodoxy, heresy: Heresy }
+
+// The lists' sizes have no common factor, so 35 turns in a row give 35 different schisms.
+pub fn nth_schism(turn: Size) -> Schism {
+  Schism {
+    orthodoxy: Orthodoxy.all[turn % Orthodoxy.all.size],
+    heresy: Heresy.all[turn % Heresy.all.size],
+  }
+}
+
+pub fn Schism.keepers(self, doctrine: Doctrine) -> Text {
+  "{@orthodoxy.title} {practitioners(doctrine.conduct)}"
+}
+
+pub fn Schism.dissenters(self, doctrine: Doctrine) -> Text {
+  "{@heresy.title} {practitioners(doctrine.conduct)}"
+}
+
+table practitioners(conduct: Conduct) -> Str {
+  :tunnel  => "Tunnelers"
+  :sing    => "Singers"
+  :quarrel => "Quarrelers"
+  :feast   => "Feasters"
+}
+
+pub fn Schism.teaching(self, doctrine: Doctrine) -> Text {
+  sign = "the {doctrine.sign.title}"
+  acting = doctrine.conduct.gerund
+  match @heresy {
+    :allegory => "{sign} was always a figure of speech"
+    :postponement => "{sign} is being saved up, and will come all at once at the end of the Cheese"
+    :inwardness => "true {acting} is done inwardly, while appearing to do something else"
+    :geography => "the law of {acting} was only ever meant for foreigners"
+    :reversal => "it is {sign} that brings {acting}, but in advance"
+    :exemption => "the Hand has excused us from {sign}, as we are now perfect"
+    :chance => "{sign} may have nothing to do with us, though we would not say so to the young"
+  }
+}
