@@ -9,9 +9,6 @@ import ./sages
 import ./schools { nth_schism }
 import ./verse { Draft, Kind, Verse }
 
-// More would leave a region no day free of ritual, and the player no way to follow them.
-const max_doctrines_held = 2
-
 pub type Church {
   pub readonly chronicle: Chronicle = Chronicle(),
   pub readonly faith: Faith = Faith(),
@@ -63,8 +60,7 @@ fn Church.condemn(edit self, fate: Fate, region: Region, heresy: Verse) {
 }
 
 fn Church.seek_doctrine(edit self, fate: Fate, region: Region) {
-  held = @faith.held_in(region).map(creed => creed.doctrine)
-  if held.size >= max_doctrines_held { return }
+  held = @faith.doctrines_in(region)
   preached = @faith.living_doctrines()
   evidence = sages.strongest(@chronicle.annals_of(region), held, preached) else return
 

@@ -7,6 +7,7 @@ pub type Command =
   | act(Act)
   | ignore(Nights)
   | look
+  | listen
   | annals(Region)
   | contents
   | read_chapter(Int)
@@ -41,9 +42,10 @@ pub fn parse(line: Str) -> Command? {
     ["slice", part] => :act(:slice(parse_region(part)))
     ["sniff"] => :act(:sniff(:rind))
     ["sniff", part] => :act(:sniff(parse_region(part)))
-    ["ignore" | "wait"] => :ignore(1)
+    ["ignore" | "wait"] => :act(:ignore)
     ["ignore" | "wait", count] => :ignore(parse_nights(count) else fail Mistake.bad_nights)
     ["look"] => :look
+    ["listen"] => :listen
     ["annals"] => fail Mistake.bad_region
     ["annals", part] => :annals(parse_region(part))
     ["book"] | ["read"] | ["read", "book"] => :contents

@@ -48,6 +48,10 @@ pub fn Faith.held_in(self, region: Region) -> List<Creed> {
   @creeds.filter(creed => creed.stance(region) is :believes(_))
 }
 
+pub fn Faith.doctrines_in(self, region: Region) -> List<Doctrine> {
+  @held_in(region).map(creed => creed.doctrine)
+}
+
 pub fn Faith.denied_in(self, region: Region) -> List<Creed> {
   @creeds.filter(creed => creed.stance(region) == :dissents)
 }

@@ -1,6 +1,6 @@
 // A game as a function from typed lines to printed lines. It uses no ports.
 import ./command { Command }
-import ./kitchen { Act }
+import ./kitchen { Act, Region }
 import ./narration
 import ./page { Page }
 import ./reading
@@ -34,7 +34,7 @@ pub fn Game.answer(edit self, line: Str) -> Page {
 fn Game.obey(edit self, edit page: Page, order: Command) {
   match order {
     :act(act) => {
-      narration.tell_act(edit page, @world.cheese, act)
+      narration.tell_act(edit page, @world, act)
       @pass_nights(edit page, act, 1)
     }
     :ignore(nights) => {
@@ -42,6 +42,7 @@ fn Game.obey(edit self, edit page: Page, order: Command) {
       @pass_nights(edit page, :ignore, nights)
     }
     :look => screens.show_morning(edit page, @world)
+    :listen => screens.show_day(edit page, @world, Region.all)
     :annals(region) => screens.show_annals(edit page, @world, region)
     :contents => reading.show_contents(edit page, @world.church)
     :read_chapter(number) => reading.show_chapter(edit page, @world.church, number)

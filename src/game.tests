@@ -1,5 +1,4 @@
-import ./annals { Conduct }
-import ./kitchen { Region }
+import ./annals { Conduct, Doctrine }
 
 // The answer, with its line breaks and indentation taken out.
 fn Game.say(edit self, line: Str) -> Text { @answer(line).lines.join(" ").words().list().join(" ") }
@@ -17,12 +16,13 @@ fn Game.train(edit self, region: Region, conduct: Conduct, line: Str, awaited: S
 test "a player can teach a doctrine, and then read it" {
   var game = Game(u64(each(0..5)))
   expect game.say("book").contains("still blank")
-  _ = game.train(:rind, :sing, "sniff rind", "times we sang")
+  _ = game.train(:rind, :sing, "sniff rind", "Revelation")
 
   expect game.say("look").contains("Rind singing, to keep the Fragrant Hymn")
   expect game.say("book").contains("Singing brings the Breath")
   expect game.say("book").contains("Believed in the Rind.")
   expect game.say("read all").contains("SINGING BRINGS THE BREATH")
+  expect game.say("sniff rind").contains("A prayer is answered in the Rind.")
 }
 
 test "a chapter that isn't there is refused" {
@@ -39,6 +39,7 @@ test "an annotated verse points to its commentary" {
 
 table Idle | line: Str {
   look     | "look"
+  listen   | "listen"
   contents | "book"
   read_all | "read all"
   annals   | "annals rind"
@@ -67,8 +68,18 @@ test "looking, reading and mistyping change nothing" (seed: u64, turns: List<(Id
 }
 
 test "a player can start a schism by favoring one region" {
-  var game = Game(1)
-  _ = game.train(:crown, :feast, "slice heart", "Conversion")
-  _ = game.train(:crown, :feast, "slice crown", "Schism")
+  var game = Game(u64(each(0..5)))
+  doctrine = Doctrine { conduct: :feast, sign: :blade }
+  while (game.world.church.faith.creed(doctrine)?.believers() else []).size < 2 {
+    _ = game.train(:crown, :feast, "slice heart", "times we feasted")
+  }
+
+  _ = game.train(:crown, :feast, "slice crown", "Feasters")
   expect game.say("book").contains("Feasters, in the Crown. Denied by the ")
+}
+
+test "two prayers are overheard each morning, and all five by listening" {
+  var game = Game(1)
+  expect game.say("look").count("\"") == 2 * 2
+  expect game.say("listen").count("\"") == 2 * 5
 }

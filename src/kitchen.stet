@@ -20,6 +20,8 @@ pub table Sign | title: Str    | is_welcome: Bool {
   breath       | "Breath"      | true
 }
 
+pub fn Sign.named(self) -> Text { "the {@title}" }
+
 pub type Act = ignore | chill | warm | turn | wash | knock | slice(Region) | sniff(Region)
 
 pub table sign_of(act: Act) -> Sign {

@@ -1,6 +1,7 @@
 // What the narrator tells the player. Unlike the worms, the narrator sees the whole kitchen.
 import ./kitchen { Act, Cheese, Region }
 import ./page { Page, listed }
+import ./world { World }
 
 pub const introduction = """
   There is a wedge of cheese in your kitchen, and there are worms in it. They
@@ -23,6 +24,7 @@ pub const help = """
     ignore [N]     nowhere, for one night or for N
   These take no time:
     look           what the worms are doing today
+    listen         all of today's prayers, and not just the loudest
     book           the chapters of their scripture, and who believes each
     read N         chapter N with all its commentary, or "read all"
     annals PART    all that one part has done and felt
@@ -33,8 +35,9 @@ pub fn regions_listed(regions: [Region]) -> Text {
   "the {listed(regions.map(region => "{region.title}"))}"
 }
 
-// `cheese` is the cheese as it was before the act.
-pub fn tell_act(edit page: Page, cheese: Cheese, act: Act) {
+// `world` is the world as it was before the act.
+pub fn tell_act(edit page: Page, world: World, act: Act) {
+  cheese = world.cheese
   reached = Region.all.filter(region => cheese.is_reached(region, act))
   where_felt = if reached.is_empty() {
     "Nobody feels a thing."
@@ -43,6 +46,10 @@ pub fn tell_act(edit page: Page, cheese: Cheese, act: Act) {
   }
 
   page.paragraph("{deed(cheese, act)} {where_felt}")
+  granted = world.granted_by(act)
+  if not granted.is_empty() {
+    page.paragraph("A prayer is answered in {regions_listed(granted)}.")
+  }
 }
 
 pub fn tell_neglect(edit page: Page, nights: Int) {

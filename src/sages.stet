@@ -4,12 +4,15 @@ import ./annals { Annals, Conduct, Doctrine, Tally, is_correct }
 // Sages count only this many days back, so that a long game doesn't set in its ways.
 const living_memory = 14
 
+// With more, a region could ban every conduct that a day leaves open to it.
+const max_doctrines_held = 2
+
 // A doctrine fails in a region when it has let the region down this many times running.
 const patience = 3
 
 // A doctrine that pilgrims bring needs less evidence than one that nobody holds yet.
 pub table Standard | min_hits: Int | min_percent: Int {
-  hunch            | 1             | 0
+  hunch            | 1             | 50
   hearsay          | 2             | 50
   revelation       | 2             | 66
 }
@@ -65,11 +68,21 @@ pub fn strongest(annals: Annals, held: [Doctrine], preached: [Doctrine]) -> Tall
     .max_by(strength)
 }
 
-// A region gives each conduct one effect, and each sign one cause.
 fn is_convincing(tally: Tally, held: [Doctrine], preached: [Doctrine]) -> Bool {
-  Doctrine { conduct, sign } = tally.doctrine
-  held.all(other => other.conduct != conduct and other.sign != sign)
+  has_room(held, tally.doctrine)
     and meets(tally, if preached.has(tally.doctrine) { :hearsay } else { :revelation })
+}
+
+// A region gives each conduct one effect, and each sign one cause.
+fn has_room(held: [Doctrine], doctrine: Doctrine) -> Bool {
+  held.size < max_doctrines_held
+    and held.all(other => other.conduct != doctrine.conduct and other.sign != doctrine.sign)
+}
+
+// A coincidence that would be worth watching for, on a day with this conduct.
+pub fn hunch(annals: Annals, held: [Doctrine], conduct: Conduct) -> Tally? {
+  tally = try latest_coincidence(annals, conduct)
+  if has_room(held, tally.doctrine) and meets(tally, :hunch) { tally } else { none }
 }
 
 // The trials since the doctrine last came true, all of which were disappointments.

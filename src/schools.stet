@@ -45,7 +45,7 @@ table practitioners(conduct: Conduct) -> Str {
 }
 
 pub fn Schism.teaching(self, doctrine: Doctrine) -> Text {
-  sign = "the {doctrine.sign.title}"
+  sign = doctrine.sign.named()
   acting = doctrine.conduct.gerund
   match @heresy {
     :allegory => "{sign} was always a figure of speech"

@@ -1,14 +1,27 @@
 // The views of a world that the player can ask for.
 import ./kitchen { Region }
 import ./page { Page }
+import ./prayer
 import ./routine { Plan }
 import ./scripture
 import ./world { World }
 
+const prayers_overheard = 2
+
 pub fn show_morning(edit page: Page, world: World) {
+  var by_loudness = copy Region.all[..], dice = world.fate().shared_dice(:prayer)
+  dice.shuffle(edit by_loudness)
+  by_loudness.sort_by(region => -prayer.loudness(world.prayer_in(region)))
+  show_day(edit page, world, by_loudness.first_items(prayers_overheard))
+}
+
+pub fn show_day(edit page: Page, world: World, overheard: [Region]) {
   page.line("Day {world.today + 1}")
   for region in Region.all {
     page.line("  {region.title.pad_end(5)}  {described(world.plan_in(region))}")
+    if overheard.has(region) {
+      page.paragraph(world.prayer_in(region).spoken(world.today + Int(region)), "         ")
+    }
   }
 }
 

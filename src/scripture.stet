@@ -95,7 +95,7 @@ fn wordings(verse: Verse) -> List<Text> {
   act = doctrine.conduct.present
   acted = doctrine.conduct.past
   acting = doctrine.conduct.gerund
-  sign = "the {doctrine.sign.title}"
+  sign = doctrine.sign.named()
   ritual = ritual_name(doctrine)
   match verse.draft.kind {
     :revelation => if doctrine.sign.is_welcome {

@@ -3,6 +3,7 @@ import ./annals { Day }
 import ./church { Church }
 import ./fate { Fate }
 import ./kitchen { Act, Cheese, Region }
+import ./prayer { Prayer }
 import ./routine { Plan }
 
 pub type World {
@@ -17,6 +18,16 @@ pub fn World.fate(self) -> Fate { Fate { seed: @seed, day: @today } }
 
 pub fn World.plan_in(self, region: Region) -> Plan {
   routine.plan_day(@fate(), region, @church.faith.held_in(region), @church.faith.denied_in(region))
+}
+
+pub fn World.prayer_in(self, region: Region) -> Prayer {
+  held = @church.faith.doctrines_in(region)
+  prayer.compose(@church.chronicle.annals_of(region), held, @plan_in(region))
+}
+
+// The regions whose prayers this act would answer.
+pub fn World.granted_by(self, act: Act) -> List<Region> {
+  Region.all.filter(region => @prayer_in(region).is_granted_by(@cheese.felt_in(region, act)))
 }
 
 pub fn World.pass_night(edit self, act: Act) {

@@ -1,0 +1,146 @@
+// What a region says to the Hand each morning. It's given only that region's annals and beliefs.
+import ./annals { Annals, Doctrine, Tally, is_correct }
+import ./kitchen { Sign }
+import ./page { capitalized }
+import ./routine { Plan }
+import ./sages
+import ./scripture { cited, ritual_name }
+
+pub type Prayer =
+  | petition(Doctrine)    // today's conduct should earn a welcome sign
+  | reminder(Doctrine)    // the same, after a disappointment
+  | plea(Doctrine)        // today's ritual should bring a dreaded sign
+  | confession(Doctrine)  // and so should today's sin
+  | hunch(Tally)
+  | protest(Doctrine)
+  | thanks(Sign)
+  | lament(Sign)
+  | longing   // nothing came last night
+  | unbelief  // nothing has ever come
+
+pub fn compose(annals: Annals, held: [Doctrine], plan: Plan) -> Prayer {
+  claim if result is :hunch(tally) { is_correct(tally, annals.days) and tally.hits >= 1 }
+
+  if held.first_where(doctrine => doctrine.conduct == plan.conduct) is some(doctrine) {
+    return expectation(annals, doctrine, plan)
+  }
+
+  if sages.hunch(annals, held, plan.conduct) is some(tally) { return :hunch(tally) }
+  if plan.motive is :protest(doctrine) { return :protest(doctrine) }
+  if Sign.all.all(sign => sign == :stillness or not annals.has_felt(sign)) { return :unbelief }
+  match annals.days[annals.days.size - 1].sign {
+    :stillness => :longing
+    sign => if sign.is_welcome { :thanks(sign) } else { :lament(sign) }
+  }
+}
+
+fn expectation(annals: Annals, doctrine: Doctrine, plan: Plan) -> Prayer {
+  if not doctrine.sign.is_welcome {
+    return if plan.motive == :sin { :confession(doctrine) } else { :plea(doctrine) }
+  }
+
+  if sages.doubts(annals, doctrine).trials > 0 { :reminder(doctrine) } else { :petition(doctrine) }
+}
+
+// The morning's summary quotes the loudest prayers, which are those that tonight's act will test.
+pub table loudness(prayer: Prayer) -> Int {
+  :petition(_) or :reminder(_) or :plea(_) or :confession(_) => 3
+  :hunch(_)                               => 2
+  :protest(_) or :thanks(_) or :lament(_) => 1
+  :longing or :unbelief                   => 0
+}
+
+pub fn Prayer.is_granted_by(self, felt: Sign) -> Bool {
+  match self {
+    :petition(doctrine) | :reminder(doctrine) => felt == doctrine.sign
+    :plea(doctrine) | :confession(doctrine) => felt != doctrine.sign
+    :hunch(tally) => felt == tally.doctrine.sign
+    :protest(_) | :thanks(_) | :lament(_) | :longing | :unbelief => false
+  }
+}
+
+// Each prayer has at least five wordings, so five phrasings in a row never sound the same.
+pub fn Prayer.spoken(self, phrasing: Size) -> Text {
+  choices = wordings(self)
+  words = "\"{choices[phrasing % choices.size]}\""
+  if self is :hunch(tally) { "{words} ({cited(tally)})" } else { words }
+}
+
+fn wordings(prayer: Prayer) -> List<Text> {
+  match prayer {
+    :petition(Doctrine { conduct, sign }) => [
+      "O Hand, behold how we {conduct.present}. Send us {sign.named()}.",
+      "We are {conduct.gerund}, Hand. {capitalized(sign.named())}, please.",
+      "Give us this night our {sign.title}, as agreed.",
+      "Thou who lovest {conduct.gerund}, remember {sign.named()}.",
+      "We have done our part. We shall be in all night for {sign.named()}.",
+    ]
+    :reminder(Doctrine { conduct, sign }) => [
+      "O Hand, perhaps thou wast busy. We ask again for {sign.named()}.",
+      "We do not like to mention it, but we are owed {sign.named()}.",
+      "We are {conduct.gerund} as hard as we can. Where is {sign.named()}?",
+      "Send {sign.named()} tonight. The young are asking questions.",
+      "Further to our last prayer: {sign.named()}.",
+    ]
+    :plea(Doctrine { conduct, sign }) => [
+      "We {conduct.present} only because it is the day. Spare us {sign.named()}.",
+      "Let {sign.named()} pass from us, or fall on the neighbors.",
+      "We know what we have coming. If it must be {sign.named()}, be quick.",
+      "Look away until we have finished, and forget {sign.named()}.",
+      "This {conduct.gerund} is purely ceremonial. No {sign.title} is needed.",
+    ]
+    :confession(Doctrine { conduct, sign }) => [
+      "Forgive us, for we have been {conduct.gerund}. Not {sign.named()}!",
+      "It was hardly {conduct.gerund} at all. Hold back {sign.named()}.",
+      "We are weak, having no bones. Do not send {sign.named()}.",
+      "The young ones started it. Must we all have {sign.named()}?",
+      "We repent of this {conduct.gerund}, and will stop shortly.",
+    ]
+    :hunch(Tally { doctrine: Doctrine { conduct, sign }, .. }) => [
+      "Was it our {conduct.gerund}? If so, send {sign.named()} again.",
+      "Last time we {conduct.past}, {sign.named()} came. Was that on purpose?",
+      "We have a theory about {sign.named()}. Give us a sign. That one.",
+      "Is {sign.named()} thy word for {conduct.gerund}? Say it once more.",
+      "If {sign.named()} comes tonight, we shall draw conclusions.",
+    ]
+    :protest(doctrine) => [
+      "We thank thee that we are not as those who keep {ritual_name(doctrine)}.",
+      "Forgive those who keep {ritual_name(doctrine)}, but not straight away.",
+      "Observe, O Hand, how sincerely we are not {doctrine.conduct.gerund}.",
+      "Thou and we know what {ritual_name(doctrine)} is worth.",
+      "Pay no attention to the {doctrine.conduct.gerund} next door.",
+    ]
+    :thanks(sign) => [
+      "We thank thee for {sign.named()}, which we surely deserved.",
+      "Blessed be {sign.named()}. Tell us what we did, and we will do it more.",
+      "That was {sign.named()}. Was it meant for anyone in particular?",
+      "For {sign.named()} we would clap, O Hand, if we could.",
+      "We felt {sign.named()} from end to end, and both ends thank thee.",
+    ]
+    :lament(sign) => [
+      "Why {sign.named()}, O Hand? Was it something we ate?",
+      "We have received {sign.named()}, and are sorry for whatever it was.",
+      "Out of the depths we cry. We did not care for {sign.named()}.",
+      "We would fall on our knees after {sign.named()}, had we any.",
+      "If {sign.named()} was meant for someone else, it came here by mistake.",
+    ]
+    :longing => [
+      "Art thou still there? We are.",
+      "We felt nothing last night. Was it something we said?",
+      "Give us this day our daily wall, and lead us not into the air.",
+      "Bless the long and the short of us.",
+      "We do not ask for much. We would like to be asked what we want.",
+      "As it is in the Cheese, so be it wherever thou art.",
+      "Keep us moist, and make our neighbors less so.",
+    ]
+    :unbelief => [
+      "To whom it may concern, if anyone.",
+      "There is cheese in every direction. We see no need for an outside.",
+      "If there is anything beyond the Cheese, let it speak up.",
+      "Nothing has ever happened, and we are grateful, we think.",
+      "We are not praying. We are just talking to the ceiling.",
+      "The Cheese made itself, and we are its purpose. Amen.",
+      "Is this all there is? It is very good, but is it all?",
+    ]
+  }
+}

@@ -1,0 +1,46 @@
+import ./annals { Conduct, Day }
+import ./routine { Motive }
+
+const song_brings_glow = Doctrine { conduct: :sing, sign: :glow }
+const song_brings_cold = Doctrine { conduct: :sing, sign: :cold }
+
+// The prayer of a region that's singing today.
+fn prayed(days: [(Conduct, Sign)], held: [Doctrine] = [], motive: Motive = :whim) -> Prayer {
+  var annals = Annals()
+  for (conduct, sign) in days { annals.record(Day { conduct, sign }) }
+  compose(annals, held, Plan { conduct: :sing, motive })
+}
+
+test "worms who have felt nothing have nobody to pray to" {
+  expect prayed([]) == :unbelief
+  expect prayed([(:sing, :stillness)]) == :unbelief
+}
+
+test "without a doctrine, they answer last night" {
+  expect prayed([(:feast, :glow)]) == :thanks(:glow)
+  expect prayed([(:feast, :cold)]) == :lament(:cold)
+  expect prayed([(:feast, :cold), (:feast, :stillness)]) == :longing
+}
+
+test "one coincidence is a hunch, unless they couldn't adopt it" {
+  days: List<(Conduct, Sign)> = [(:sing, :cold), (:feast, :glow)]
+  expect prayed(days) is :hunch(tally) and tally.doctrine == song_brings_cold and tally.hits == 1
+  expect prayed(days, [Doctrine { conduct: :tunnel, sign: :cold }]) == :thanks(:glow)
+}
+
+test "believers ask for a welcome sign, and ask again when it doesn't come" {
+  expect prayed([(:sing, :glow)], [song_brings_glow]) == :petition(song_brings_glow)
+  expect prayed([(:sing, :glow), (:sing, :cold)], [song_brings_glow]) == :reminder(song_brings_glow)
+}
+
+test "believers ask to be spared a dreaded sign" {
+  expect prayed([(:sing, :cold)], [song_brings_cold], :sin) == :confession(song_brings_cold)
+  expect prayed([(:sing, :cold)], [song_brings_cold], :ritual(song_brings_cold))
+    == :plea(song_brings_cold)
+}
+
+test "a petition is granted by its sign, and a plea by any other" {
+  felt = each(Sign.all)
+  expect Prayer.petition(song_brings_glow).is_granted_by(felt) == (felt == :glow)
+  expect Prayer.plea(song_brings_cold).is_granted_by(felt) == (felt != :cold)
+}
