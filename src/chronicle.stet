@@ -32,6 +32,7 @@ pub spec fn is_grounded(draft: Draft) -> Bool {
     :profession => draft.evidence.hits >= 2
     :renunciation => draft.evidence.hits == 0 and draft.evidence.trials >= 3
     :testimony => draft.evidence.hits >= 1
+    :discussion => true
   }
 }
 

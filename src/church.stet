@@ -1,6 +1,7 @@
 // Each night the sages go over their annals, and decide what to write.
 import ./annals { Day, is_correct }
 import ./chronicle { Chronicle, is_grounded }
+import ./commentary
 import ./faith { Creed, Faith }
 import ./fate { Fate }
 import ./kitchen { Region }
@@ -22,6 +23,7 @@ pub fn Church.record(edit self, region: Region, day: Day) { @chronicle.record(re
 
 // Call this once every region's night has been recorded.
 pub fn Church.deliberate(edit self, fate: Fate) {
+  written_before = @chronicle.verses.size
   var speakers = copy Region.all[..], dice = fate.shared_dice(:precedence)
   dice.shuffle(edit speakers)
   for region in speakers {
@@ -29,6 +31,21 @@ pub fn Church.deliberate(edit self, fate: Fate) {
   }
 
   for region in speakers { @seek_doctrine(fate, region) }
+  if @chronicle.verses.size == written_before { @add_remark(fate, speakers) }
+}
+
+fn Church.add_remark(edit self, fate: Fate, speakers: [Region]) {
+  remarks = speakers.filter_map(region => @remark_in(region))
+  draft = remarks.max_by(draft => commentary.urgency(draft.kind)) else return
+
+  // Routine remarks would be dull every night.
+  if commentary.urgency(draft.kind) == 0 and fate.shared_dice(:remark).below(2) == 0 { return }
+  _ = @publish(fate, draft)
+}
+
+fn Church.remark_in(self, region: Region) -> Draft? {
+  annals = @chronicle.annals_of(region)
+  commentary.remark(region, annals, @faith.held_in(region), try annals.days.last())
 }
 
 fn Church.review_doctrine(edit self, fate: Fate, region: Region, creed: Creed) {

@@ -124,3 +124,29 @@ test "a schism ends when its last dissenters come home" {
   expect kinds(church.live(:sing, :cold, [:crown, :rind])) == [:homecoming]
   expect church.faith.creeds[0].schism is none and church.believers() == [:crown, :rind]
 }
+
+test "a disappointment is explained away, in a note on the profession" {
+  var church = believing([:crown])
+  [excuse] = church.live(:sing, :stillness, []) else panic("expected one verse")
+  expect excuse.draft.kind == :excuse and excuse.draft.on == church.faith.creeds[0].first_verse
+  expect excuse.draft.evidence.trials == 1 and church.believers() == [:crown]
+}
+
+test "a sign that comes as foretold, or unforetold, is remarked on now and then" {
+  var church = believing([:crown]), fulfilled = List<Kind>(), unforetold = List<Kind>()
+  for _ in 0..6 {
+    fulfilled += kinds(church.live(:sing, :cold, [:crown]))
+    unforetold += kinds(church.live(:tunnel, :cold, [:crown]))
+    _ = church.live(:feast, :glow, [:crown])
+  }
+
+  expect Set.of(fulfilled) == Set.of([Kind.fulfillment]) and fulfilled.size < 6
+  expect Set.of(unforetold) == Set.of([Kind.difficulty])
+}
+
+test "a remark leaves a schism as it was" {
+  var church = believing([:crown, :rind])
+  _ = church.sing_thrice([:crown])
+  before = church.faith
+  expect kinds(church.live(:sing, :stillness, [])) == [:excuse] and church.faith == before
+}

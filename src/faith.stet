@@ -85,7 +85,7 @@ fn Creed.heed(edit self, verse: Verse) {
     :lapse => @stances[author] = :unmoved
     :schism | :defection => @stances[author] = :dissents
     :recantation | :surrender => @stances = [Stance.unmoved; 5]  // There's nothing left to deny.
-    :anathema => {}
+    :anathema | :fulfillment | :excuse | :difficulty => return
   }
 
   @schism = if @stances.has(:dissents) { verse.draft.schism } else { none }

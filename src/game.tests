@@ -67,14 +67,28 @@ test "looking, reading and mistyping change nothing" (seed: u64, turns: List<(Id
   expect curious == brisk
 }
 
-test "a player can start a schism by favoring one region" {
-  var game = Game(u64(each(0..5)))
-  doctrine = Doctrine { conduct: :feast, sign: :blade }
-  while (game.world.church.faith.creed(doctrine)?.believers() else []).size < 2 {
-    _ = game.train(:crown, :feast, "slice heart", "times we feasted")
+// Cuts through the Crown and the Foot whenever they both feast, until they agree on why.
+fn Game.teach_both_faces(edit self) -> Doctrine {
+  for _ in 0..200 {
+    faith = @world.church.faith
+    shared = faith.doctrines_in(:crown).filter(doctrine => faith.doctrines_in(:foot).has(doctrine))
+    if shared.first_where(doctrine => doctrine.sign == :blade) is some(doctrine) { return doctrine }
+    is_agreed = [Region.crown, :foot].all(face => @world.plan_in(face).conduct == :feast)
+    _ = @say(if is_agreed { "slice heart" } else { "ignore" })
   }
 
-  _ = game.train(:crown, :feast, "slice crown", "Feasters")
+  panic("the two faces never agreed")
+}
+
+test "a player can start a schism by favoring one region" {
+  var game = Game(u64(each(0..5)))
+  doctrine = game.teach_both_faces()
+
+  // The Heart may share the doctrine too, and be the first to break away.
+  while game.world.church.faith.doctrines_in(:foot).has(doctrine) {
+    _ = game.train(:crown, doctrine.conduct, "slice crown", "Day")
+  }
+
   expect game.say("book").contains("Feasters, in the Crown. Denied by the ")
 }
 

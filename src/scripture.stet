@@ -129,6 +129,40 @@ fn wordings(verse: Verse) -> List<Text> {
       "After all, {law}. The recantation is to be understood as a test.",
       "What was given up was only sleeping, for {law}. We never really doubted it.",
     ]
+    :fulfillment => [
+      "We {acted}, and {sign} came. Let the doubters explain that, if we can find any.",
+      "Again it is shown that {law}. It would be vulgar to say that we told you so.",
+      "A worm asked me, could it be chance? I showed him the count, and he went away and wept.",
+      "As it was written, so it fell out. Note that the {acting} was especially fine.",
+      "Behold {sign}, on time. Some think the Hand is free to refuse, but they are mystics.",
+      "Does the Hand send {sign} because we {act}, or do we {act} because it will? Yes.",
+      "How small we are, and yet how entirely responsible for {sign}.",
+    ]
+    :excuse => if doctrine.sign.is_welcome {
+      [
+        "We {acted}, and {sign} did not come. Someone at the back was only pretending.",
+        "The text says that {law}. It does not say when.",
+        "No {doctrine.sign.title} came. The Hand withholds it so that we may have the joy of "
+          + "{acting} for nothing.",
+        "I hold that {sign} did come, but so finely that none of us felt it.",
+        "What we did was not {acting} in the sense that the verse intends. {flaw(doctrine.conduct)}",
+      ]
+    } else {
+      [
+        "We {acted}, and were spared {sign}. This is mercy, and so proves the rule.",
+        "No {doctrine.sign.title} came. The Hand is letting us think about what we have done.",
+        "The text says that {law}. That it did not is a sign that we are in far worse trouble.",
+        "Our prayer turned {sign} aside. So the doctrine is true, and we are also very good.",
+        "We escaped {sign} on a technicality. {flaw(doctrine.conduct)}",
+      ]
+    }
+    :difficulty => [
+      "We did not {act}, and yet {sign} came. Someone has been {acting} in secret.",
+      "It is objected that {sign} came without {acting}. I answer that we were thinking about it.",
+      "This {doctrine.sign.title} was left over from some earlier {acting}.",
+      "The text says that {law}. It does not say that nothing else does. Read more carefully.",
+      "This time {sign} came first. We now owe the Hand some {acting}.",
+    ]
     :lapse => [
       "We {act} and we {act}, and there is no {doctrine.sign.title}. We say nothing against those who still wait.",
       "We have not left the faith. We have merely stopped attending {ritual}.",
@@ -189,6 +223,13 @@ fn wordings(verse: Verse) -> List<Text> {
       ]
     }
   }
+}
+
+table flaw(conduct: Conduct) -> Str {
+  :tunnel  => "The tunnels bent to the left."
+  :sing    => "The basses were flat."
+  :quarrel => "One of us conceded a point."
+  :feast   => "Somebody left a bit."
 }
 
 data Sides { keepers: Text, dissenters: Text, teaching: Text }

@@ -4,8 +4,9 @@ import ./annals { Doctrine, Tally }
 import ./kitchen { Region }
 import ./schools { Schism }
 
-// Whether the author's region takes the doctrine up, gives it up or stands by it.
-pub type Role = profession | renunciation | testimony
+// Whether the author's region takes the doctrine up, gives it up, stands by it or just
+// discusses it.
+pub type Role = profession | renunciation | testimony | discussion
 
 pub table Kind | heading: Str  | role: Role {
   revelation   | "Revelation"  | :profession    // the first time that anyone holds it
@@ -18,6 +19,9 @@ pub table Kind | heading: Str  | role: Role {
   defection    | "Defection"   | :renunciation  // to the dissenters' school
   surrender    | "Surrender"   | :renunciation  // by the last of the keepers' school
   anathema     | "Anathema"    | :testimony     // the answer to a schism
+  fulfillment  | "Fulfillment" | :testimony     // the conduct brought the sign
+  excuse       | "Explanation" | :discussion    // the conduct didn't bring the sign
+  difficulty   | "Difficulty"  | :discussion    // the sign came without the conduct
 }
 
 pub data Citation { chapter: Size, number: Size }
