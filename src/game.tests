@@ -84,8 +84,10 @@ test "a player can start a schism by favoring one region" {
   var game = Game(u64(each(0..5)))
   doctrine = game.teach_both_faces()
 
-  // The Heart may share the doctrine too, and be the first to break away.
-  while game.world.church.faith.doctrines_in(:foot).has(doctrine) {
+  // The Heart may share the doctrine too, and break away before the Foot or after it.
+  while [Region.foot, :heart].any(
+    other => game.world.church.faith.doctrines_in(other).has(doctrine)
+  ) {
     _ = game.train(:crown, doctrine.conduct, "slice crown", "Day")
   }
 

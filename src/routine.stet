@@ -33,9 +33,15 @@ pub fn plan_day(fate: Fate, region: Region, held: [Creed], denied: [Creed]) -> P
   Plan { conduct: pick(edit dice, allowed), motive: :abstinence(ban) }
 }
 
-// Regions often follow a mood that runs through the whole cheese, which gives them coincidences in
-// common.
+// Whims are dealt in rounds that hold every conduct and one spare, so that a player who's waiting
+// for one never waits long. The regions share a deal but for one swap each, which gives them
+// coincidences in common.
 fn inclination(fate: Fate, region: Region) -> Conduct {
-  var shared = fate.shared_dice(:mood), own = fate.dice(region, :conduct)
-  if own.below(2) == 0 { pick(edit shared, Conduct.all) } else { pick(edit own, Conduct.all) }
+  round_size = Conduct.all.size + 1
+  round = Fate { ..fate, day: fate.day / round_size }
+  var shared = round.shared_dice(:mood), own = round.dice(region, :conduct)
+  var deal = Conduct.all[..] + [pick(edit shared, Conduct.all)]
+  shared.shuffle(edit deal)
+  deal.swap(own.below(round_size), own.below(round_size))
+  deal[fate.day % round_size]
 }

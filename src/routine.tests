@@ -43,3 +43,8 @@ test "dissenters do anything else on the day of the ritual" {
     }
   }
 }
+
+test "no whim stays away for nine days" (seed: u64, first_day: u16, region: Region) {
+  whims = List.filled_by(9, day => inclination(Fate { seed, day: Int(first_day) + day }, region))
+  expect Conduct.all.all(conduct => whims.has(conduct))
+}
