@@ -12,7 +12,11 @@ pub table Conduct | present: Str | past: Str   | gerund: Str {
 pub data Day { conduct: Conduct, sign: Sign }
 
 // Days are indexed from 0 here, and shown to the player from 1.
-pub type Annals { pub readonly days: List<Day> = [], signs_felt: List<Sign> = [] }
+pub type Annals {
+  pub readonly days: List<Day> = [],
+  pub readonly run_length: Size = 0,  // how many nights running have had the latest sign
+  signs_felt: List<Sign> = [],
+}
   claim every sign: Sign { @signs_felt.has(sign) == @days.any(day => day.sign == sign) }
 
 pub fn Annals.new() -> Annals { Annals {} }
@@ -20,6 +24,7 @@ pub fn Annals.new() -> Annals { Annals {} }
 pub fn Annals.record(edit self, day: Day) {
   claim @days == old @days + [day]
 
+  @run_length = if @days.last()?.sign == day.sign { @run_length + 1 } else { 1 }
   @days.push(day)
   @signs_felt.push_unique(day.sign)
 }

@@ -4,7 +4,7 @@ import ./annals { Annals, Day, Doctrine, is_correct }
 import ./kitchen { Region }
 import ./verse { Citation, Draft, Verse }
 
-pub data Chapter { subject: Doctrine, size: Size }
+pub data Chapter { subject: Doctrine?, size: Size }
 
 pub type Chronicle {
   pub readonly annals: [Annals; 5],
@@ -51,19 +51,19 @@ pub fn Chronicle.record(edit self, region: Region, day: Day) {
   @annals[Int(region)].record(day)
 }
 
-// Adds the draft to the end of its doctrine's chapter.
+// Adds the draft to the end of its subject's chapter.
 pub fn Chronicle.write(edit self, draft: Draft, sage: Str, phrasing: Size) -> Verse {
   proved require is_correct(draft.evidence, @annals_of(draft.region).days) and is_grounded(draft)
   require draft.evidence.to == @annals_of(draft.region).days.size
   require @annals_of(draft.region).has_felt(draft.doctrine().sign)
   claim @verses == old @verses + [result] and result.draft == draft
 
-  verse = Verse { citation: next_citation(edit @chapters, draft.doctrine()), sage, phrasing, draft }
+  verse = Verse { citation: next_citation(edit @chapters, draft.subject()), sage, phrasing, draft }
   @verses.push(verse)
   verse
 }
 
-fn next_citation(edit chapters: List<Chapter>, subject: Doctrine) -> Citation {
+fn next_citation(edit chapters: List<Chapter>, subject: Doctrine?) -> Citation {
   index = chapters.find_where(chapter => chapter.subject == subject) else chapters.size
   if index == chapters.size { chapters.push(Chapter { subject, size: 0 }) }
   chapters[index].size += 1

@@ -35,17 +35,15 @@ pub fn Church.deliberate(edit self, fate: Fate) {
 }
 
 fn Church.add_remark(edit self, fate: Fate, speakers: [Region]) {
-  remarks = speakers.filter_map(region => @remark_in(region))
+  remarks = speakers.filter_map(
+    region => commentary.remark(region, @chronicle.annals_of(region), @faith.held_in(region))
+  )
+
   draft = remarks.max_by(draft => commentary.urgency(draft.kind)) else return
 
   // Routine remarks would be dull every night.
   if commentary.urgency(draft.kind) == 0 and fate.shared_dice(:remark).below(2) == 0 { return }
   _ = @publish(fate, draft)
-}
-
-fn Church.remark_in(self, region: Region) -> Draft? {
-  annals = @chronicle.annals_of(region)
-  commentary.remark(region, annals, @faith.held_in(region), try annals.days.last())
 }
 
 fn Church.review_doctrine(edit self, fate: Fate, region: Region, creed: Creed) {

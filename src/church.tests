@@ -14,6 +14,7 @@ fn Church.live(edit self, conduct: Conduct, sign: Sign, reached: [Region]) -> Li
 }
 
 fn kinds(verses: [Verse]) -> List<Kind> { verses.map(verse => verse.draft.kind) }
+fn is_by_crown(verse: Verse) -> Bool { verse.draft.region == :crown }
 
 // A church in which these regions are one night short of finding that singing brings the Cold.
 fn on_the_brink(regions: [Region]) -> Church {
@@ -135,8 +136,8 @@ test "a disappointment is explained away, in a note on the profession" {
 test "a sign that comes as foretold, or unforetold, is remarked on now and then" {
   var church = believing([:crown]), fulfilled = List<Kind>(), unforetold = List<Kind>()
   for _ in 0..6 {
-    fulfilled += kinds(church.live(:sing, :cold, [:crown]))
-    unforetold += kinds(church.live(:tunnel, :cold, [:crown]))
+    fulfilled += kinds(church.live(:sing, :cold, [:crown]).filter(is_by_crown))
+    unforetold += kinds(church.live(:tunnel, :cold, [:crown]).filter(is_by_crown))
     _ = church.live(:feast, :glow, [:crown])
   }
 
@@ -149,4 +150,21 @@ test "a remark leaves a schism as it was" {
   _ = church.sing_thrice([:crown])
   before = church.faith
   expect kinds(church.live(:sing, :stillness, [])) == [:excuse] and church.faith == before
+}
+
+test "a sign's first coming is a wonder, in a chapter of its own" {
+  var church = Church(1)
+  [first] = church.live(:sing, :cold, [:crown]) else panic("expected one verse")
+  expect first.draft.kind == :wonder and first.draft.region == :crown
+  expect church.live(:feast, :cold, [:crown]).is_empty()
+
+  [second] = church.live(:tunnel, :cold, [:crown, :foot]) else panic("expected one verse")
+  expect second.draft.region == :foot and "{second.citation}" == "1:2"
+  expect church.faith.creeds.is_empty()
+}
+
+test "a long silence is chronicled" {
+  var church = Church(1)
+  for _ in 0..400 { _ = church.live(:sing, :stillness, []) }
+  expect church.chronicle.verses.map(verse => verse.draft.evidence.hits) == [7, 40, 365]
 }

@@ -1,22 +1,49 @@
 // What a sage might remark on after a night that changed nobody's mind.
-import ./annals { Annals, Day, is_correct }
+import ./annals { Annals, Day, Doctrine, is_correct }
 import ./chronicle { is_grounded }
 import ./faith { Creed }
 import ./kitchen { Region }
 import ./sages
 import ./verse { Draft, Kind }
 
+// A run of one sign is recorded when it reaches each of these lengths.
+const ages: List<Int> = [7, 40, 365]
+
 // Only one remark is written in a night, and it's the most urgent.
-pub fn urgency(kind: Kind) -> Int {
-  if kind == :excuse { 1 } else { 0 }
+pub table urgency(kind: Kind) -> Int {
+  :wonder => 3
+  :excuse => 2
+  :age    => 1
+  else    => 0
 }
 
-// `held` is what the region believes, and `last_night` is the latest day in its annals.
-pub fn remark(region: Region, annals: Annals, held: [Creed], last_night: Day) -> Draft? {
+// `held` is what the region believes.
+pub fn remark(region: Region, annals: Annals, held: [Creed]) -> Draft? {
   claim if result is some(draft) {
     draft.region == region and is_correct(draft.evidence, annals.days) and is_grounded(draft)
   }
 
+  last_night = try annals.days.last()
+  on_wonder(region, annals, last_night)
+    else on_doctrine(region, annals, held, last_night)
+    else on_age(region, annals, last_night)
+}
+
+fn on_wonder(region: Region, annals: Annals, last_night: Day) -> Draft? {
+  Day { conduct, sign } = last_night
+  if sign == :stillness { return none }
+  if annals.days.find_where(day => day.sign == sign) != annals.days.size - 1 { return none }
+  Draft { kind: :wonder, region, evidence: sages.recent_tally(annals, Doctrine { conduct, sign }) }
+}
+
+fn on_age(region: Region, annals: Annals, last_night: Day) -> Draft? {
+  Day { conduct, sign } = last_night
+  if not ages.has(annals.run_length) { return none }
+  evidence = annals.tally(Doctrine { conduct, sign }, annals.days.size - annals.run_length)
+  Draft { kind: :age, region, evidence }
+}
+
+fn on_doctrine(region: Region, annals: Annals, held: [Creed], last_night: Day) -> Draft? {
   tried = held.first_where(creed => creed.doctrine.conduct == last_night.conduct)
   creed = try (tried else held.first_where(creed => creed.doctrine.sign == last_night.sign))
   doctrine = creed.doctrine

@@ -61,7 +61,7 @@ pub fn Faith.living_doctrines(self) -> List<Doctrine> {
 }
 
 pub fn Faith.heed(edit self, verse: Verse) {
-  doctrine = verse.draft.doctrine()
+  doctrine = verse.draft.subject() else return
   if verse.draft.kind == :revelation {
     @creeds.push(Creed {
       doctrine,
@@ -85,7 +85,7 @@ fn Creed.heed(edit self, verse: Verse) {
     :lapse => @stances[author] = :unmoved
     :schism | :defection => @stances[author] = :dissents
     :recantation | :surrender => @stances = [Stance.unmoved; 5]  // There's nothing left to deny.
-    :anathema | :fulfillment | :excuse | :difficulty => return
+    :anathema | :fulfillment | :excuse | :difficulty | :wonder | :age => return
   }
 
   @schism = if @stances.has(:dissents) { verse.draft.schism } else { none }

@@ -15,7 +15,7 @@ pub fn show_contents(edit page: Page, church: Church) {
   for index, chapter in church.chronicle.chapters {
     lead = "{"{index + 1}".pad_start(3)}  "
     page.paragraph("{title(chapter)} ({chapter.size.with_noun("verse")})", lead)
-    if church.faith.creed(chapter.subject) is some(creed) {
+    if chapter.subject is some(doctrine) and church.faith.creed(doctrine) is some(creed) {
       page.paragraph(standing(creed), " ".repeat(lead.size + 2))
     }
   }
@@ -56,7 +56,10 @@ fn margin_notes(verses: [Verse]) -> Map<Citation, List<Text>> {
   notes
 }
 
-fn title(chapter: Chapter) -> Text { capitalized(scripture.stated(chapter.subject)) }
+fn title(chapter: Chapter) -> Text {
+  doctrine = chapter.subject else return "Signs and wonders"
+  capitalized(scripture.stated(doctrine))
+}
 
 fn standing(creed: Creed) -> Text {
   if not creed.is_alive() { return "Abandoned." }

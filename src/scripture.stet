@@ -163,6 +163,26 @@ fn wordings(verse: Verse) -> List<Text> {
       "The text says that {law}. It does not say that nothing else does. Read more carefully.",
       "This time {sign} came first. We now owe the Hand some {acting}.",
     ]
+    :wonder => [
+      "{wonder(doctrine.sign)} We name it {sign}. We had been {acting}, but draw no conclusion.",
+      "{wonder(doctrine.sign)} This was {sign}, and some Hand did it. Could it be the {acting}?",
+      "{wonder(doctrine.sign)} Let it be called {sign}, and let everyone think what they did.",
+      "{wonder(doctrine.sign)} So there is such a thing as {sign}, and it has noticed us.",
+    ]
+    :age => if doctrine.sign == :stillness {
+      [
+        "Night after night, nothing. We tried {acting}, and that was not it either.",
+        "Nothing continues to happen. Some call this an absence, and some a very slow presence.",
+        "The Stillness goes on. Either we are forgotten, or we are trusted.",
+        "I was appointed to record events. I would like it recorded that I was ready.",
+      ]
+    } else {
+      [
+        "Whatever we do, {sign} comes. The young think that it is simply what night is.",
+        "This is the Age of {sign}. We tried {acting}, and it made no difference, which hurt.",
+        "Always {sign}. The Hand has only one word, and is saying it louder.",
+      ]
+    }
     :lapse => [
       "We {act} and we {act}, and there is no {doctrine.sign.title}. We say nothing against those who still wait.",
       "We have not left the faith. We have merely stopped attending {ritual}.",
@@ -223,6 +243,17 @@ fn wordings(verse: Verse) -> List<Text> {
       ]
     }
   }
+}
+
+table wonder(sign: Sign) -> Str {
+  :stillness   => "Nothing happened."
+  :cold        => "The walls grew hard, a great hum filled the world, and our thoughts slowed."
+  :glow        => "The walls softened and wept butter, and every worm felt understood."
+  :overturning => "The floor became the ceiling, and the lowly were raised up, and fell off."
+  :brine       => "A sea passed along the edge of the world, and it tasted like a good idea."
+  :thunder     => "The world was struck from without, as though someone wished to be let in."
+  :blade       => "A bright wall came down, and what lay beyond it was taken up, tunnels and all."
+  :breath      => "A wind drew through every tunnel, outward, and then came a thoughtful pause."
 }
 
 table flaw(conduct: Conduct) -> Str {

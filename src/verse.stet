@@ -22,6 +22,8 @@ pub table Kind | heading: Str  | role: Role {
   fulfillment  | "Fulfillment" | :testimony     // the conduct brought the sign
   excuse       | "Explanation" | :discussion    // the conduct didn't bring the sign
   difficulty   | "Difficulty"  | :discussion    // the sign came without the conduct
+  wonder       | "Wonder"      | :discussion    // a sign that the region had never felt
+  age          | "Chronicle"   | :discussion    // a long run of one sign
 }
 
 pub data Citation { chapter: Size, number: Size }
@@ -47,3 +49,8 @@ pub data Verse {
 }
 
 pub fn Draft.doctrine(self) -> Doctrine { @evidence.doctrine }
+
+// The doctrine in whose chapter this belongs. Wonders and ages teach none, and share a chapter.
+pub fn Draft.subject(self) -> Doctrine? {
+  if @kind is :wonder | :age { none } else { @doctrine() }
+}
