@@ -15,14 +15,24 @@ pub type Church {
   pub readonly faith: Faith = Faith(),
   pub readonly lineage: Lineage,
   next_phrasing: Map<Kind, Size> = Map(),  // Wordings take turns, so that none comes twice running.
+  teachings: Map<Region, List<Size>> = Map(),  // the verses that later sages study, by index
 }
 
 pub fn Church.new(seed: u64) -> Church { Church { lineage: Lineage(seed) } }
 
-pub fn Church.record(edit self, region: Region, day: Day) { @chronicle.record(region, day) }
+// `days` has what each region did today and felt tonight.
+pub fn Church.pass_night(edit self, fate: Fate, days: [Day; 5]) {
+  var bereaved = List<Region>()
+  for region in Region.all {
+    day = days[Int(region)]
+    @chronicle.record(region, day)
+    if @lineage.pass_night(region, day.sign, fate.day + 1) { bereaved.push(region) }
+  }
 
-// Call this once every region's night has been recorded.
-pub fn Church.deliberate(edit self, fate: Fate) {
+  @deliberate(fate, bereaved)
+}
+
+fn Church.deliberate(edit self, fate: Fate, bereaved: [Region]) {
   written_before = @chronicle.verses.size
   var speakers = copy Region.all[..], dice = fate.shared_dice(:precedence)
   dice.shuffle(edit speakers)
@@ -31,19 +41,25 @@ pub fn Church.deliberate(edit self, fate: Fate) {
   }
 
   for region in speakers { @seek_doctrine(fate, region) }
-  if @chronicle.verses.size == written_before { @add_remark(fate, speakers) }
+  if @chronicle.verses.size == written_before { @add_remark(fate, speakers, bereaved) }
 }
 
-fn Church.add_remark(edit self, fate: Fate, speakers: [Region]) {
-  remarks = speakers.filter_map(
-    region => commentary.remark(region, @chronicle.annals_of(region), @faith.held_in(region))
-  )
+fn Church.add_remark(edit self, fate: Fate, speakers: [Region], bereaved: [Region]) {
+  remarks = speakers.filter_map(region => {
+    studied = if bereaved.has(region) { @text_to_study(fate, region) } else { none }
+    commentary.remark(region, @chronicle.annals_of(region), @faith.held_in(region), studied)
+  })
 
   draft = remarks.max_by(draft => commentary.urgency(draft.kind)) else return
 
   // Routine remarks would be dull every night.
   if commentary.urgency(draft.kind) == 0 and fate.shared_dice(:remark).below(2) == 0 { return }
   _ = @publish(fate, draft)
+}
+
+fn Church.text_to_study(self, fate: Fate, region: Region) -> Verse? {
+  var dice = fate.dice(region, :study)
+  @chronicle.verses[try dice.choice(try @teachings.get(region))]
 }
 
 fn Church.review_doctrine(edit self, fate: Fate, region: Region, creed: Creed) {
@@ -103,6 +119,10 @@ fn Church.publish(edit self, fate: Fate, draft: Draft) -> Verse {
   verse = @chronicle.write(draft, @lineage.sage(draft.region), phrasing)
   @next_phrasing[draft.kind] = phrasing + 1
   @faith.heed(verse)
+  if draft.kind.role == :profession or draft.kind is :gloss | :retrospect {
+    @teachings.get_or_insert(draft.region, []).push(@chronicle.verses.size - 1)
+  }
+
   verse
 }
 

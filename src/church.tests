@@ -1,3 +1,4 @@
+import arrays
 import ./annals { Conduct }
 import ./kitchen { Sign }
 
@@ -5,11 +6,11 @@ import ./kitchen { Sign }
 fn Church.live(edit self, conduct: Conduct, sign: Sign, reached: [Region]) -> List<Verse> {
   written = @chronicle.verses.size
   fate = Fate { seed: 1, day: @chronicle.annals_of(:crown).days.size }
-  for region in Region.all {
-    @record(region, Day { conduct, sign: if reached.has(region) { sign } else { :stillness } })
-  }
+  @pass_night(fate, arrays.map(Region.all, region => Day {
+    conduct,
+    sign: if reached.has(region) { sign } else { :stillness },
+  }))
 
-  @deliberate(fate)
   copy @chronicle.verses[written..]
 }
 
@@ -167,4 +168,16 @@ test "a long silence is chronicled" {
   var church = Church(1)
   for _ in 0..400 { _ = church.live(:sing, :stillness, []) }
   expect church.chronicle.verses.map(verse => verse.draft.evidence.hits) == [7, 40, 365]
+}
+
+test "a new sage glosses what the region holds, and looks back on what it has given up" {
+  var church = believing([:crown])
+  revelation = church.chronicle.verses.last() else panic("nothing has been revealed")
+  _ = church.live(:feast, :blade, [:crown])
+  [gloss] = church.live(:tunnel, :blade, [:crown]) else panic("expected one verse")
+  expect gloss.draft.kind == :gloss and gloss.draft.on == revelation.citation
+  expect gloss.sage != revelation.sage
+
+  _ = church.sing_thrice([])
+  expect kinds(church.live(:quarrel, :blade, [:crown])) == [:retrospect]
 }

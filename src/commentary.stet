@@ -4,29 +4,37 @@ import ./chronicle { is_grounded }
 import ./faith { Creed }
 import ./kitchen { Region }
 import ./sages
-import ./verse { Draft, Kind }
+import ./verse { Draft, Kind, Verse }
 
 // A run of one sign is recorded when it reaches each of these lengths.
 const ages: List<Int> = [7, 40, 365]
 
 // Only one remark is written in a night, and it's the most urgent.
 pub table urgency(kind: Kind) -> Int {
-  :wonder => 3
-  :excuse => 2
-  :age    => 1
-  else    => 0
+  :wonder               => 4
+  :gloss or :retrospect => 3
+  :excuse               => 2
+  :age                  => 1
+  else                  => 0
 }
 
-// `held` is what the region believes.
-pub fn remark(region: Region, annals: Annals, held: [Creed]) -> Draft? {
+// `held` is what the region believes. A sage who has just taken office is given an earlier verse
+// from the region to study.
+pub fn remark(region: Region, annals: Annals, held: [Creed], studied: Verse?) -> Draft? {
   claim if result is some(draft) {
     draft.region == region and is_correct(draft.evidence, annals.days) and is_grounded(draft)
   }
 
   last_night = try annals.days.last()
-  on_wonder(region, annals, last_night)
-    else on_doctrine(region, annals, held, last_night)
-    else on_age(region, annals, last_night)
+  if on_wonder(region, annals, last_night) is some(wonder) { return wonder }
+  if studied is some(verse) { return on_verse(region, annals, held, verse) }
+  on_doctrine(region, annals, held, last_night) else on_age(region, annals, last_night)
+}
+
+fn on_verse(region: Region, annals: Annals, held: [Creed], verse: Verse) -> Draft {
+  doctrine = verse.draft.doctrine()
+  kind: Kind = if held.any(creed => creed.doctrine == doctrine) { :gloss } else { :retrospect }
+  Draft { kind, region, evidence: sages.recent_tally(annals, doctrine), on: verse.citation }
 }
 
 fn on_wonder(region: Region, annals: Annals, last_night: Day) -> Draft? {

@@ -85,7 +85,8 @@ fn Creed.heed(edit self, verse: Verse) {
     :lapse => @stances[author] = :unmoved
     :schism | :defection => @stances[author] = :dissents
     :recantation | :surrender => @stances = [Stance.unmoved; 5]  // There's nothing left to deny.
-    :anathema | :fulfillment | :excuse | :difficulty | :wonder | :age => return
+    :anathema | :fulfillment | :excuse | :difficulty | :gloss | :retrospect => return
+    :wonder | :age => panic("a wonder belongs to no creed")
   }
 
   @schism = if @stances.has(:dissents) { verse.draft.schism } else { none }

@@ -3,7 +3,7 @@
 import random { Rng }
 import ./kitchen { Region }
 
-pub type Purpose = mood | conduct | piety | prayer | remark | precedence | phrasing
+pub type Purpose = mood | conduct | piety | prayer | study | remark | precedence | phrasing
 
 pub data Fate { seed: u64, day: Size }
 

@@ -46,6 +46,11 @@ pub fn tell_act(edit page: Page, world: World, act: Act) {
   }
 
   page.paragraph("{deed(cheese, act)} {where_felt}")
+  if act is :slice(_) {
+    eaten = reached.map(region => world.church.lineage.sage(region))
+    page.paragraph("You eat it, and {listed(eaten)} with it. Sages are easily replaced.")
+  }
+
   granted = world.granted_by(act)
   if not granted.is_empty() {
     page.paragraph("A prayer is answered in {regions_listed(granted)}.")
@@ -65,7 +70,7 @@ fn deed(cheese: Cheese, act: Act) -> Text {
     :wash => "You wipe the cheese with a salty cloth."
     :knock => "You knock on the cheese, as you once saw an expert do."
     :slice(:heart) => "You cut a sliver right down the middle, which is bad manners."
-    :slice(part) => "You cut a sliver from the {part.title} and eat it standing up."
+    :slice(part) => "You cut a sliver from the {part.title}."
     :sniff(:heart) => "You sniff, but the Heart lies too deep for any nose."
     :sniff(part) => "You sniff the {part.title}. It is probably still fine."
   }

@@ -163,6 +163,22 @@ fn wordings(verse: Verse) -> List<Text> {
       "The text says that {law}. It does not say that nothing else does. Read more carefully.",
       "This time {sign} came first. We now owe the Hand some {acting}.",
     ]
+    :gloss => [
+      "My teacher is gone, so I may say it: this verse is perfect, and its author did not "
+        + "understand it.",
+      "Why is it written \"{acting}\"? To exclude not {acting}. Why \"{sign}\"? For emphasis.",
+      "I have read this verse from both ends, as a worm should, and it comes out the same.",
+      "The author seems to mean that {law}. But so plain a meaning must be hiding something.",
+      "A worm has sat on this verse, and left a stain. Some hold the stain to be the deepest part.",
+      "On taking office I counted afresh. Any difference from the old count is a mystery.",
+    ]
+    :retrospect => [
+      "We no longer hold that {law}. Still, the verse is very well spelled.",
+      "The young ask why we do not gnaw this verse out. Because then who would be wrong?",
+      "By \"{sign}\" the ancients meant something that we have lost, such as being right.",
+      "My elders kept {ritual}. We smile at them now, as nobody will ever smile at us.",
+      "I find nothing to correct in this verse except what it says.",
+    ]
     :wonder => [
       "{wonder(doctrine.sign)} We name it {sign}. We had been {acting}, but draw no conclusion.",
       "{wonder(doctrine.sign)} This was {sign}, and some Hand did it. Could it be the {acting}?",

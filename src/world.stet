@@ -1,4 +1,5 @@
 // The cheese and everyone in it, and the passing of one night.
+import arrays
 import ./annals { Day }
 import ./church { Church }
 import ./fate { Fate }
@@ -31,12 +32,12 @@ pub fn World.granted_by(self, act: Act) -> List<Region> {
 }
 
 pub fn World.pass_night(edit self, act: Act) {
-  for region in Region.all {
-    day = Day { conduct: @plan_in(region).conduct, sign: @cheese.felt_in(region, act) }
-    @church.record(region, day)
-  }
+  days = arrays.map(Region.all, region => Day {
+    conduct: @plan_in(region).conduct,
+    sign: @cheese.felt_in(region, act),
+  })
 
-  @church.deliberate(@fate())
+  @church.pass_night(@fate(), days)
   @cheese.undergo(act)
   @today += 1
 }
