@@ -63,11 +63,12 @@ fn Church.text_to_study(self, fate: Fate, region: Region) -> Verse? {
 }
 
 fn Church.review_doctrine(edit self, fate: Fate, region: Region, creed: Creed) {
-  evidence = sages.failure(@chronicle.annals_of(region), creed.doctrine) else return
+  evidence = sages.doubts(@chronicle.annals_of(region), creed.doctrine)
   witness = creed.believers().first_where(
     other => sages.vindication(@chronicle.annals_of(other), creed.doctrine) is not none
   )
 
+  if evidence.trials < sages.patience(witness is not none) { return }
   kind = renunciation(creed.believers() == [region], creed.schism is not none, witness is not none)
   schism = if kind == :schism { some(nth_schism(@turn(fate, :schism))) } else { creed.schism }
   verse = @publish(fate, Draft { kind, region, evidence, on: creed.profession(region), schism })

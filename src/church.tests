@@ -54,16 +54,16 @@ fn believing(regions: [Region]) -> Church {
   church
 }
 
-// Sings on three nights, of which only these regions get the Cold. Returns the last night's verses.
-fn Church.sing_thrice(edit self, reached: [Region]) -> List<Verse> {
-  for _ in 0..2 { _ = @live(:sing, :cold, reached) }
+// Sings for some nights, on which only these regions get the Cold. Returns the last night's verses.
+fn Church.sing(edit self, nights: Int, reached: [Region]) -> List<Verse> {
+  for _ in 1..nights { _ = @live(:sing, :cold, reached) }
   @live(:sing, :cold, reached)
 }
 
 test "a doctrine that fails everywhere is recanted, in a note on its profession" {
   var church = believing([:crown, :rind])
   professed = church.faith.creeds[0]
-  written = church.sing_thrice([])
+  written = church.sing(3, [])
   expect kinds(written) == [:lapse, :recantation]
   expect written.all(verse => verse.draft.on == professed.profession(verse.draft.region))
   expect church.believers().is_empty()
@@ -81,7 +81,7 @@ test "one success restores a region's patience" {
 
 test "an abandoned doctrine is revived in its old chapter" {
   var church = believing([:crown])
-  _ = church.sing_thrice([])
+  _ = church.sing(3, [])
   for _ in 0..14 { _ = church.live(:feast, :stillness, []) }
   _ = church.live(:sing, :cold, [:foot])
   written = church.live(:sing, :cold, [:foot])
@@ -91,7 +91,7 @@ test "an abandoned doctrine is revived in its old chapter" {
 
 test "a doctrine that fails in one region and holds in another splits them" {
   var church = believing([:crown, :rind])
-  [schism, anathema] = church.sing_thrice([:crown]) else panic("expected two verses")
+  [schism, anathema] = church.sing(2, [:crown]) else panic("expected two verses")
   expect schism.draft.kind == :schism and schism.draft.region == :rind
   expect anathema.draft.kind == :anathema and anathema.draft.region == :crown
   expect anathema.draft.on == schism.citation
@@ -103,26 +103,26 @@ test "a doctrine that fails in one region and holds in another splits them" {
 
 test "regions where it fails on the same night form one school" {
   var church = believing([:crown, :foot, :rind])
-  expect kinds(church.sing_thrice([:crown])) == [:schism, :anathema, :defection]
+  expect kinds(church.sing(2, [:crown])) == [:schism, :anathema, :defection]
   expect church.faith.creeds[0].dissenters() == [:foot, :rind]
 }
 
 test "there's no schism if the others have just been let down too" {
   var church = believing([:crown, :rind])
-  for _ in 0..2 { _ = church.live(:sing, :cold, [:crown]) }
-  expect kinds(church.live(:sing, :cold, [])) == [:lapse]
+  _ = church.sing(1, [:crown])
+  expect kinds(church.sing(2, [])) == [:lapse]
 }
 
 test "a schism ends when the doctrine fails its last keepers" {
   var church = believing([:crown, :rind])
-  _ = church.sing_thrice([:crown])
-  expect kinds(church.sing_thrice([])) == [:surrender]
+  _ = church.sing(2, [:crown])
+  expect kinds(church.sing(3, [])) == [:surrender]
   expect church.faith.creeds[0].schism is none and church.faith.denied_in(:rind).is_empty()
 }
 
 test "a schism ends when its last dissenters come home" {
   var church = believing([:crown, :rind])
-  _ = church.sing_thrice([:crown])
+  _ = church.sing(2, [:crown])
   expect kinds(church.live(:sing, :cold, [:crown, :rind])) == [:homecoming]
   expect church.faith.creeds[0].schism is none and church.believers() == [:crown, :rind]
 }
@@ -148,7 +148,7 @@ test "a sign that comes as foretold, or unforetold, is remarked on now and then"
 
 test "a remark leaves a schism as it was" {
   var church = believing([:crown, :rind])
-  _ = church.sing_thrice([:crown])
+  _ = church.sing(2, [:crown])
   before = church.faith
   expect kinds(church.live(:sing, :stillness, [])) == [:excuse] and church.faith == before
 }
@@ -178,6 +178,6 @@ test "a new sage glosses what the region holds, and looks back on what it has gi
   expect gloss.draft.kind == :gloss and gloss.draft.on == revelation.citation
   expect gloss.sage != revelation.sage
 
-  _ = church.sing_thrice([])
+  _ = church.sing(3, [])
   expect kinds(church.live(:quarrel, :blade, [:crown])) == [:retrospect]
 }

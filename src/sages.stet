@@ -7,9 +7,6 @@ const living_memory = 14
 // With more, a region could ban every conduct that a day leaves open to it.
 const max_doctrines_held = 2
 
-// A doctrine fails in a region when it has let the region down this many times running.
-const patience = 3
-
 // A doctrine that pilgrims bring needs less evidence than one that nobody holds yet.
 pub table Standard | min_hits: Int | min_percent: Int {
   hunch            | 1             | 50
@@ -96,10 +93,10 @@ pub fn doubts(annals: Annals, doctrine: Doctrine) -> Tally {
   annals.tally(doctrine, if last_hit is some(index) { index + 1 } else { 0 })
 }
 
-// The evidence that the doctrine has failed here, if it has.
-pub fn failure(annals: Annals, doctrine: Doctrine) -> Tally? {
-  evidence = doubts(annals, doctrine)
-  if evidence.trials >= patience { evidence } else { none }
+// A doctrine fails in a region when it has let the region down this many times running. That's
+// harder to bear while it works for the neighbors.
+pub fn patience(holds_elsewhere: Bool) -> Int {
+  if holds_elsewhere { 2 } else { 3 }
 }
 
 // The evidence that the doctrine holds here: it came true when last tried, within living memory.
