@@ -29,6 +29,9 @@ pub const help = """
     read N         chapter N with all its commentary, or "read all"
     annals PART    all that one part has done and felt
     help, quit
+
+  To found a religion, do the same thing whenever the worms do the same thing.
+  To split one, keep your side of the bargain with only some of its believers.
   """
 
 pub fn regions_listed(regions: [Region]) -> Text {

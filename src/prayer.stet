@@ -15,8 +15,9 @@ pub type Prayer =
   | protest(Doctrine)
   | thanks(Sign)
   | lament(Sign)
-  | longing   // nothing came last night
-  | unbelief  // nothing has ever come
+  | habit(Sign)  // it comes whatever they do
+  | longing      // nothing came last night
+  | unbelief     // nothing has ever come
 
 pub fn compose(annals: Annals, held: [Doctrine], plan: Plan) -> Prayer {
   claim if result is :hunch(tally) { is_correct(tally, annals.days) and tally.hits >= 1 }
@@ -30,6 +31,7 @@ pub fn compose(annals: Annals, held: [Doctrine], plan: Plan) -> Prayer {
   if Sign.all.all(sign => sign == :stillness or not annals.has_felt(sign)) { return :unbelief }
   match annals.days[annals.days.size - 1].sign {
     :stillness => :longing
+    sign if annals.run_length >= 3 => :habit(sign)
     sign => if sign.is_welcome { :thanks(sign) } else { :lament(sign) }
   }
 }
@@ -45,9 +47,9 @@ fn expectation(annals: Annals, doctrine: Doctrine, plan: Plan) -> Prayer {
 // The morning's summary quotes the loudest prayers, which are those that tonight's act will test.
 pub table loudness(prayer: Prayer) -> Int {
   :petition(_) or :reminder(_) or :plea(_) or :confession(_) => 3
-  :hunch(_)                               => 2
-  :protest(_) or :thanks(_) or :lament(_) => 1
-  :longing or :unbelief                   => 0
+  :hunch(_)             => 2
+  :protest(_) or :thanks(_) or :lament(_) or :habit(_) => 1
+  :longing or :unbelief => 0
 }
 
 pub fn Prayer.is_granted_by(self, felt: Sign) -> Bool {
@@ -55,7 +57,7 @@ pub fn Prayer.is_granted_by(self, felt: Sign) -> Bool {
     :petition(doctrine) | :reminder(doctrine) => felt == doctrine.sign
     :plea(doctrine) | :confession(doctrine) => felt != doctrine.sign
     :hunch(tally) => felt == tally.doctrine.sign
-    :protest(_) | :thanks(_) | :lament(_) | :longing | :unbelief => false
+    :protest(_) | :thanks(_) | :lament(_) | :habit(_) | :longing | :unbelief => false
   }
 }
 
@@ -123,6 +125,13 @@ fn wordings(prayer: Prayer) -> List<Text> {
       "Out of the depths we cry. We did not care for {sign.named()}.",
       "We would fall on our knees after {sign.named()}, had we any.",
       "If {sign.named()} was meant for someone else, it came here by mistake.",
+    ]
+    :habit(sign) => [
+      "If {sign.named()} comes whatever we do, how shall we learn anything?",
+      "Couldst thou send {sign.named()} only when we have earned it?",
+      "{capitalized(sign.named())} again. We begin to fear that it is just weather.",
+      "Try leaving off {sign.named()} for a night. We would like to compare.",
+      "We get {sign.named()} every night now. Art thou even watching?",
     ]
     :longing => [
       "Art thou still there? We are.",

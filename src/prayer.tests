@@ -22,6 +22,11 @@ test "without a doctrine, they answer last night" {
   expect prayed([(:feast, :cold), (:feast, :stillness)]) == :longing
 }
 
+test "a sign that comes three nights running is taken for weather" {
+  expect prayed([(:feast, :cold), (:tunnel, :cold)]) == :lament(:cold)
+  expect prayed([(:feast, :cold), (:tunnel, :cold), (:sing, :cold)]) == :habit(:cold)
+}
+
 test "one coincidence is a hunch, unless they couldn't adopt it" {
   days: List<(Conduct, Sign)> = [(:sing, :cold), (:feast, :glow)]
   expect prayed(days) is :hunch(tally) and tally.doctrine == song_brings_cold and tally.hits == 1
