@@ -7,6 +7,8 @@ import ./reading
 import ./screens
 import ./world { World }
 
+const verses_shown_after_neglect = 4
+
 pub type Game { world: World, pub readonly is_over: Bool = false }
 
 pub fn Game.new(seed: u64) -> Game { Game { world: World(seed) } }
@@ -55,7 +57,8 @@ fn Game.obey(edit self, edit page: Page, order: Command) {
 fn Game.pass_nights(edit self, edit page: Page, act: Act, nights: Int) {
   verses_before = @world.church.chronicle.verses.size
   for _ in 0..nights { @world.pass_night(act) }
-  screens.show_new_verses(edit page, @world, verses_before)
+  most = if nights == 1 { @world.church.chronicle.verses.size } else { verses_shown_after_neglect }
+  screens.show_new_verses(edit page, @world, verses_before, most)
   @greet_morning(edit page)
 }
 

@@ -99,3 +99,13 @@ test "two prayers are overheard each morning, and all five by listening" {
   expect game.say("look").count("\"") == 2 * 2
   expect game.say("listen").count("\"") == 2 * 5
 }
+
+test "after long neglect, the latest verses are shown and the rest are counted" {
+  var game = Game(1)
+  _ = game.train(:rind, :sing, "sniff rind", "Revelation")
+  before = game.world.church.chronicle.verses.size
+  answer = game.say("ignore 400")
+  verses = game.world.church.chronicle.verses
+  expect answer.contains("They write {verses.size - before} verses meanwhile.")
+  expect answer.count(", day ") == 4 and answer.contains(" {verses[verses.size - 1].citation} ")
+}

@@ -44,9 +44,17 @@ pub fn show_annals(edit page: Page, world: World, region: Region) {
   }
 }
 
-// `first` is the size of the book when the player last acted.
-pub fn show_new_verses(edit page: Page, world: World, first: Size) {
-  for verse in world.church.chronicle.verses[first..] {
+// Shows the verses from index `first` on, or the latest `most` of them.
+pub fn show_new_verses(edit page: Page, world: World, first: Size, most: Size) {
+  written = world.church.chronicle.verses[first..]
+  if written.size > most {
+    page.paragraph(
+      "They write {written.size} verses meanwhile. These are the latest, and "
+        + "\"book\" leads to the rest."
+    )
+  }
+
+  for verse in written.last_items(most) {
     page.gap()
     scripture.show_verse(edit page, verse)
   }
