@@ -35,6 +35,8 @@ pub fn Annals.has_felt(self, sign: Sign) -> Bool {
   @signs_felt.has(sign)
 }
 
+pub fn Annals.is_untouched(self) -> Bool { @signs_felt.all(sign => sign == :stillness) }
+
 // The belief that a conduct brings a sign.
 pub data Doctrine { conduct: Conduct, sign: Sign }
 

@@ -6,6 +6,7 @@ pub type Nights = Int where it >= 1
 pub type Command =
   | act(Act)
   | ignore(Nights)
+  | eat
   | look
   | listen
   | annals(Region)
@@ -44,6 +45,7 @@ pub fn parse(line: Str) -> Command? {
     ["sniff", part] => :act(:sniff(parse_region(part)))
     ["ignore" | "wait"] => :act(:ignore)
     ["ignore" | "wait", count] => :ignore(parse_nights(count) else fail Mistake.bad_nights)
+    ["eat"] => :eat
     ["look"] => :look
     ["listen"] => :listen
     ["annals"] => fail Mistake.bad_region

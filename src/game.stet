@@ -1,5 +1,6 @@
 // A game as a function from typed lines to printed lines. It uses no ports.
 import ./command { Command }
+import ./ending
 import ./kitchen { Act, Region }
 import ./narration
 import ./page { Page }
@@ -42,6 +43,10 @@ fn Game.obey(edit self, edit page: Page, order: Command) {
     :ignore(nights) => {
       narration.tell_neglect(edit page, nights)
       @pass_nights(edit page, :ignore, nights)
+    }
+    :eat => {
+      ending.tell_eating(edit page, @world)
+      @is_over = true
     }
     :look => screens.show_morning(edit page, @world)
     :listen => screens.show_day(edit page, @world, Region.all)

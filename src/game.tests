@@ -109,3 +109,11 @@ test "after long neglect, the latest verses are shown and the rest are counted" 
   expect answer.contains("They write {verses.size - before} verses meanwhile.")
   expect answer.count(", day ") == 4 and answer.contains(" {verses[verses.size - 1].citation} ")
 }
+
+test "eating the cheese ends the game, with last words from every region" {
+  var game = Game(1)
+  _ = game.say("turn")
+  answer = game.say("eat the cheese")
+  expect game.is_over and answer.count("\"") == 2 * 5 and answer.contains("1 verse of theology")
+  expect answer.contains("Heart \"Oh. There is an outside.\"")
+}

@@ -22,6 +22,7 @@ pub const help = """
     slice [PART]   the Point, or PART. A cut to the Heart crosses both faces
     sniff [PART]   the Rind, or PART. No nose reaches the Heart
     ignore [N]     nowhere, for one night or for N
+    eat            everywhere, and that is the end
   These take no time:
     look           what the worms are doing today
     listen         all of today's prayers, and not just the loudest

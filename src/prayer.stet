@@ -28,7 +28,7 @@ pub fn compose(annals: Annals, held: [Doctrine], plan: Plan) -> Prayer {
 
   if sages.hunch(annals, held, plan.conduct) is some(tally) { return :hunch(tally) }
   if plan.motive is :protest(doctrine) { return :protest(doctrine) }
-  if Sign.all.all(sign => sign == :stillness or not annals.has_felt(sign)) { return :unbelief }
+  if annals.is_untouched() { return :unbelief }
   match annals.days[annals.days.size - 1].sign {
     :stillness => :longing
     sign if annals.run_length >= 3 => :habit(sign)
