@@ -33,3 +33,22 @@ test "left alone, every region does everything" {
   days = world.church.chronicle.annals_of(each(Region.all)).days
   expect Conduct.all.all(conduct => days.any(day => day.conduct == conduct))
 }
+
+test "a region that no act reaches lives as if the cheese were ignored" (
+  seed: u64,
+  region: Region,
+  acts: List<Act>,
+) {
+  var handled = World(seed), ignored = World(seed)
+  for _ in 0..4 {
+    for act in acts {
+      if handled.cheese.is_reached(region, act) { continue }
+      handled.pass_night(act)
+      ignored.pass_night(:ignore)
+      expect handled.plan_in(region) == ignored.plan_in(region)
+      expect handled.prayer_in(region) == ignored.prayer_in(region)
+    }
+  }
+
+  expect handled.church.chronicle.annals_of(region) == ignored.church.chronicle.annals_of(region)
+}

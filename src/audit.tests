@@ -1,0 +1,209 @@
+// Checks the spec's rules from the player's chair. The auditor sees only printed lines, keeps its
+// own diary of each region, and calls none of the game's logic.
+import random
+import ./game { Game }
+
+const regions: List<Text> = ["Crown", "Foot", "Point", "Rind", "Heart"]
+
+const signs: List<Text> = [
+  "Stillness", "Cold", "Glow", "Overturning", "Brine", "Thunder", "Blade", "Breath",
+]
+
+table Move    | line: Str     | sign: Str {
+  ignore      | "ignore"      | "Stillness"
+  chill       | "chill"       | "Cold"
+  warm        | "warm"        | "Glow"
+  turn        | "turn"        | "Overturning"
+  wash        | "wash"        | "Brine"
+  knock       | "knock"       | "Thunder"
+  slice       | "slice"       | "Blade"
+  slice_heart | "slice heart" | "Blade"
+  sniff       | "sniff"       | "Breath"
+  sniff_crown | "sniff crown" | "Breath"
+}
+
+table past_tense(gerund: Str) -> Str {
+  "tunneling"  => "tunneled"
+  "singing"    => "sang"
+  "quarreling" => "quarreled"
+  "feasting"   => "feasted"
+  else         => panic("no such conduct")
+}
+
+data Entry { conduct: Text, sign: Text }
+
+// What a printed count says, with `first` and `last` numbered from 1.
+data Count { first: Int, last: Int, about: Entry, hits: Int, trials: Int, others: (Int, Int) }
+
+type Auditor {
+  game: Game,
+  diaries: Map<Text, List<Entry>> = Map.of(regions, region => (region, List<Entry>())),
+  doing: Map<Text, Text> = Map(),
+  believed: Set<(Text, Entry)> = Set(),
+  verses: Map<Text, Text> = Map(),  // as first printed, by citation
+  headings: Set<Text> = Set(),
+}
+
+fn Auditor.new(seed: u64) -> Auditor {
+  var auditor = Auditor { game: Game(seed) }
+  auditor.hear(auditor.game.answer("listen").lines)
+  auditor
+}
+
+fn Auditor.play(edit self, move: Move) {
+  lines = @game.answer(move.line).lines
+  reach = flowed(lines).cut_text("It is felt in ").1?.cut('.').0 else ""
+  for region in regions {
+    sign = if reach.contains(region) { move.sign } else { "Stillness" }
+    @diaries.get_or_insert(region, []).push(Entry { conduct: @doing[region], sign })
+  }
+
+  @hear(lines)
+  @hear(@game.answer("listen").lines)
+}
+
+fn Auditor.hear(edit self, lines: [Text]) {
+  said = passages(lines)
+  for index, passage in said {
+    words = passage.words().list()
+    if regions.has(words[0]) and words.size > 1 and words[1].contains("ing") {
+      @doing[words[0]] = past_tense(words[1].trim_suffix(","))
+      _ = @check_speech(words[0], passage)
+    } else if is_verse(passage) {
+      @check_verse(passage, said.get(index + 1) else "")
+    }
+  }
+}
+
+// Nobody names a sign that they haven't felt, or cites a count that differs from the diary.
+fn Auditor.check_speech(self, region: Str, passage: Str) -> Count? {
+  diary = @diaries[region]
+  for sign in signs {
+    if passage.contains(sign) { expect diary.any(entry => entry.sign == sign) }
+  }
+
+  count = try read_count(passage)
+  expect count.last == diary.size
+  span = diary[count.first - 1..count.last]
+  ours = span.filter(entry => entry.conduct == count.about.conduct)
+  others = span.filter(entry => entry.conduct != count.about.conduct)
+  expect (count.hits, count.trials) == (ours.count(entry => entry == count.about), ours.size)
+  expect count.others == (others.count(entry => entry.sign == count.about.sign), others.size)
+  count
+}
+
+fn Auditor.check_verse(edit self, verse: Str, next: Str) {
+  region = author_of(verse)
+  count = @check_speech(region, verse) else panic("every verse cites a count")
+  words = verse.words().list()
+  heading = words[1].trim_chars(ascii_set(",."))
+  if words[2] == "on" { expect @verses.has(words[3].trim_suffix(".")) }
+  expect not @verses.has(words[0])
+  @verses[words[0]] = verse
+  @headings.add(heading)
+
+  belief = ("{region}", count.about)
+  match heading {
+    "Revelation" | "Conversion" | "Revival" | "Homecoming" => {
+      expect count.hits >= 2
+      @believed.add(belief)
+    }
+    "Misgiving" | "Recantation" | "Schism" | "Defection" | "Surrender" => {
+      expect @believed.has(belief) and count.hits == 0 and count.trials >= 2
+      _ = @believed.swap_remove(belief)
+    }
+    "Anathema" | "Fulfillment" | "Explanation" | "Difficulty" | "Gloss" =>
+      expect @believed.has(belief)
+    else => {}
+  }
+
+  if heading == "Schism" {
+    keeper = author_of(next)
+    expect next.contains("Anathema") and @believed.has(("{keeper}", count.about))
+    expect @diaries[keeper].last_where(entry => entry.conduct == count.about.conduct) == count.about
+  }
+}
+
+// The book has every verse that was ever printed, word for word, and no other.
+fn Auditor.check_book(edit self) {
+  in_book = passages(@game.answer("read all").lines).filter(passage => is_verse(passage))
+  unannotated = in_book.map(verse => "{verse.cut_text(" [Annotated in ").0}")
+  expect unannotated.sorted() == @verses.values().sorted()
+}
+
+// The list of chapters names as believers just those who have professed and not renounced.
+fn Auditor.check_believers(edit self) {
+  var listed = Set<(Text, Entry)>()
+  for chapter in passages(@game.answer("book").lines).filter(line => line.contains(" brings ")) {
+    words = chapter.words().list()
+    about = Entry { conduct: past_tense(words[1].lower_ascii()), sign: words[4] }
+    for region in regions {
+      if chapter.cut_text("Denied by").0.contains(region) { listed.add((region, about)) }
+    }
+  }
+
+  expect listed == @believed
+}
+
+fn flowed(lines: [Text]) -> Text { lines.join(" ").words().list().join(" ") }
+
+// Joins each line with the deeply indented lines that continue it.
+fn passages(lines: [Text]) -> List<Text> {
+  var groups = List<List<Text>>()
+  for line in lines.filter(line => not line.is_blank()) {
+    expect line.size <= 80
+    if not line.starts_with("      ") { groups.push([]) }
+    groups[groups.size - 1].push(line)
+  }
+
+  groups.map(group => flowed(group))
+}
+
+fn is_verse(passage: Str) -> Bool { passage[0].is_digit() and passage.cut(' ').0.contains(":") }
+
+fn author_of(verse: Str) -> Text {
+  regions.first_where(region => verse.contains(" of the {region}, day ")) else panic("no author")
+}
+
+fn number(word: Str) -> Int { word.to_int() else panic("not a number") }
+
+// Reads "(Days 3-9: the Cold came 3 of 4 times we sang, 1 of 3 otherwise.)".
+fn read_count(passage: Str) -> Count? {
+  words = (try passage.cut_text("(Day").1).split_in(ascii_set(" :,.)")).filter(word => word != "")
+  told = if words[0] == "s" { words[1..] } else { words[..] }
+  (first, last) = told[0].cut('-')
+  Count {
+    first: number(first),
+    last: number(last else first),
+    about: Entry { conduct: told[9], sign: told[2] },
+    hits: number(told[4]),
+    trials: number(told[6]),
+    others: if told.size > 10 { (number(told[10]), number(told[12])) } else { (0, 0) },
+  }
+}
+
+test "any game keeps the rules" (seed: u64, moves: List<Move>) {
+  var auditor = Auditor(seed)
+  for move in moves { auditor.play(move) }
+  auditor.check_book()
+  auditor.check_believers()
+}
+
+// A player with a few favorite moves makes coincidences often, and changes them now and then.
+test "long games keep the rules, and reach every kind of verse" {
+  set_time_limit(120s)
+  var headings = Set<Text>()
+  for seed in 0..8 {
+    var auditor = Auditor(u64(seed)), dice = random.new(seed)
+    for _ in 0..6 {
+      favorites = dice.sample(Move.all, 3)
+      for _ in 0..30 { auditor.play(favorites[dice.below(3)]) }
+      auditor.check_book()
+      auditor.check_believers()
+    }
+
+    headings.add_all(auditor.headings)
+  }
+
+  expect headings.size == 17
+}
