@@ -145,7 +145,7 @@ fn wordings(verse: Verse) -> List<Text> {
         "No {doctrine.sign.title} came. The Hand withholds it so that we may have the joy of "
           + "{acting} for nothing.",
         "I hold that {sign} did come, but so finely that none of us felt it.",
-        "What we did was not {acting} in the sense that the verse intends. {flaw(doctrine.conduct)}",
+        "That was not {acting} in the sense that the verse intends. {flaw(doctrine.conduct)}",
       ]
     } else {
       [
@@ -200,7 +200,7 @@ fn wordings(verse: Verse) -> List<Text> {
       ]
     }
     :lapse => [
-      "We {act} and we {act}, and there is no {doctrine.sign.title}. We say nothing against those who still wait.",
+      "We {act}, and no {doctrine.sign.title} follows. We say nothing against those who still wait.",
       "We have not left the faith. We have merely stopped attending {ritual}.",
       "It may be that {law} somewhere. We have other things to chew.",
       "We set down {ritual} for a moment, and cannot now think where we put it.",
@@ -210,7 +210,7 @@ fn wordings(verse: Verse) -> List<Text> {
       "It is not so that {law}. Let the old verses stand, so the young may see how sure we were.",
       "We were wrong, and {ritual} is abolished. It must be something else that we did.",
       "The Hand has lost interest in our {acting}. Our next doctrine will be correct.",
-      "We alone still taught that {law}, and we are tired. Strike out nothing, but read it as poetry.",
+      "We are tired of teaching that {law}. Strike out nothing, but read it as poetry.",
       "We {acted}, and {sign} stayed away. The covenant has evidently been fulfilled, and is over.",
     ]
     :schism => {
@@ -220,7 +220,7 @@ fn wordings(verse: Verse) -> List<Text> {
           + "that {teaching}.",
         "We {acted}, and where was {sign}? The truth is that {teaching}. We are the {dissenters} "
           + "now, and have walled up the tunnel to the {keepers}.",
-        "They say it still works for them, which is just like the {keepers}. Henceforth we are "
+        "They still believe it, which is just like the {keepers}. Henceforth we are "
           + "the {dissenters}, who know that {teaching}.",
       ]
     }

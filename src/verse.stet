@@ -9,23 +9,23 @@ import ./schools { Schism }
 pub type Role = profession | renunciation | testimony | discussion
 
 pub table Kind | heading: Str  | role: Role {
-  revelation   | "Revelation"  | :profession  // the first time that anyone holds it
-  conversion   | "Conversion"  | :profession  // while others hold it
-  revival      | "Revival"     | :profession  // after everyone gave it up
-  homecoming   | "Homecoming"  | :profession  // by dissenters
+  revelation   | "Revelation"  | :profession    // the first time that anyone holds it
+  conversion   | "Conversion"  | :profession    // while others hold it
+  revival      | "Revival"     | :profession    // after everyone gave it up
+  homecoming   | "Homecoming"  | :profession    // by dissenters
   lapse        | "Misgiving"   | :renunciation  // while others hold it, but can't vouch for it
   recantation  | "Recantation" | :renunciation  // by its last believers
   schism       | "Schism"      | :renunciation  // while it holds in another region
   defection    | "Defection"   | :renunciation  // to the dissenters' school
   surrender    | "Surrender"   | :renunciation  // by the last of the keepers' school
-  anathema     | "Anathema"    | :testimony  // the answer to a schism
-  fulfillment  | "Fulfillment" | :testimony  // the conduct brought the sign
-  excuse       | "Explanation" | :discussion  // the conduct didn't bring the sign
-  difficulty   | "Difficulty"  | :discussion  // the sign came without the conduct
-  gloss        | "Gloss"       | :discussion  // by a new sage, on a teaching that the region still holds
-  retrospect   | "Retrospect"  | :discussion  // the same, on one that it has given up
-  wonder       | "Wonder"      | :discussion  // a sign that the region had never felt
-  age          | "Chronicle"   | :discussion  // a long run of one sign
+  anathema     | "Anathema"    | :testimony     // the answer to a schism
+  fulfillment  | "Fulfillment" | :testimony     // the conduct brought the sign
+  excuse       | "Explanation" | :discussion    // the conduct didn't bring the sign
+  difficulty   | "Difficulty"  | :discussion    // the sign came without the conduct
+  gloss        | "Gloss"       | :discussion    // by a new sage, on a teaching still held
+  retrospect   | "Retrospect"  | :discussion    // the same, on one given up
+  wonder       | "Wonder"      | :discussion    // a sign that the region had never felt
+  age          | "Chronicle"   | :discussion    // a long run of one sign
 }
 
 pub data Citation { chapter: Size, number: Size }
