@@ -42,13 +42,11 @@ pub fn Chronicle.new() -> Chronicle {
 
 pub fn Chronicle.annals_of(self, region: Region) -> read Annals { @annals[Int(region)] }
 
-pub fn Chronicle.record(edit self, region: Region, day: Day) {
-  claim @annals_of(region).days == (old self).annals_of(region).days + [day]
-  claim every other: Region {
-    if other != region { @annals_of(other).days == (old self).annals_of(other).days }
-  }
+// `days` has a day for each region.
+pub fn Chronicle.record(edit self, days: [Day; 5]) {
+  claim every i in 0..5 { @annals[i].days == (old @annals)[i].days + [days[i]] }
 
-  @annals[Int(region)].record(day)
+  for i in 0..5 { @annals[i].record(days[i]) }
 }
 
 // Adds the draft to the end of its subject's chapter.

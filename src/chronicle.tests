@@ -1,7 +1,7 @@
 import ./kitchen { Sign }
 
 fn reveal_twice_felt(edit chronicle: Chronicle, region: Region, sign: Sign) -> Text {
-  for _ in 0..2 { chronicle.record(region, Day { conduct: :sing, sign }) }
+  for _ in 0..2 { chronicle.record([Day { conduct: :sing, sign }; 5]) }
   evidence = chronicle.annals_of(region).tally(Doctrine { conduct: :sing, sign }, 0)
   "{chronicle.write(Draft { kind: :revelation, region, evidence }, "Ulm", 0).citation}"
 }

@@ -17,16 +17,20 @@ pub type Church {
   next_phrasing: Map<Kind, Size> = Map(),  // Wordings take turns, so that none comes twice running.
   teachings: Map<Region, List<Size>> = Map(),  // the verses that later sages study, by index
 }
+  claim every method { @chronicle.verses.starts_with((old @chronicle).verses) }
 
 pub fn Church.new(seed: u64) -> Church { Church { lineage: Lineage(seed) } }
 
 // `days` has what each region did today and felt tonight.
 pub fn Church.pass_night(edit self, fate: Fate, days: [Day; 5]) {
+  claim every i in 0..5 {
+    @chronicle.annals[i].days == (old @chronicle).annals[i].days + [days[i]]
+  }
+
+  @chronicle.record(days)
   var bereaved = List<Region>()
   for region in Region.all {
-    day = days[Int(region)]
-    @chronicle.record(region, day)
-    if @lineage.pass_night(region, day.sign, fate.day + 1) { bereaved.push(region) }
+    if @lineage.pass_night(region, days[Int(region)].sign, fate.day + 1) { bereaved.push(region) }
   }
 
   @deliberate(fate, bereaved)

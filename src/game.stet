@@ -11,6 +11,10 @@ import ./world { World }
 const verses_shown_after_neglect = 4
 
 pub type Game { world: World, pub readonly is_over: Bool = false }
+  // No command changes or removes a verse.
+  claim every method {
+    @world.church.chronicle.verses.starts_with((old @world).church.chronicle.verses)
+  }
 
 pub fn Game.new(seed: u64) -> Game { Game { world: World(seed) } }
 

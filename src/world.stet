@@ -13,6 +13,9 @@ pub type World {
   pub readonly cheese: Cheese = Cheese(),
   pub readonly church: Church,
 }
+  claim every method {
+    @church.chronicle.verses.starts_with((old @church).chronicle.verses)
+  }
 
 pub fn World.new(seed: u64) -> World { World { seed, church: Church(seed) } }
 pub fn World.fate(self) -> Fate { Fate { seed: @seed, day: @today } }
@@ -31,13 +34,21 @@ pub fn World.granted_by(self, act: Act) -> List<Region> {
   Region.all.filter(region => @prayer_in(region).is_granted_by(@cheese.felt_in(region, act)))
 }
 
-pub fn World.pass_night(edit self, act: Act) {
-  days = arrays.map(Region.all, region => Day {
-    conduct: @plan_in(region).conduct,
-    sign: @cheese.felt_in(region, act),
-  })
+pub fn World.day_in(self, region: Region, act: Act) -> Day {
+  // An act that misses a region leaves no trace there.
+  claim if not @cheese.is_reached(region, act) { result.sign == :stillness }
 
-  @church.pass_night(@fate(), days)
+  Day { conduct: @plan_in(region).conduct, sign: @cheese.felt_in(region, act) }
+}
+
+pub fn World.pass_night(edit self, act: Act) {
+  // Each region's annals gain what it really did, and what really reached it.
+  claim every region: Region {
+    @church.chronicle.annals_of(region).days
+      == (old self).church.chronicle.annals_of(region).days + [(old self).day_in(region, act)]
+  }
+
+  @church.pass_night(@fate(), arrays.map(Region.all, region => @day_in(region, act)))
   @cheese.undergo(act)
   @today += 1
 }
