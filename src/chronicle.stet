@@ -43,7 +43,8 @@ pub fn Chronicle.new() -> Chronicle {
 pub fn Chronicle.annals_of(self, region: Region) -> read Annals { @annals[Int(region)] }
 
 // `days` has a day for each region.
-pub fn Chronicle.record(edit self, days: [Day; 5]) {
+pub fn Chronicle.record(edit self, days: [Day]) {
+  require days.size == 5
   claim every i in 0..5 { @annals[i].days == (old @annals)[i].days + [days[i]] }
 
   for i in 0..5 { @annals[i].record(days[i]) }

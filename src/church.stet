@@ -22,7 +22,8 @@ pub type Church {
 pub fn Church.new(seed: u64) -> Church { Church { lineage: Lineage(seed) } }
 
 // `days` has what each region did today and felt tonight.
-pub fn Church.pass_night(edit self, fate: Fate, days: [Day; 5]) {
+pub fn Church.pass_night(edit self, fate: Fate, days: [Day]) {
+  require days.size == 5
   claim every i in 0..5 {
     @chronicle.annals[i].days == (old @chronicle).annals[i].days + [days[i]]
   }

@@ -1,5 +1,4 @@
 // The cheese and everyone in it, and the passing of one night.
-import arrays
 import ./annals { Day }
 import ./church { Church }
 import ./fate { Fate }
@@ -48,7 +47,7 @@ pub fn World.pass_night(edit self, act: Act) {
       == (old self).church.chronicle.annals_of(region).days + [(old self).day_in(region, act)]
   }
 
-  @church.pass_night(@fate(), arrays.map(Region.all, region => @day_in(region, act)))
+  @church.pass_night(@fate(), Region.all.map(region => @day_in(region, act)))
   @cheese.undergo(act)
   @today += 1
 }
