@@ -1,7 +1,7 @@
 // The player eats the cheese, and each region draws its last conclusion.
 import ./annals { Annals, Conduct }
 import ./kitchen { Region }
-import ./page { Page, capitalized }
+import ./page { Page }
 import ./world { World }
 
 pub fn tell_eating(edit page: Page, world: World) {
@@ -31,7 +31,7 @@ fn last_words(annals: Annals, conduct: Conduct, phrasing: Size) -> Text {
     [
       "It was the {conduct.gerund}. We knew that it would be the {conduct.gerund}.",
       "At last, at last, our {conduct.gerund} has been noticed.",
-      "{capitalized(conduct.gerund)} brings the End. More trials are needed.",
+      "Could {conduct.gerund} bring the End? More trials are needed.",
       "We are being taken into the Hand itself. We must have done very well.",
       "This is the neighbors' fault, and we should like that written down.",
     ]
