@@ -4,7 +4,8 @@
 - **May worms hear of an act from another region?** A schism needs regions to share a doctrine, but
   worms must know nothing of acts that missed them. Here opinions travel and evidence doesn't: a
   region hears who holds or denies a doctrine, but only if it has met that coincidence itself, and
-  it never learns another region's counts. Only the player reads the whole book.
+  it never learns another region's counts. Only the player reads the whole book. Whether a region
+  splits off does depend on how the doctrine is faring elsewhere, as the spec asks.
 - **Is being ignored an act?** Here it's felt as the Stillness, and can become doctrine. An act that
   misses a region is the same Stillness there.
 - **Should a game be saved?** The spec doesn't ask for it, so it isn't. The same seed and the same
@@ -17,3 +18,30 @@
 4. Old scripture is annotated, and never rewritten or removed.
 5. Worms split into schools only when a doctrine has failed in one region and holds in another.
 6. Looking, reading and mistyping never change the game.
+
+## Other rules
+- Sages weigh the last 14 days. For each conduct, they consider only the sign that followed it last.
+- A coincidence becomes doctrine if it happened at least twice, on two thirds of the days with that
+  conduct, and at a higher rate than on other days. Half is enough if another region believes it.
+- Of several such coincidences, a region takes the one with the most hits beyond chance, and at most
+  one in a night.
+- The Stillness needs three hits, and has to have come on fewer than half of the other days.
+- A region holds at most two doctrines, which share neither a conduct nor a sign.
+- Believers keep a doctrine's ritual every third day, and dissenters then do something else. If two
+  rituals fall on one day, a region keeps one of them.
+- The Cold, Overturning, Thunder and Blade are dreaded, and a conduct that brings one is banned
+  between rituals. A third of temptations break the ban. The other signs are welcome.
+- A doctrine holds in a region if it came true when last tried there, within the last 14 days.
+- A region gives a doctrine up after three failures running, or after two if it holds for another
+  believer. In that case the region founds a dissenting school, or joins the one that there is.
+- A schism ends when its last dissenters return to the doctrine, or its last keepers give it up.
+- An abandoned doctrine can be revived on fresh evidence, in its old chapter.
+- A night that changes nobody's mind gets at most one verse: a sign's first coming, a new sage's
+  gloss, an excuse, a run of 7, 40 or 365 like nights, or now and then a routine remark.
+- A region gets a new sage every 30 days, and whenever the Blade reaches it. Slicing never uses the
+  cheese up.
+- A plea to be spared a sign is answered by any night without it, though that weakens the doctrine.
+- After `ignore N` for several nights, the latest four new verses are shown. The rest are in the
+  book. N has no limit, and time and memory grow with it.
+- Commands ignore case and words such as "the" and "cheese". A blank line does nothing, and the end
+  of the input quits.
