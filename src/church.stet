@@ -122,6 +122,8 @@ fn Church.publish(edit self, fate: Fate, draft: Draft) -> Verse {
   proved require is_grounded(draft)
 
   phrasing = @turn(fate, draft.kind)
+
+  // allow(slow-guard): checking that the region has felt the sign looks at eight signs at most.
   verse = @chronicle.write(draft, @lineage.sage(draft.region), phrasing)
   @next_phrasing[draft.kind] = phrasing + 1
   @faith.heed(verse)
