@@ -35,9 +35,16 @@ pub table sign_of(act: Act) -> Sign {
   :sniff(_) => :breath
 }
 
-pub type Cheese { is_upside_down: Bool = false, previous_act: Act = :ignore }
+pub type Cheese {
+  pub readonly is_upside_down: Bool = false,
+  pub readonly previous_act: Act = :ignore,
+}
 
-pub fn Cheese.new() -> Cheese { Cheese {} }
+pub fn Cheese.new() -> Cheese {
+  claim not result.is_upside_down and result.previous_act == :ignore
+
+  Cheese {}
+}
 
 pub fn Cheese.top(self) -> Region {
   if @is_upside_down { :foot } else { :crown }
@@ -63,7 +70,30 @@ pub fn Cheese.is_reached(self, region: Region, act: Act) -> Bool {
   }
 }
 
+// What "help" promises of each act, for the claims. It goes region by region and calls none of the
+// code, so that one slip can't change both.
+pub spec fn promised_sign(cheese: Cheese, region: Region, act: Act) -> Sign {
+  is_face = region is :crown | :foot
+  is_on_top = is_face and (region == :foot) == cheese.is_upside_down
+  is_second_night = cheese.previous_act == act
+  match (region, act) {
+    (:point | :rind, :chill) => :cold
+    (_, :chill) if is_on_top or is_second_night => :cold
+    (:point, :warm) => :glow
+    (:crown | :foot, :warm) if is_on_top => :glow
+    (:rind | :heart, :warm) if is_second_night => :glow
+    (:crown | :foot | :point | :rind, :turn) => :overturning
+    (:crown | :foot | :rind, :wash) => :brine
+    (:crown | :foot | :heart, :knock) => :thunder
+    (_, :slice(part)) if part == region or (is_face and part == :heart) => :blade
+    (:crown | :foot | :point | :rind, :sniff(part)) if part == region => :breath
+    else => :stillness
+  }
+}
+
 pub fn Cheese.felt_in(self, region: Region, act: Act) -> Sign {
+  claim result == promised_sign(self, region, act)
+
   // An act that misses a region can't be told from being ignored.
   claim (result == :stillness) == not @is_reached(region, act)
   claim if @is_reached(region, act) { result == sign_of(act) }

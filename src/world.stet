@@ -2,7 +2,7 @@
 import ./annals { Day }
 import ./church { Church }
 import ./fate { Fate }
-import ./kitchen { Act, Cheese, Region }
+import ./kitchen { Act, Cheese, Region, promised_sign }
 import ./prayer { Prayer }
 import ./routine { Plan }
 
@@ -12,12 +12,18 @@ pub type World {
   pub readonly cheese: Cheese = Cheese(),
   pub readonly church: Church,
 }
+  claim every region: Region { @days_in(region).size == @today }
   claim every method {
     @church.chronicle.verses.starts_with((old @church).chronicle.verses)
   }
 
 pub fn World.new(seed: u64) -> World { World { seed, church: Church(seed) } }
 pub fn World.fate(self) -> Fate { Fate { seed: @seed, day: @today } }
+
+// Claims read the annals by this, and not by the code's own `annals_of`.
+pub spec fn World.days_in(self, region: Region) -> [Day] {
+  @church.chronicle.annals[Int(region)].days
+}
 
 pub fn World.plan_in(self, region: Region) -> Plan {
   routine.plan_day(@fate(), region, @church.faith.held_in(region), @church.faith.denied_in(region))
@@ -33,7 +39,7 @@ pub fn World.granted_by(self, act: Act) -> List<Region> {
   Region.all.filter(region => @prayer_in(region).is_granted_by(@cheese.felt_in(region, act)))
 }
 
-pub fn World.day_in(self, region: Region, act: Act) -> Day {
+fn World.day_in(self, region: Region, act: Act) -> Day {
   // An act that misses a region leaves no trace there.
   claim if not @cheese.is_reached(region, act) { result.sign == :stillness }
 
@@ -43,9 +49,17 @@ pub fn World.day_in(self, region: Region, act: Act) -> Day {
 pub fn World.pass_night(edit self, act: Act) {
   // Each region's annals gain what it really did, and what really reached it.
   claim every region: Region {
-    @church.chronicle.annals_of(region).days
-      == (old self).church.chronicle.annals_of(region).days + [(old self).day_in(region, act)]
+    @days_in(region)
+      == (old self).days_in(region) + [
+        Day {
+          conduct: (old self).plan_in(region).conduct,
+          sign: promised_sign(old @cheese, region, act),
+        },
+      ]
   }
+
+  claim @cheese.is_upside_down == ((old @cheese).is_upside_down != (act == :turn))
+  claim @cheese.previous_act == act and @today == old @today + 1
 
   @church.pass_night(@fate(), Region.all.map(region => @day_in(region, act)))
   @cheese.undergo(act)
