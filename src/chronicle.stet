@@ -15,11 +15,34 @@ pub type Chronicle {
     is_honest(verse.draft, @annals[Int(verse.draft.region)].days)
   }
 
+  // Each subject has one chapter, which holds all of its verses, numbered from 1 as they came.
+  claim every i, chapter in @chapters {
+    chapter.size == verses_in(@verses, i + 1)
+      and every j in 0..i { @chapters[j].subject != chapter.subject }
+  }
+
+  claim every i, verse in @verses {
+    1 <= verse.citation.chapter <= @chapters.size
+      and @chapters[verse.citation.chapter - 1].subject == verse.draft.subject()
+      and verse.citation.number == verses_in(@verses[..i], verse.citation.chapter) + 1
+  }
+
+  // So a citation can only ever mean one verse.
+  claim every i, verse in @verses {
+    1 <= verse.citation.chapter <= @chapters.size
+      and verse.citation.number <= @chapters[verse.citation.chapter - 1].size
+      and every j in 0..i { @verses[j].citation != verse.citation }
+  }
+
   // Old scripture is never rewritten, and nor is the past that it cites.
   claim every method { @verses.starts_with(old @verses) }
   claim every method {
     every i in 0..5 { @annals[i].days.starts_with((old @annals)[i].days) }
   }
+
+spec fn verses_in(verses: [Verse], chapter: Int) -> Int {
+  verses.count(verse => verse.citation.chapter == chapter)
+}
 
 spec fn is_honest(draft: Draft, days: [Day]) -> Bool {
   is_correct(draft.evidence, days)
