@@ -40,6 +40,11 @@ pub fn Annals.is_untouched(self) -> Bool { @signs_felt.all(sign => sign == :stil
 // The belief that a conduct brings a sign.
 pub data Doctrine { conduct: Conduct, sign: Sign }
 
+// How often the doctrine's sign has followed its conduct.
+pub spec fn coincidences(doctrine: Doctrine, days: [Day]) -> Int {
+  days.count(day => day.conduct == doctrine.conduct and day.sign == doctrine.sign)
+}
+
 // The evidence for a doctrine over the days `from..to`.
 pub data Tally {
   doctrine: Doctrine,
@@ -62,6 +67,11 @@ spec fn has_counts(tally: Tally, span: [Day]) -> Bool {
   tally.trials == span.count(day => day.conduct == conduct)
     and tally.hits == span.count(day => day.conduct == conduct and day.sign == sign)
     and tally.other_hits == span.count(day => day.conduct != conduct and day.sign == sign)
+}
+
+pub proof fn hits_are_coincidences(tally: Tally, days: [Day]) {
+  require is_correct(tally, days)
+  claim tally.hits <= coincidences(tally.doctrine, days)
 }
 
 // Counts from the given day up to the latest.

@@ -59,6 +59,17 @@ pub spec fn is_grounded(draft: Draft) -> Bool {
   }
 }
 
+// The verse in which the region took the doctrine up, unless it has given it up in a later one.
+pub spec fn profession_in(verses: [Verse], region: Region, doctrine: Doctrine) -> Citation? {
+  last = verses.last() else return none
+  if last.draft.region == region and last.draft.evidence.doctrine == doctrine {
+    if last.draft.kind.role == :profession { return last.citation }
+    if last.draft.kind.role == :renunciation { return none }
+  }
+
+  profession_in(verses[..verses.size - 1], region, doctrine)
+}
+
 pub fn Chronicle.new() -> Chronicle {
   Chronicle { annals: [Annals(), Annals(), Annals(), Annals(), Annals()] }
 }

@@ -1,8 +1,8 @@
 // Each night the sages go over their annals, and decide what to write.
-import ./annals { Day, is_correct }
-import ./chronicle { Chronicle, is_grounded }
+import ./annals { Day, Doctrine, coincidences, hits_are_coincidences, is_correct }
+import ./chronicle { Chronicle, is_grounded, profession_in }
 import ./commentary
-import ./faith { Creed, Faith }
+import ./faith { Faith }
 import ./fate { Fate }
 import ./kitchen { Region }
 import ./lineage { Lineage }
@@ -17,7 +17,27 @@ pub type Church {
   next_phrasing: Map<Kind, Size> = Map(),  // Wordings take turns, so that none comes twice running.
   teachings: Map<Region, List<Size>> = Map(),  // the verses that later sages study, by index
 }
+  // Nobody believes or denies a doctrine unless its coincidence has happened to them twice.
+  claim every region: Region {
+    every doctrine: Doctrine {
+      @faith.stance(region, doctrine) == :unmoved or coincidences(doctrine, @days_in(region)) >= 2
+    }
+  }
+
+  // A region believes just what it has professed in the book, and hasn't since renounced there.
+  claim every region: Region {
+    every doctrine: Doctrine {
+      match profession_in(@chronicle.verses, region, doctrine) {
+        some(citation) => @faith.stance(region, doctrine) == :believes(citation)
+        none => not @faith.believes(region, doctrine)
+      }
+    }
+  }
+
   claim every method { @chronicle.verses.starts_with((old @chronicle).verses) }
+
+// Claims read the annals by this, and not by the code's own `annals_of`.
+pub spec fn Church.days_in(self, region: Region) -> [Day] { @chronicle.annals[Int(region)].days }
 
 pub fn Church.new(seed: u64) -> Church { Church { lineage: Lineage(seed) } }
 
@@ -41,10 +61,7 @@ fn Church.deliberate(edit self, fate: Fate, bereaved: [Region]) {
   written_before = @chronicle.verses.size
   var speakers = copy Region.all[..], dice = fate.shared_dice(:precedence)
   dice.shuffle(edit speakers)
-  for region in speakers {
-    for creed in @faith.held_in(region) { @review_doctrine(fate, region, creed) }
-  }
-
+  for region in speakers { @review_doctrines(fate, region) }
   for region in speakers { @seek_doctrine(fate, region) }
   if @chronicle.verses.size == written_before { @add_remark(fate, speakers, bereaved) }
 }
@@ -67,11 +84,25 @@ fn Church.text_to_study(self, fate: Fate, region: Region) -> Verse? {
   @chronicle.verses[try dice.choice(try @teachings.get(region))]
 }
 
-fn Church.review_doctrine(edit self, fate: Fate, region: Region, creed: Creed) {
-  evidence = sages.doubts(@chronicle.annals_of(region), creed.doctrine)
-  witness = creed.believers().first_where(
-    other => sages.vindication(@chronicle.annals_of(other), creed.doctrine) is not none
-  )
+fn Church.review_doctrines(edit self, fate: Fate, region: Region) {
+  held = @faith.doctrines_in(region)
+  for at, doctrine in held {
+    invariant every i in at..held.size { @faith.believes(region, held[i]) }
+
+    @review_doctrine(fate, region, doctrine)
+  }
+}
+
+fn Church.review_doctrine(edit self, fate: Fate, region: Region, doctrine: Doctrine) {
+  proved require @faith.believes(region, doctrine)
+  claim every other: Doctrine {
+    other == doctrine or @faith.stance(region, other) == (old @faith).stance(region, other)
+  }
+
+  creed = @faith.creed(doctrine) else panic("a doctrine that's held has a creed")
+  evidence = sages.doubts(@chronicle.annals_of(region), doctrine)
+  witness = creed.believers()
+    .first_where(other => sages.vindication(@chronicle.annals_of(other), doctrine) is not none)
 
   if evidence.trials < sages.patience(witness is not none) { return }
   kind = renunciation(creed.believers() == [region], creed.schism is not none, witness is not none)
@@ -89,6 +120,12 @@ table renunciation(is_last: Bool, is_split: Bool, holds_elsewhere: Bool) -> Kind
 }
 
 fn Church.condemn(edit self, fate: Fate, region: Region, heresy: Verse) {
+  claim every other: Region {
+    every doctrine: Doctrine {
+      @faith.stance(other, doctrine) == (old @faith).stance(other, doctrine)
+    }
+  }
+
   evidence = sages.vindication(@chronicle.annals_of(region), heresy.draft.doctrine())
     else panic("a schism has a witness")
 
@@ -119,8 +156,15 @@ fn Church.seek_doctrine(edit self, fate: Fate, region: Region) {
 
 fn Church.publish(edit self, fate: Fate, draft: Draft) -> Verse {
   proved require is_correct(draft.evidence, @chronicle.annals_of(draft.region).days)
-  proved require is_grounded(draft)
+  proved require is_grounded(draft) and @faith.admits(draft)
+  claim @chronicle.verses == (old @chronicle).verses + [result] and result.draft == draft
+  claim every region: Region {
+    every doctrine: Doctrine {
+      @faith.stance(region, doctrine) == (old @faith).stance_after(result, region, doctrine)
+    }
+  }
 
+  proof hits_are_coincidences(draft.evidence, @days_in(draft.region))
   phrasing = @turn(fate, draft.kind)
 
   // allow(slow-guard): checking that the region has felt the sign looks at eight signs at most.

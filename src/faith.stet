@@ -3,7 +3,7 @@
 import ./annals { Doctrine }
 import ./kitchen { Region }
 import ./schools { Schism }
-import ./verse { Citation, Verse }
+import ./verse { Citation, Draft, Verse }
 
 // A believer holds the verse in which it professed the doctrine.
 pub type Stance = unmoved | believes(Citation) | dissents
@@ -37,10 +37,56 @@ pub fn Creed.is_alive(self) -> Bool { @stances.any(stance => stance is :believes
 
 // There's a creed for each doctrine that has ever been professed.
 pub type Faith { pub readonly creeds: List<Creed> = [] }
+  claim every i, creed in @creeds {
+    every j in 0..i { @creeds[j].doctrine != creed.doctrine }
+  }
+
+pub spec fn Faith.stance(self, region: Region, doctrine: Doctrine) -> Stance {
+  index = @creeds.find_where(creed => creed.doctrine == doctrine) else return :unmoved
+  @creeds[index].stances[Int(region)]
+}
+
+pub spec fn Faith.believes(self, region: Region, doctrine: Doctrine) -> Bool {
+  @stance(region, doctrine) is :believes(_)
+}
+
+// Whether the verse fits what's believed when it's written.
+pub spec fn Faith.admits(self, draft: Draft) -> Bool {
+  doctrine = draft.evidence.doctrine
+  is_shared = any other: Region { other != draft.region and @believes(other, doctrine) }
+  match draft.kind {
+    :revelation => every creed in @creeds { creed.doctrine != doctrine }
+    :lapse | :schism | :defection => @believes(draft.region, doctrine) and is_shared
+    :recantation | :surrender => @believes(draft.region, doctrine) and not is_shared
+    else => true
+  }
+}
+
+pub spec fn Faith.stance_after(self, verse: Verse, region: Region, doctrine: Doctrine) -> Stance {
+  before = @stance(region, doctrine)
+  kind = verse.draft.kind
+  if verse.draft.evidence.doctrine != doctrine { return before }
+  if kind is :recantation | :surrender { return :unmoved }
+  if verse.draft.region != region { return before }
+  match kind.role {
+    :profession => :believes(verse.citation)
+    :renunciation => if kind == :lapse { :unmoved } else { :dissents }
+    :testimony | :discussion => before
+  }
+}
 
 pub fn Faith.new() -> Faith { Faith {} }
 
 pub fn Faith.creed(self, doctrine: Doctrine) -> Creed? {
+  claim match result {
+    some(creed) => creed.doctrine == doctrine and @creeds.has(creed)
+    none => every creed in @creeds { creed.doctrine != doctrine }
+  }
+
+  claim every region: Region {
+    @stance(region, doctrine) == (result?.stances[Int(region)] else :unmoved)
+  }
+
   try @creeds.first_where(creed => creed.doctrine == doctrine)
 }
 
@@ -49,6 +95,11 @@ pub fn Faith.held_in(self, region: Region) -> List<Creed> {
 }
 
 pub fn Faith.doctrines_in(self, region: Region) -> List<Doctrine> {
+  claim every doctrine: Doctrine { result.has(doctrine) == @believes(region, doctrine) }
+  claim every i, doctrine in result {
+    every j in 0..i { result[j] != doctrine }
+  }
+
   @held_in(region).map(creed => creed.doctrine)
 }
 
@@ -61,6 +112,13 @@ pub fn Faith.living_doctrines(self) -> List<Doctrine> {
 }
 
 pub fn Faith.heed(edit self, verse: Verse) {
+  proved require @admits(verse.draft)
+  claim every region: Region {
+    every doctrine: Doctrine {
+      @stance(region, doctrine) == (old self).stance_after(verse, region, doctrine)
+    }
+  }
+
   doctrine = verse.draft.subject() else return
   if verse.draft.kind == :revelation {
     @creeds.push(Creed {

@@ -12,18 +12,13 @@ pub type World {
   pub readonly cheese: Cheese = Cheese(),
   pub readonly church: Church,
 }
-  claim every region: Region { @days_in(region).size == @today }
+  claim every region: Region { @church.days_in(region).size == @today }
   claim every method {
     @church.chronicle.verses.starts_with((old @church).chronicle.verses)
   }
 
 pub fn World.new(seed: u64) -> World { World { seed, church: Church(seed) } }
 pub fn World.fate(self) -> Fate { Fate { seed: @seed, day: @today } }
-
-// Claims read the annals by this, and not by the code's own `annals_of`.
-pub spec fn World.days_in(self, region: Region) -> [Day] {
-  @church.chronicle.annals[Int(region)].days
-}
 
 pub fn World.plan_in(self, region: Region) -> Plan {
   routine.plan_day(@fate(), region, @church.faith.held_in(region), @church.faith.denied_in(region))
@@ -46,16 +41,14 @@ fn World.day_in(self, region: Region, act: Act) -> Day {
   Day { conduct: @plan_in(region).conduct, sign: @cheese.felt_in(region, act) }
 }
 
+spec fn World.due_day(self, region: Region, act: Act) -> Day {
+  Day { conduct: @plan_in(region).conduct, sign: promised_sign(@cheese, region, act) }
+}
+
 pub fn World.pass_night(edit self, act: Act) {
   // Each region's annals gain what it really did, and what really reached it.
   claim every region: Region {
-    @days_in(region)
-      == (old self).days_in(region) + [
-        Day {
-          conduct: (old self).plan_in(region).conduct,
-          sign: promised_sign(old @cheese, region, act),
-        },
-      ]
+    @church.days_in(region) == (old @church).days_in(region) + [(old self).due_day(region, act)]
   }
 
   claim @cheese.is_upside_down == ((old @cheese).is_upside_down != (act == :turn))
