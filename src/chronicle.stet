@@ -34,6 +34,14 @@ pub type Chronicle {
       and every j in 0..i { @verses[j].citation != verse.citation }
   }
 
+  // A note is on a verse that was there before it, in its own chapter.
+  claim every i, verse in @verses {
+    if verse.draft.on is some(earlier) {
+      earlier.chapter == verse.citation.chapter
+        and has_verse(@verses[..i], earlier, verse.draft.subject())
+    }
+  }
+
   // Old scripture is never rewritten, and nor is the past that it cites.
   claim every method { @verses.starts_with(old @verses) }
   claim every method {
@@ -42,6 +50,17 @@ pub type Chronicle {
 
 spec fn verses_in(verses: [Verse], chapter: Int) -> Int {
   verses.count(verse => verse.citation.chapter == chapter)
+}
+
+pub spec fn has_verse(verses: [Verse], citation: Citation, subject: Doctrine?) -> Bool {
+  any verse in verses {
+    verse.citation == citation and verse.draft.subject() == subject
+  }
+}
+
+// The verse that the draft annotates, if any, is in the book and on the same subject.
+pub spec fn is_anchored(draft: Draft, verses: [Verse]) -> Bool {
+  if draft.on is some(earlier) { has_verse(verses, earlier, draft.subject()) } else { true }
 }
 
 spec fn is_honest(draft: Draft, days: [Day]) -> Bool {
@@ -61,6 +80,8 @@ pub spec fn is_grounded(draft: Draft) -> Bool {
 
 // The verse in which the region took the doctrine up, unless it has given it up in a later one.
 pub spec fn profession_in(verses: [Verse], region: Region, doctrine: Doctrine) -> Citation? {
+  claim if result is some(citation) { has_verse(verses, citation, doctrine) }
+
   last = verses.last() else return none
   if last.draft.region == region and last.draft.evidence.doctrine == doctrine {
     if last.draft.kind.role == :profession { return last.citation }
@@ -87,6 +108,7 @@ pub fn Chronicle.record(edit self, days: [Day]) {
 // Adds the draft to the end of its subject's chapter.
 pub fn Chronicle.write(edit self, draft: Draft, sage: Str, phrasing: Size) -> Verse {
   proved require is_correct(draft.evidence, @annals_of(draft.region).days) and is_grounded(draft)
+  proved require is_anchored(draft, @verses)
   require draft.evidence.to == @annals_of(draft.region).days.size
   require @annals_of(draft.region).has_felt(draft.doctrine().sign)
   claim @verses == old @verses + [result] and result.draft == draft

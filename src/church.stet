@@ -1,6 +1,6 @@
 // Each night the sages go over their annals, and decide what to write.
 import ./annals { Day, Doctrine, coincidences, hits_are_coincidences, is_correct }
-import ./chronicle { Chronicle, is_grounded, profession_in }
+import ./chronicle { Chronicle, has_verse, is_anchored, is_grounded, profession_in }
 import ./commentary
 import ./faith { Faith }
 import ./fate { Fate }
@@ -8,7 +8,7 @@ import ./kitchen { Region }
 import ./lineage { Lineage }
 import ./sages
 import ./schools { nth_schism }
-import ./verse { Draft, Kind, Verse }
+import ./verse { Draft, Kind, Verse, is_teaching_of }
 
 pub type Church {
   pub readonly chronicle: Chronicle = Chronicle(),
@@ -31,6 +31,17 @@ pub type Church {
         some(citation) => @faith.stance(region, doctrine) == :believes(citation)
         none => not @faith.believes(region, doctrine)
       }
+    }
+  }
+
+  claim every creed in @faith.creeds {
+    has_verse(@chronicle.verses, creed.first_verse, creed.doctrine)
+  }
+
+  // A sage studies only the region's own verses, so learns of no sign from abroad.
+  claim every region, indexes in @teachings {
+    every index in indexes {
+      index < @chronicle.verses.size and is_teaching_of(region, @chronicle.verses[index])
     }
   }
 
@@ -67,11 +78,7 @@ fn Church.deliberate(edit self, fate: Fate, bereaved: [Region]) {
 }
 
 fn Church.add_remark(edit self, fate: Fate, speakers: [Region], bereaved: [Region]) {
-  remarks = speakers.filter_map(region => {
-    studied = if bereaved.has(region) { @text_to_study(fate, region) } else { none }
-    commentary.remark(region, @chronicle.annals_of(region), @faith.held_in(region), studied)
-  })
-
+  remarks = speakers.filter_map(region => @remark_in(fate, region, bereaved.has(region)))
   draft = remarks.max_by(draft => commentary.urgency(draft.kind)) else return
 
   // Routine remarks would be dull every night.
@@ -79,7 +86,18 @@ fn Church.add_remark(edit self, fate: Fate, speakers: [Region], bereaved: [Regio
   _ = @publish(fate, draft)
 }
 
+fn Church.remark_in(self, fate: Fate, region: Region, is_bereaved: Bool) -> Draft? {
+  claim if result is some(draft) { is_anchored(draft, @chronicle.verses) }
+
+  studied = if is_bereaved { @text_to_study(fate, region) } else { none }
+  commentary.remark(region, @chronicle.annals_of(region), @faith.held_in(region), studied)
+}
+
 fn Church.text_to_study(self, fate: Fate, region: Region) -> Verse? {
+  claim if result is some(verse) {
+    @chronicle.verses.has(verse) and is_teaching_of(region, verse)
+  }
+
   var dice = fate.dice(region, :study)
   @chronicle.verses[try dice.choice(try @teachings.get(region))]
 }
@@ -120,6 +138,7 @@ table renunciation(is_last: Bool, is_split: Bool, holds_elsewhere: Bool) -> Kind
 }
 
 fn Church.condemn(edit self, fate: Fate, region: Region, heresy: Verse) {
+  proved require @chronicle.verses.has(heresy) and heresy.draft.kind == :schism
   claim every other: Region {
     every doctrine: Doctrine {
       @faith.stance(other, doctrine) == (old @faith).stance(other, doctrine)
@@ -157,6 +176,7 @@ fn Church.seek_doctrine(edit self, fate: Fate, region: Region) {
 fn Church.publish(edit self, fate: Fate, draft: Draft) -> Verse {
   proved require is_correct(draft.evidence, @chronicle.annals_of(draft.region).days)
   proved require is_grounded(draft) and @faith.admits(draft)
+  proved require is_anchored(draft, @chronicle.verses)
   claim @chronicle.verses == (old @chronicle).verses + [result] and result.draft == draft
   claim every region: Region {
     every doctrine: Doctrine {

@@ -119,6 +119,13 @@ pub fn Faith.heed(edit self, verse: Verse) {
     }
   }
 
+  claim every creed in @creeds {
+    (verse.draft.subject() == creed.doctrine and creed.first_verse == verse.citation)
+      or any known in old @creeds {
+        known.doctrine == creed.doctrine and known.first_verse == creed.first_verse
+      }
+  }
+
   doctrine = verse.draft.subject() else return
   if verse.draft.kind == :revelation {
     @creeds.push(Creed {

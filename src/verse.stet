@@ -56,3 +56,7 @@ pub fn Draft.doctrine(self) -> Doctrine { @evidence.doctrine }
 pub fn Draft.subject(self) -> Doctrine? {
   if @kind is :wonder | :age { none } else { @doctrine() }
 }
+
+pub spec fn is_teaching_of(region: Region, verse: Verse) -> Bool {
+  verse.draft.region == region and verse.draft.kind is not :wonder | :age
+}
