@@ -19,6 +19,11 @@ pub type Annals {
 }
   claim every sign: Sign { @signs_felt.has(sign) == @days.any(day => day.sign == sign) }
 
+  // The latest sign really has come on `run_length` nights running.
+  claim @run_length <= @days.size and every i in @days.size - @run_length..@days.size {
+    @days[i].sign == @days[@days.size - 1].sign
+  }
+
 pub fn Annals.new() -> Annals { Annals {} }
 
 pub fn Annals.record(edit self, day: Day) {
@@ -35,7 +40,11 @@ pub fn Annals.has_felt(self, sign: Sign) -> Bool {
   @signs_felt.has(sign)
 }
 
-pub fn Annals.is_untouched(self) -> Bool { @signs_felt.all(sign => sign == :stillness) }
+pub fn Annals.is_untouched(self) -> Bool {
+  claim result == @days.all(day => day.sign == :stillness)
+
+  @signs_felt.all(sign => sign == :stillness)
+}
 
 // The belief that a conduct brings a sign.
 pub data Doctrine { conduct: Conduct, sign: Sign }
@@ -44,6 +53,8 @@ pub data Doctrine { conduct: Conduct, sign: Sign }
 pub spec fn coincidences(doctrine: Doctrine, days: [Day]) -> Int {
   days.count(day => day.conduct == doctrine.conduct and day.sign == doctrine.sign)
 }
+
+pub spec fn is_felt(sign: Sign, days: [Day]) -> Bool { days.any(day => day.sign == sign) }
 
 // The evidence for a doctrine over the days `from..to`.
 pub data Tally {
@@ -59,6 +70,11 @@ pub fn Tally.other_days(self) -> Int { @to - @from - @trials }
 
 pub spec fn is_correct(tally: Tally, days: [Day]) -> Bool {
   tally.from <= tally.to <= days.size and has_counts(tally, days[tally.from..tally.to])
+}
+
+// The tally is correct, runs up to last night, and is about a sign that has come.
+pub spec fn may_cite(tally: Tally, days: [Day]) -> Bool {
+  is_correct(tally, days) and tally.to == days.size and is_felt(tally.doctrine.sign, days)
 }
 
 spec fn has_counts(tally: Tally, span: [Day]) -> Bool {

@@ -1,6 +1,6 @@
 // The permanent record: each region's annals, and the book. The spec's three rules are claims on
 // this type, so they hold whatever the rest of the program tries to write.
-import ./annals { Annals, Day, Doctrine, is_correct }
+import ./annals { Annals, Day, Doctrine, is_correct, may_cite }
 import ./kitchen { Region }
 import ./verse { Citation, Draft, Verse }
 
@@ -107,7 +107,7 @@ pub fn Chronicle.record(edit self, days: [Day]) {
 
 // Adds the draft to the end of its subject's chapter.
 pub fn Chronicle.write(edit self, draft: Draft, sage: Str, phrasing: Size) -> Verse {
-  proved require is_correct(draft.evidence, @annals_of(draft.region).days) and is_grounded(draft)
+  proved require may_cite(draft.evidence, @annals[Int(draft.region)].days) and is_grounded(draft)
   proved require is_anchored(draft, @verses)
   require draft.evidence.to == @annals_of(draft.region).days.size
   require @annals_of(draft.region).has_felt(draft.doctrine().sign)

@@ -1,5 +1,5 @@
 // Each night the sages go over their annals, and decide what to write.
-import ./annals { Day, Doctrine, coincidences, hits_are_coincidences, is_correct }
+import ./annals { Day, Doctrine, coincidences, hits_are_coincidences, may_cite }
 import ./chronicle { Chronicle, has_verse, is_anchored, is_grounded, profession_in }
 import ./commentary
 import ./faith { Faith }
@@ -88,6 +88,7 @@ fn Church.add_remark(edit self, fate: Fate, speakers: [Region], bereaved: [Regio
 
 fn Church.remark_in(self, fate: Fate, region: Region, is_bereaved: Bool) -> Draft? {
   claim if result is some(draft) { is_anchored(draft, @chronicle.verses) }
+  claim if result is some(draft) { may_cite(draft.evidence, @days_in(draft.region)) }
 
   studied = if is_bereaved { @text_to_study(fate, region) } else { none }
   commentary.remark(region, @chronicle.annals_of(region), @faith.held_in(region), studied)
@@ -174,7 +175,7 @@ fn Church.seek_doctrine(edit self, fate: Fate, region: Region) {
 }
 
 fn Church.publish(edit self, fate: Fate, draft: Draft) -> Verse {
-  proved require is_correct(draft.evidence, @chronicle.annals_of(draft.region).days)
+  proved require may_cite(draft.evidence, @days_in(draft.region))
   proved require is_grounded(draft) and @faith.admits(draft)
   proved require is_anchored(draft, @chronicle.verses)
   claim @chronicle.verses == (old @chronicle).verses + [result] and result.draft == draft

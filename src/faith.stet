@@ -91,6 +91,8 @@ pub fn Faith.creed(self, doctrine: Doctrine) -> Creed? {
 }
 
 pub fn Faith.held_in(self, region: Region) -> List<Creed> {
+  claim every creed in result { @believes(region, creed.doctrine) }
+
   @creeds.filter(creed => creed.stance(region) is :believes(_))
 }
 
@@ -104,6 +106,8 @@ pub fn Faith.doctrines_in(self, region: Region) -> List<Doctrine> {
 }
 
 pub fn Faith.denied_in(self, region: Region) -> List<Creed> {
+  claim every creed in result { @stance(region, creed.doctrine) == :dissents }
+
   @creeds.filter(creed => creed.stance(region) == :dissents)
 }
 

@@ -1,5 +1,5 @@
 // What a region says to the Hand each morning. It's given only that region's annals and beliefs.
-import ./annals { Annals, Doctrine, Tally, is_correct }
+import ./annals { Annals, Doctrine, Tally, is_felt, may_cite }
 import ./kitchen { Sign }
 import ./page { capitalized }
 import ./routine { Plan }
@@ -19,8 +19,26 @@ pub type Prayer =
   | longing      // nothing came last night
   | unbelief     // nothing has ever come
 
+// The one sign that a prayer's wordings speak of.
+pub spec fn Prayer.sign(self) -> Sign? {
+  match self {
+    :petition(doctrine) | :reminder(doctrine) | :plea(doctrine) | :confession(doctrine) =>
+      doctrine.sign
+    :protest(doctrine) => doctrine.sign
+    :hunch(tally) => tally.doctrine.sign
+    :thanks(sign) | :lament(sign) | :habit(sign) => sign
+    :longing | :unbelief => none
+  }
+}
+
 pub fn compose(annals: Annals, held: [Doctrine], plan: Plan) -> Prayer {
-  claim if result is :hunch(tally) { is_correct(tally, annals.days) and tally.hits >= 1 }
+  claim if result.sign() is some(sign) {
+    is_felt(sign, annals.days)
+      or held.any(doctrine => doctrine.sign == sign)
+      or (plan.motive is :protest(doctrine) and doctrine.sign == sign)
+  }
+
+  claim if result is :hunch(tally) { may_cite(tally, annals.days) and tally.hits >= 1 }
 
   if held.first_where(doctrine => doctrine.conduct == plan.conduct) is some(doctrine) {
     return expectation(annals, doctrine, plan)

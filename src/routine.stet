@@ -12,6 +12,12 @@ pub data Plan { conduct: Conduct, motive: Motive }
 // ritual, so that it keeps being put to the test. One with a dreaded sign also bans its conduct on
 // the days between.
 pub fn plan_day(fate: Fate, region: Region, held: [Creed], denied: [Creed]) -> Plan {
+  claim match result.motive {
+    :ritual(doctrine) | :abstinence(doctrine) => held.any(creed => creed.doctrine == doctrine)
+    :protest(doctrine) => denied.any(creed => creed.doctrine == doctrine)
+    :whim | :sin => true
+  }
+
   var dice = fate.dice(region, :piety)
   due = held.filter(creed => creed.days_to_ritual(fate.day) == 0)
   if dice.choice(due) is some(creed) {

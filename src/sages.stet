@@ -1,5 +1,5 @@
 // How a sage weighs coincidences. Everything here sees the annals of just one region.
-import ./annals { Annals, Conduct, Doctrine, Tally, is_correct }
+import ./annals { Annals, Conduct, Doctrine, Tally, is_correct, may_cite }
 
 // Sages count only this many days back, so that a long game doesn't set in its ways.
 const living_memory = 14
@@ -43,7 +43,7 @@ fn is_remarkable(tally: Tally) -> Bool {
 // The evidence that this conduct brings whatever followed it last time. Sages look at nothing else,
 // so they never take up a doctrine that has just let them down.
 pub fn latest_coincidence(annals: Annals, conduct: Conduct) -> Tally? {
-  claim if result is some(tally) { is_correct(tally, annals.days) and tally.hits >= 1 }
+  claim if result is some(tally) { may_cite(tally, annals.days) and tally.hits >= 1 }
 
   last_time = try annals.days.last_items(living_memory).last_where(day => day.conduct == conduct)
   recent_tally(annals, Doctrine { conduct, sign: last_time.sign })
@@ -52,7 +52,7 @@ pub fn latest_coincidence(annals: Annals, conduct: Conduct) -> Tally? {
 // The strongest coincidence that's good enough to become doctrine. `held` is what the region
 // believes already, and `preached` is what anyone does.
 pub fn strongest(annals: Annals, held: [Doctrine], preached: [Doctrine]) -> Tally? {
-  claim if result is some(best) { is_correct(best, annals.days) and best.hits >= 2 }
+  claim if result is some(best) { may_cite(best, annals.days) and best.hits >= 2 }
   claim every conduct in Conduct.all {
     if latest_coincidence(annals, conduct) is some(rival) and is_convincing(rival, held, preached) {
       result is some(best) and strength(best) >= strength(rival)

@@ -1,5 +1,5 @@
 // The cheese and everyone in it, and the passing of one night.
-import ./annals { Day }
+import ./annals { Day, is_felt, may_cite }
 import ./church { Church }
 import ./fate { Fate }
 import ./kitchen { Act, Cheese, Region, promised_sign }
@@ -21,10 +21,21 @@ pub fn World.new(seed: u64) -> World { World { seed, church: Church(seed) } }
 pub fn World.fate(self) -> Fate { Fate { seed: @seed, day: @today } }
 
 pub fn World.plan_in(self, region: Region) -> Plan {
+  // Worms keep only their own doctrines, and protest only at those that they've left.
+  claim match result.motive {
+    :ritual(doctrine) | :abstinence(doctrine) => @church.faith.believes(region, doctrine)
+    :protest(doctrine) => @church.faith.stance(region, doctrine) == :dissents
+    :whim | :sin => true
+  }
+
   routine.plan_day(@fate(), region, @church.faith.held_in(region), @church.faith.denied_in(region))
 }
 
 pub fn World.prayer_in(self, region: Region) -> Prayer {
+  // A prayer's counts, and its sign, come from the speaker's own annals.
+  claim if result is :hunch(tally) { may_cite(tally, @church.days_in(region)) }
+  claim if result.sign() is some(sign) { is_felt(sign, @church.days_in(region)) }
+
   held = @church.faith.doctrines_in(region)
   prayer.compose(@church.chronicle.annals_of(region), held, @plan_in(region))
 }
