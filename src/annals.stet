@@ -56,6 +56,51 @@ pub spec fn coincidences(doctrine: Doctrine, days: [Day]) -> Int {
 
 pub spec fn is_felt(sign: Sign, days: [Day]) -> Bool { days.any(day => day.sign == sign) }
 
+// How many times the conduct has been tried since it last brought the sign.
+pub spec fn failures(doctrine: Doctrine, days: [Day]) -> Int {
+  claim result >= 0
+
+  last = days.last() else return 0
+  before = failures(doctrine, days[..days.size - 1])
+  if last.conduct != doctrine.conduct { return before }
+  if last.sign == doctrine.sign { 0 } else { before + 1 }
+}
+
+// The doctrine came true when last tried, within the last 14 days.
+pub spec fn holds(doctrine: Doctrine, days: [Day]) -> Bool {
+  any i in max(days.size - 14, 0)..days.size {
+    days[i].conduct == doctrine.conduct
+      and days[i].sign == doctrine.sign
+      and every j in i + 1..days.size { days[j].conduct != doctrine.conduct }
+  }
+}
+
+pub proof fn count_failures(doctrine: Doctrine, days: [Day], from: Int) {
+  require 0 <= from <= days.size
+  require from == 0 or days[from - 1] == Day { conduct: doctrine.conduct, sign: doctrine.sign }
+  require every i in from..days.size {
+    days[i].conduct != doctrine.conduct or days[i].sign != doctrine.sign
+  }
+
+  claim failures(doctrine, days) == days[from..].count(day => day.conduct == doctrine.conduct)
+
+  if from < days.size { count_failures(doctrine, days[..days.size - 1], from) }
+}
+
+pub proof fn what_holds_has_not_failed(doctrine: Doctrine, days: [Day]) {
+  claim if holds(doctrine, days) { failures(doctrine, days) == 0 }
+
+  prove every i in 0..days.size {
+    if days[i].conduct == doctrine.conduct
+        and days[i].sign == doctrine.sign
+        and every j in i + 1..days.size { days[j].conduct != doctrine.conduct } {
+      failures(doctrine, days) == 0
+    }
+  } by {
+    count_failures(doctrine, days, i + 1)
+  }
+}
+
 // The evidence for a doctrine over the days `from..to`.
 pub data Tally {
   doctrine: Doctrine,

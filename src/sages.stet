@@ -1,5 +1,7 @@
 // How a sage weighs coincidences. Everything here sees the annals of just one region.
-import ./annals { Annals, Conduct, Doctrine, Tally, is_correct, may_cite }
+import ./annals {
+  Annals, Conduct, Doctrine, Tally, count_failures, failures, holds, is_correct, may_cite,
+}
 
 // Sages count only this many days back, so that a long game doesn't set in its ways.
 const living_memory = 14
@@ -44,6 +46,9 @@ fn is_remarkable(tally: Tally) -> Bool {
 // so they never take up a doctrine that has just let them down.
 pub fn latest_coincidence(annals: Annals, conduct: Conduct) -> Tally? {
   claim if result is some(tally) { may_cite(tally, annals.days) and tally.hits >= 1 }
+  claim every doctrine: Doctrine {
+    (result?.doctrine == doctrine) == (doctrine.conduct == conduct and holds(doctrine, annals.days))
+  }
 
   last_time = try annals.days.last_items(living_memory).last_where(day => day.conduct == conduct)
   recent_tally(annals, Doctrine { conduct, sign: last_time.sign })
@@ -53,6 +58,10 @@ pub fn latest_coincidence(annals: Annals, conduct: Conduct) -> Tally? {
 // believes already, and `preached` is what anyone does.
 pub fn strongest(annals: Annals, held: [Doctrine], preached: [Doctrine]) -> Tally? {
   claim if result is some(best) { may_cite(best, annals.days) and best.hits >= 2 }
+  claim if result is some(best) {
+    holds(best.doctrine, annals.days) and not held.has(best.doctrine)
+  }
+
   claim every conduct in Conduct.all {
     if latest_coincidence(annals, conduct) is some(rival) and is_convincing(rival, held, preached) {
       result is some(best) and strength(best) >= strength(rival)
@@ -85,12 +94,15 @@ pub fn hunch(annals: Annals, held: [Doctrine], conduct: Conduct) -> Tally? {
 // The trials since the doctrine last came true, all of which were disappointments.
 pub fn doubts(annals: Annals, doctrine: Doctrine) -> Tally {
   claim result.doctrine == doctrine and is_correct(result, annals.days) and result.hits == 0
+  claim result.trials == failures(doctrine, annals.days)
 
   last_hit = annals.days.find_last_where(
     day => day.conduct == doctrine.conduct and day.sign == doctrine.sign
   )
 
-  annals.tally(doctrine, if last_hit is some(index) { index + 1 } else { 0 })
+  from = if last_hit is some(index) { index + 1 } else { 0 }
+  proof count_failures(doctrine, annals.days, from)
+  annals.tally(doctrine, from)
 }
 
 // A doctrine fails in a region when it has let the region down this many times running. That's
@@ -101,6 +113,8 @@ pub fn patience(holds_elsewhere: Bool) -> Int {
 
 // The evidence that the doctrine holds here: it came true when last tried, within living memory.
 pub fn vindication(annals: Annals, doctrine: Doctrine) -> Tally? {
+  claim (result is not none) == holds(doctrine, annals.days)
+
   evidence = try latest_coincidence(annals, doctrine.conduct)
   if evidence.doctrine == doctrine { evidence } else { none }
 }
