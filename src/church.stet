@@ -1,5 +1,11 @@
 // Each night the sages go over their annals, and decide what to write.
-import ./annals { Day, Doctrine, coincidences, hits_are_coincidences, may_cite }
+import ./annals {
+  Day, Doctrine, coincidences, hits_are_coincidences, may_cite, what_holds_has_not_failed,
+}
+import ./belief_rules {
+  believers_follow_evidence, converts_have_cause, is_review, is_reviewed, is_seeking, is_upheld,
+  schisms_have_cause,
+}
 import ./chronicle { Chronicle, has_verse, is_anchored, is_grounded, profession_in }
 import ./commentary
 import ./faith { Faith }
@@ -21,6 +27,13 @@ pub type Church {
   claim every region: Region {
     every doctrine: Doctrine {
       @faith.stance(region, doctrine) == :unmoved or coincidences(doctrine, @days_in(region)) >= 2
+    }
+  }
+
+  // There's never a dissenting school without a school that keeps the doctrine.
+  claim every doctrine: Doctrine {
+    if @faith.is_split(doctrine) {
+      any region: Region { @faith.believes(region, doctrine) }
     }
   }
 
@@ -59,6 +72,10 @@ pub fn Church.pass_night(edit self, fate: Fate, days: [Day]) {
     @chronicle.annals[i].days == (old @chronicle).annals[i].days + [days[i]]
   }
 
+  claim believers_follow_evidence(old @faith, @faith, @chronicle.annals)
+  claim converts_have_cause(old @faith, @faith, @chronicle.annals)
+  claim schisms_have_cause(old @faith, @faith, @chronicle.annals)
+
   @chronicle.record(days)
   var bereaved = List<Region>()
   for region in Region.all {
@@ -69,15 +86,49 @@ pub fn Church.pass_night(edit self, fate: Fate, days: [Day]) {
 }
 
 fn Church.deliberate(edit self, fate: Fate, bereaved: [Region]) {
+  claim believers_follow_evidence(old @faith, @faith, @chronicle.annals)
+  claim converts_have_cause(old @faith, @faith, @chronicle.annals)
+  claim schisms_have_cause(old @faith, @faith, @chronicle.annals)
+
   written_before = @chronicle.verses.size
   var speakers = copy Region.all[..], dice = fate.shared_dice(:precedence)
   dice.shuffle(edit speakers)
-  for region in speakers { @review_doctrines(fate, region) }
-  for region in speakers { @seek_doctrine(fate, region) }
+  prove every region: Region { speakers.has(region) }
+  for at, region in speakers {
+    invariant is_review(old @faith, @faith, @chronicle.annals)
+    invariant every i in 0..at {
+      every doctrine: Doctrine {
+        is_reviewed(@faith, @chronicle.annals, speakers[i], doctrine)
+      }
+    }
+
+    spec then = @faith
+    @review_doctrines(fate, region)
+    proof belief_rules.reviews_add_up(old @faith, then, @faith, @chronicle.annals)
+  }
+
+  spec reviewed = @faith
+  prove every region: Region {
+    every doctrine: Doctrine { is_reviewed(reviewed, @chronicle.annals, region, doctrine) }
+  }
+
+  for region in speakers {
+    invariant is_seeking(reviewed, @faith, @chronicle.annals)
+
+    @seek_doctrine(fate, region)
+  }
+
   if @chronicle.verses.size == written_before { @add_remark(fate, speakers, bereaved) }
+  proof belief_rules.night_keeps_the_rules(old @faith, reviewed, @faith, @chronicle.annals)
 }
 
 fn Church.add_remark(edit self, fate: Fate, speakers: [Region], bereaved: [Region]) {
+  claim every region: Region {
+    every doctrine: Doctrine {
+      @faith.stance(region, doctrine) == (old @faith).stance(region, doctrine)
+    }
+  }
+
   remarks = speakers.filter_map(region => @remark_in(fate, region, bereaved.has(region)))
   draft = remarks.max_by(draft => commentary.urgency(draft.kind)) else return
 
@@ -104,16 +155,25 @@ fn Church.text_to_study(self, fate: Fate, region: Region) -> Verse? {
 }
 
 fn Church.review_doctrines(edit self, fate: Fate, region: Region) {
+  claim is_review(old @faith, @faith, @chronicle.annals)
+  claim every doctrine: Doctrine { is_reviewed(@faith, @chronicle.annals, region, doctrine) }
+
   held = @faith.doctrines_in(region)
   for at, doctrine in held {
     invariant every i in at..held.size { @faith.believes(region, held[i]) }
+    invariant is_review(old @faith, @faith, @chronicle.annals)
+    invariant every i in 0..at { is_reviewed(@faith, @chronicle.annals, region, held[i]) }
 
+    spec then = @faith
     @review_doctrine(fate, region, doctrine)
+    proof belief_rules.reviews_add_up(old @faith, then, @faith, @chronicle.annals)
   }
 }
 
 fn Church.review_doctrine(edit self, fate: Fate, region: Region, doctrine: Doctrine) {
   proved require @faith.believes(region, doctrine)
+  claim is_review(old @faith, @faith, @chronicle.annals)
+  claim is_reviewed(@faith, @chronicle.annals, region, doctrine)
   claim every other: Doctrine {
     other == doctrine or @faith.stance(region, other) == (old @faith).stance(region, other)
   }
@@ -123,6 +183,10 @@ fn Church.review_doctrine(edit self, fate: Fate, region: Region, doctrine: Doctr
   witness = creed.believers()
     .first_where(other => sages.vindication(@chronicle.annals_of(other), doctrine) is not none)
 
+  prove (witness is not none) == is_upheld(@faith, @chronicle.annals, doctrine)
+  proof what_holds_has_not_failed(doctrine, @days_in(region))
+  prove (creed.believers() == [region])
+    == every other: Region { other == region or not @faith.believes(other, doctrine) }
   if evidence.trials < sages.patience(witness is not none) { return }
   kind = renunciation(creed.believers() == [region], creed.schism is not none, witness is not none)
   schism = if kind == :schism { some(nth_schism(@turn(fate, :schism))) } else { creed.schism }
@@ -140,6 +204,8 @@ table renunciation(is_last: Bool, is_split: Bool, holds_elsewhere: Bool) -> Kind
 
 fn Church.condemn(edit self, fate: Fate, region: Region, heresy: Verse) {
   proved require @chronicle.verses.has(heresy) and heresy.draft.kind == :schism
+  proved require @faith.believes(region, heresy.draft.doctrine())
+  proved require @faith.is_split(heresy.draft.doctrine()) and heresy.draft.schism is not none
   claim every other: Region {
     every doctrine: Doctrine {
       @faith.stance(other, doctrine) == (old @faith).stance(other, doctrine)
@@ -154,6 +220,8 @@ fn Church.condemn(edit self, fate: Fate, region: Region, heresy: Verse) {
 }
 
 fn Church.seek_doctrine(edit self, fate: Fate, region: Region) {
+  claim is_seeking(old @faith, @faith, @chronicle.annals)
+
   held = @faith.doctrines_in(region)
   preached = @faith.living_doctrines()
   evidence = sages.strongest(@chronicle.annals_of(region), held, preached) else return

@@ -41,6 +41,9 @@ pub type Faith { pub readonly creeds: List<Creed> = [] }
     every j in 0..i { @creeds[j].doctrine != creed.doctrine }
   }
 
+  // There are schools just while somebody dissents.
+  claim every creed in @creeds { (creed.schism is not none) == creed.stances.has(:dissents) }
+
 pub spec fn Faith.stance(self, region: Region, doctrine: Doctrine) -> Stance {
   index = @creeds.find_where(creed => creed.doctrine == doctrine) else return :unmoved
   @creeds[index].stances[Int(region)]
@@ -50,15 +53,31 @@ pub spec fn Faith.believes(self, region: Region, doctrine: Doctrine) -> Bool {
   @stance(region, doctrine) is :believes(_)
 }
 
+pub spec fn Faith.dissents(self, region: Region, doctrine: Doctrine) -> Bool {
+  @stance(region, doctrine) == :dissents
+}
+
+pub spec fn Faith.is_split(self, doctrine: Doctrine) -> Bool {
+  any region: Region { @dissents(region, doctrine) }
+}
+
 // Whether the verse fits what's believed when it's written.
 pub spec fn Faith.admits(self, draft: Draft) -> Bool {
   doctrine = draft.evidence.doctrine
   is_shared = any other: Region { other != draft.region and @believes(other, doctrine) }
+  is_believed = @believes(draft.region, doctrine)
+  is_split = @is_split(doctrine)
+  names_schools = draft.schism is not none
   match draft.kind {
     :revelation => every creed in @creeds { creed.doctrine != doctrine }
-    :lapse | :schism | :defection => @believes(draft.region, doctrine) and is_shared
-    :recantation | :surrender => @believes(draft.region, doctrine) and not is_shared
-    else => true
+    :conversion | :revival | :homecoming => not is_believed and names_schools == is_split
+    :lapse => is_believed and is_shared and not is_split
+    :schism => is_believed and is_shared and not is_split and names_schools
+    :defection => is_believed and is_shared and is_split and names_schools
+    :recantation => is_believed and not is_shared and not is_split
+    :surrender => is_believed and not is_shared and is_split and names_schools
+    :anathema => is_believed and is_split and names_schools
+    :fulfillment | :excuse | :difficulty | :gloss | :retrospect | :wonder | :age => true
   }
 }
 
@@ -86,6 +105,8 @@ pub fn Faith.creed(self, doctrine: Doctrine) -> Creed? {
   claim every region: Region {
     @stance(region, doctrine) == (result?.stances[Int(region)] else :unmoved)
   }
+
+  claim @is_split(doctrine) == (result?.schism is not none)
 
   try @creeds.first_where(creed => creed.doctrine == doctrine)
 }

@@ -1,5 +1,6 @@
 // The cheese and everyone in it, and the passing of one night.
 import ./annals { Day, is_felt, may_cite }
+import ./belief_rules { believers_follow_evidence, converts_have_cause, schisms_have_cause }
 import ./church { Church }
 import ./fate { Fate }
 import ./kitchen { Act, Cheese, Region, promised_sign }
@@ -64,6 +65,9 @@ pub fn World.pass_night(edit self, act: Act) {
 
   claim @cheese.is_upside_down == ((old @cheese).is_upside_down != (act == :turn))
   claim @cheese.previous_act == act and @today == old @today + 1
+  claim believers_follow_evidence((old @church).faith, @church.faith, @church.chronicle.annals)
+  claim converts_have_cause((old @church).faith, @church.faith, @church.chronicle.annals)
+  claim schisms_have_cause((old @church).faith, @church.faith, @church.chronicle.annals)
 
   @church.pass_night(@fate(), Region.all.map(region => @day_in(region, act)))
   @cheese.undergo(act)
