@@ -28,6 +28,10 @@ pub fn Game.opening(self) -> Page {
 }
 
 pub fn Game.answer(edit self, line: Str) -> Page {
+  // Looking, reading and mistyping never change the game.
+  claim identical(self, old self)
+    or (command.parse(line) returns some(order) and order is :act(_) | :ignore(_) | :eat | :quit)
+
   var page = Page()
   parsed = command.parse(line) catch mistake {
     page.line(mistake.advice)
@@ -39,6 +43,13 @@ pub fn Game.answer(edit self, line: Str) -> Page {
 }
 
 fn Game.obey(edit self, edit page: Page, order: Command) {
+  claim match order {
+    :act(act) => @world.today == (old @world).today + 1 and @world.cheese.previous_act == act
+    :ignore(nights) => @world.today == (old @world).today + nights
+    :eat | :quit => @is_over and identical(@world, old @world)
+    else => identical(self, old self)
+  }
+
   match order {
     :act(act) => {
       narration.tell_act(edit page, @world, act)
