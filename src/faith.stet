@@ -16,8 +16,13 @@ pub data Creed {
   schism: Schism? = none,
 }
 
+// As much of a creed as shapes a region's day. It says nothing of what other regions believe.
+pub data Ritual { doctrine: Doctrine, founded: Size }
+
 // All of a creed's believers keep its ritual together, on every third day.
-pub fn Creed.days_to_ritual(self, today: Size) -> Int { (@founded - today).floor_mod(3) }
+pub fn Ritual.is_due(self, today: Size) -> Bool { (@founded - today).floor_mod(3) == 0 }
+
+fn Creed.ritual(self) -> Ritual { Ritual { doctrine: @doctrine, founded: @founded } }
 
 pub fn Creed.stance(self, region: Region) -> Stance { @stances[Int(region)] }
 
@@ -126,10 +131,16 @@ pub fn Faith.doctrines_in(self, region: Region) -> List<Doctrine> {
   @held_in(region).map(creed => creed.doctrine)
 }
 
-pub fn Faith.denied_in(self, region: Region) -> List<Creed> {
-  claim every creed in result { @stance(region, creed.doctrine) == :dissents }
+pub fn Faith.kept_in(self, region: Region) -> List<Ritual> {
+  claim every ritual in result { @believes(region, ritual.doctrine) }
 
-  @creeds.filter(creed => creed.stance(region) == :dissents)
+  @held_in(region).map(creed => creed.ritual())
+}
+
+pub fn Faith.denied_in(self, region: Region) -> List<Ritual> {
+  claim every ritual in result { @dissents(region, ritual.doctrine) }
+
+  @creeds.filter(creed => creed.stance(region) == :dissents).map(creed => creed.ritual())
 }
 
 pub fn Faith.living_doctrines(self) -> List<Doctrine> {

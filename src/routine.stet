@@ -1,6 +1,6 @@
 // How a region decides what to do with its day: by whim, unless its faith has other ideas.
 import ./annals { Conduct, Doctrine }
-import ./faith { Creed }
+import ./faith { Ritual }
 import ./fate { Fate, pick }
 import ./kitchen { Region }
 
@@ -11,24 +11,24 @@ pub data Plan { conduct: Conduct, motive: Motive }
 // `held` is what the region believes, and `denied` is what it dissents from. Every doctrine has a
 // ritual, so that it keeps being put to the test. One with a dreaded sign also bans its conduct on
 // the days between.
-pub fn plan_day(fate: Fate, region: Region, held: [Creed], denied: [Creed]) -> Plan {
+pub fn plan_day(fate: Fate, region: Region, held: [Ritual], denied: [Ritual]) -> Plan {
   claim match result.motive {
-    :ritual(doctrine) | :abstinence(doctrine) => held.any(creed => creed.doctrine == doctrine)
-    :protest(doctrine) => denied.any(creed => creed.doctrine == doctrine)
+    :ritual(doctrine) | :abstinence(doctrine) => held.any(ritual => ritual.doctrine == doctrine)
+    :protest(doctrine) => denied.any(ritual => ritual.doctrine == doctrine)
     :whim | :sin => true
   }
 
   var dice = fate.dice(region, :piety)
-  due = held.filter(creed => creed.days_to_ritual(fate.day) == 0)
-  if dice.choice(due) is some(creed) {
-    return Plan { conduct: creed.doctrine.conduct, motive: :ritual(creed.doctrine) }
+  due = held.filter(ritual => ritual.is_due(fate.day))
+  if dice.choice(due) is some(ritual) {
+    return Plan { conduct: ritual.doctrine.conduct, motive: :ritual(ritual.doctrine) }
   }
 
-  bans = held.map(creed => creed.doctrine).filter(doctrine => not doctrine.sign.is_welcome)
+  bans = held.map(ritual => ritual.doctrine).filter(doctrine => not doctrine.sign.is_welcome)
   allowed = Conduct.all.filter(conduct => bans.all(doctrine => doctrine.conduct != conduct))
-  if denied.first_where(creed => creed.days_to_ritual(fate.day) == 0) is some(creed) {
-    others = allowed.filter(conduct => conduct != creed.doctrine.conduct)
-    return Plan { conduct: pick(edit dice, others), motive: :protest(creed.doctrine) }
+  if denied.first_where(ritual => ritual.is_due(fate.day)) is some(ritual) {
+    others = allowed.filter(conduct => conduct != ritual.doctrine.conduct)
+    return Plan { conduct: pick(edit dice, others), motive: :protest(ritual.doctrine) }
   }
 
   wish = inclination(fate, region)

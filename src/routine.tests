@@ -1,18 +1,10 @@
-import ./faith { Stance }
 import ./kitchen { Sign }
-import ./verse { Citation }
 
 // The plans for the 90 days from the founding of a doctrine that singing brings this sign.
 fn plans_under(sign: Sign, is_denied: Bool = false) -> List<Plan> {
-  creed = Creed {
-    doctrine: Doctrine { conduct: :sing, sign },
-    first_verse: Citation { chapter: 1, number: 1 },
-    founded: 4,
-    stances: [Stance.unmoved; 5],
-  }
-
-  var held = List<Creed>(), denied = List<Creed>()
-  if is_denied { denied.push(creed) } else { held.push(creed) }
+  ritual = Ritual { doctrine: Doctrine { conduct: :sing, sign }, founded: 4 }
+  var held = List<Ritual>(), denied = List<Ritual>()
+  if is_denied { denied.push(ritual) } else { held.push(ritual) }
   List.filled_by(90, day => plan_day(Fate { seed: 1, day: 4 + day }, :rind, held, denied))
 }
 

@@ -29,7 +29,7 @@ pub fn World.plan_in(self, region: Region) -> Plan {
     :whim | :sin => true
   }
 
-  routine.plan_day(@fate(), region, @church.faith.held_in(region), @church.faith.denied_in(region))
+  routine.plan_day(@fate(), region, @church.faith.kept_in(region), @church.faith.denied_in(region))
 }
 
 pub fn World.prayer_in(self, region: Region) -> Prayer {
@@ -72,4 +72,24 @@ pub fn World.pass_night(edit self, act: Act) {
   @church.pass_night(@fate(), Region.all.map(region => @day_in(region, act)))
   @cheese.undergo(act)
   @today += 1
+}
+
+// Whatever has gone on elsewhere, a region's conduct and prayer come from the seed, the date, its
+// own annals, and the doctrines that it holds or denies, with their ritual days.
+pub proof fn a_day_ignores_other_regions(one: World, other: World, region: Region) {
+  require one.seed == other.seed and one.today == other.today
+  require identical(
+    one.church.chronicle.annals[Int(region)],
+    other.church.chronicle.annals[Int(region)],
+  )
+  require one.church.faith.doctrines_in(region) == other.church.faith.doctrines_in(region)
+  require one.church.faith.kept_in(region) == other.church.faith.kept_in(region)
+  require one.church.faith.denied_in(region) == other.church.faith.denied_in(region)
+  claim if one.plan_in(region) returns plan and other.plan_in(region) returns other_plan {
+    plan == other_plan
+  }
+
+  claim if one.prayer_in(region) returns said and other.prayer_in(region) returns other_said {
+    said == other_said
+  }
 }
