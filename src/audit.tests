@@ -62,6 +62,23 @@ fn Auditor.play(edit self, move: Move) {
   @hear(@game.answer("listen").lines)
 }
 
+// "ignore N" hides the days between, so the auditor watches those in a copy of the game, a night at
+// a time. It then carries on with the game that skipped them.
+fn Auditor.neglect(edit self, nights: Int) {
+  var skipped = copy @game
+  said = passages(skipped.answer("ignore {nights}").lines)
+  known = @verses.size
+  for _ in 0..nights { @play(:ignore) }
+
+  written = copy @verses.values()[known..]
+  shown = if nights == 1 { written[..] } else { written.last_items(4) }
+  expect said.filter(passage => is_verse(passage)) == shown
+  expect flowed(said).cut_text("They write ").1?.cut(' ').0
+    == if shown.size < written.size { some("{written.size}") } else { none }
+  expect flowed(said).ends_with(flowed(@game.answer("look").lines))
+  @game = skipped
+}
+
 fn Auditor.hear(edit self, lines: [Text]) {
   said = passages(lines)
   for index, passage in said {
@@ -121,6 +138,25 @@ fn Auditor.check_verse(edit self, verse: Str, next: Str) {
     keeper = author_of(next)
     expect next.contains("Anathema") and @believed.has(("{keeper}", count.about))
     expect @diaries[keeper].last_where(entry => entry.conduct == count.about.conduct) == count.about
+  }
+}
+
+fn Auditor.check_records(edit self) {
+  @check_annals()
+  @check_book()
+  @check_believers()
+}
+
+// Each region's annals are its diary, line for line.
+fn Auditor.check_annals(edit self) {
+  for region, diary in @diaries {
+    var expected: List<Text> = ["THE ANNALS OF THE {region.upper_ascii()}"]
+    if diary.is_empty() { expected.push("  Nothing has happened yet.") }
+    for index, entry in diary {
+      expected.push("  Day {index + 1}: we {entry.conduct}. Then the {entry.sign}.")
+    }
+
+    expect @game.answer("annals {region}").lines == expected
   }
 }
 
@@ -185,8 +221,20 @@ fn read_count(passage: Str) -> Count? {
 test "any game keeps the rules" (seed: u64, moves: List<Move>) {
   var auditor = Auditor(seed)
   for move in moves { auditor.play(move) }
-  auditor.check_book()
-  auditor.check_believers()
+  auditor.check_records()
+}
+
+type Neglect = Int where 1 <= it <= 40
+
+test "ignoring the cheese for many nights keeps the rules" (
+  seed: u64,
+  moves: List<Move>,
+  nights: Neglect,
+) {
+  var auditor = Auditor(seed)
+  for move in moves { auditor.play(move) }
+  auditor.neglect(nights)
+  auditor.check_records()
 }
 
 // A player with a few favorite moves makes coincidences often, and changes them now and then.
@@ -198,9 +246,11 @@ test "long games keep the rules, and reach every kind of verse" {
     for _ in 0..6 {
       favorites = dice.sample(Move.all, 3)
       for _ in 0..30 { auditor.play(favorites[dice.below(3)]) }
-      auditor.check_book()
-      auditor.check_believers()
+      auditor.check_records()
     }
+
+    auditor.neglect([1, 2, 3, 4, 5, 10, 20, 40][seed])
+    auditor.check_records()
 
     headings.add_all(auditor.headings)
   }
