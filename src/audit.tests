@@ -9,6 +9,9 @@ const signs: List<Text> = [
   "Stillness", "Cold", "Glow", "Overturning", "Brine", "Thunder", "Blade", "Breath",
 ]
 
+const gerunds: List<Text> = ["tunneling", "singing", "quarreling", "feasting"]
+const blank_book: Text = "The book is still blank. Give them something to write about."
+
 table Move    | line: Str     | sign: Str {
   ignore      | "ignore"      | "Stillness"
   chill       | "chill"       | "Cold"
@@ -35,12 +38,18 @@ data Entry { conduct: Text, sign: Text }
 // What a printed count says, with `first` and `last` numbered from 1.
 data Count { first: Int, last: Int, about: Entry, hits: Int, trials: Int, others: (Int, Int) }
 
+data Chapter { about: Entry?, title: Text, citations: List<Text> = [] }
+
 type Auditor {
   game: Game,
   diaries: Map<Text, List<Entry>> = Map.of(regions, region => (region, List<Entry>())),
   doing: Map<Text, Text> = Map(),
   believed: Set<(Text, Entry)> = Set(),
-  verses: Map<Text, Text> = Map(),  // as first printed, by citation
+  denied: Set<(Text, Entry)> = Set(),
+  schools: Map<Entry, Set<Text>> = Map(),  // the two names, while a schism lasts
+  chapters: List<Chapter> = [],
+  notes: Map<Text, List<Text>> = Map(),  // the verses that annotate each one
+  verses: Map<Text, Text> = Map(),       // as first printed, by citation
   headings: Set<Text> = Set(),
 }
 
@@ -114,25 +123,40 @@ fn Auditor.check_verse(edit self, verse: Str, next: Str) {
   count = @check_speech(region, verse) else panic("every verse cites a count")
   words = verse.words().list()
   heading = words[1].trim_chars(ascii_set(",."))
-  if words[2] == "on" { expect @verses.has(words[3].trim_suffix(".")) }
-  expect not @verses.has(words[0])
-  @verses[words[0]] = verse
+  @file_verse(verse, if heading is "Wonder" | "Chronicle" { none } else { count.about })
   @headings.add(heading)
 
   belief = ("{region}", count.about)
+  was_split = not @dissenters(count.about).is_empty()
   match heading {
     "Revelation" | "Conversion" | "Revival" | "Homecoming" => {
-      expect count.hits >= 2
+      expect count.hits >= 2 and not @believed.has(belief)
+      expect (heading == "Homecoming") == @denied.has(belief)
+      expect (heading is "Conversion" | "Homecoming") == @is_believed(count.about)
       @believed.add(belief)
+      _ = @denied.swap_remove(belief)
     }
     "Misgiving" | "Recantation" | "Schism" | "Defection" | "Surrender" => {
       expect @believed.has(belief) and count.hits == 0 and count.trials >= 2
       _ = @believed.swap_remove(belief)
+      expect (heading is "Defection" | "Surrender") == was_split
+      expect (heading is "Recantation" | "Surrender") == not @is_believed(count.about)
+      if heading is "Schism" | "Defection" { @denied.add(belief) }
+      if heading == "Surrender" { @denied.retain(denial => denial.1 != count.about) }
     }
     "Anathema" | "Fulfillment" | "Explanation" | "Difficulty" | "Gloss" =>
       expect @believed.has(belief)
+    "Retrospect" => expect not @believed.has(belief)
     else => {}
   }
+
+  // The schools keep their names for as long as their schism lasts.
+  if heading == "Schism" { @schools[count.about] = school_names(verse) }
+  if heading is "Anathema" | "Defection" | "Homecoming" | "Surrender" {
+    expect @schools[count.about].has_all(school_names(verse))
+  }
+
+  if @dissenters(count.about).is_empty() { _ = @schools.swap_remove(count.about) }
 
   if heading == "Schism" {
     keeper = author_of(next)
@@ -160,25 +184,96 @@ fn Auditor.check_annals(edit self) {
   }
 }
 
-// The book has every verse that was ever printed, word for word, and no other.
-fn Auditor.check_book(edit self) {
-  in_book = passages(@game.answer("read all").lines).filter(passage => is_verse(passage))
-  unannotated = in_book.map(verse => "{verse.cut_text(" [Annotated in ").0}")
-  expect unannotated.sorted() == @verses.values().sorted()
+// A verse takes the next number in its subject's chapter, and a note is on an earlier verse there.
+fn Auditor.file_verse(edit self, verse: Str, about: Entry?) {
+  words = verse.words().list()
+  index = @chapters.find_where(chapter => chapter.about == about) else @chapters.size
+  expect (words[1] == "Revelation.") == (index == @chapters.size and about is not none)
+  if index == @chapters.size { @chapters.push(Chapter { about, title: title_of(about) }) }
+
+  edit citations = @chapters[index].citations
+  expect words[0] == "{index + 1}:{citations.size + 1}"
+  expect (words[2] == "on") == (about is not none and not citations.is_empty())
+  if words[2] == "on" {
+    earlier = words[3].trim_suffix(".")
+    expect citations.has(earlier)
+    @notes.get_or_insert(earlier, []).push(words[0])
+  }
+
+  citations.push(words[0])
+  @verses[words[0]] = verse
 }
 
-// The list of chapters names as believers just those who have professed and not renounced.
-fn Auditor.check_believers(edit self) {
-  var listed = Set<(Text, Entry)>()
-  for chapter in passages(@game.answer("book").lines).filter(line => line.contains(" brings ")) {
-    words = chapter.words().list()
-    about = Entry { conduct: past_tense(words[1].lower_ascii()), sign: words[4] }
-    for region in regions {
-      if chapter.cut_text("Denied by").0.contains(region) { listed.add((region, about)) }
+fn title_of(about: Entry?) -> Text {
+  entry = about else return "Signs and wonders"
+  gerund =
+    gerunds.first_where(gerund => past_tense(gerund) == entry.conduct) else panic("no such conduct")
+  "{gerund} brings the {entry.sign}"
+}
+
+// The book has every verse that was ever printed, word for word, and no other. Each is in its
+// chapter, in the order written, above a list of just the verses that annotate it.
+fn Auditor.check_book(edit self) {
+  var expected = List<Text>()
+  for index, chapter in @chapters {
+    expected.push("CHAPTER {index + 1}: {chapter.title.upper_ascii()}")
+    for citation in chapter.citations {
+      notes = @notes.get(citation)
+      margin = if notes is some(later) { " [Annotated in {later.join(", ")}.]" } else { "" }
+      expected.push("{@verses[citation]}{margin}")
     }
   }
 
-  expect listed == @believed
+  expect passages(@game.answer("read all").lines)
+    == if @chapters.is_empty() { [blank_book] } else { expected }
+}
+
+// The list of chapters names as believers just those who have professed and not renounced, and as
+// dissenters just those who have left for a school that still stands.
+fn Auditor.check_believers(edit self) {
+  listed = passages(@game.answer("book").lines)
+  if @chapters.is_empty() {
+    expect listed == [blank_book]
+    return
+  }
+
+  expect listed.size == @chapters.size + 1
+  for index, chapter in @chapters {
+    size = chapter.citations.size.with_noun("verse")
+    (title, some(standing)) =
+      listed[index + 1].cut_text(" ({size})") else panic("wrong verse count")
+    expect title.lower_ascii() == "{index + 1} {chapter.title.lower_ascii()}"
+    about = chapter.about else continue
+
+    (kept, denied) = standing.cut_text("Denied by")
+    expect regions_named(kept) == regions.filter(region => @believed.has((region, about)))
+    expect regions_named(denied else "") == @dissenters(about)
+    expect (standing == " Abandoned.") == not @is_believed(about)
+    if @schools.get(about) is some(names) { expect school_names(standing) == names }
+  }
+}
+
+fn Auditor.is_believed(self, about: Entry) -> Bool {
+  regions.any(region => @believed.has((region, about)))
+}
+
+fn Auditor.dissenters(self, about: Entry) -> List<Text> {
+  regions.filter(region => @denied.has((region, about)))
+}
+
+fn regions_named(text: Str) -> List<Text> { regions.filter(region => text.contains(region)) }
+
+// Finds names such as "Strict Singers".
+fn school_names(text: Str) -> Set<Text> {
+  words = text.split_in(ascii_set(" ,.?"))
+  var names = Set<Text>()
+  for index, word in words {
+    if word is "Tunnelers" | "Singers" | "Quarrelers" | "Feasters" {
+      names.add("{words[index - 1]} {word}")
+    }
+  }
+
+  names
 }
 
 fn flowed(lines: [Text]) -> Text { lines.join(" ").words().list().join(" ") }
