@@ -12,6 +12,14 @@ const signs: List<Text> = [
 const gerunds: List<Text> = ["tunneling", "singing", "quarreling", "feasting"]
 const blank_book: Text = "The book is still blank. Give them something to write about."
 
+const surprises: List<Text> = [
+  "There is an outside",
+  "We withdraw",
+  "Nothing has ever happened",
+  "on the very day",
+  "what an event is like",
+]
+
 table Move    | line: Str     | sign: Str {
   ignore      | "ignore"      | "Stillness"
   chill       | "chill"       | "Cold"
@@ -253,6 +261,26 @@ fn Auditor.check_believers(edit self) {
   }
 }
 
+// Each region has its last words, which name no sign and no conduct but its own. Only those who've
+// never felt a thing are surprised that anything can happen.
+fn Auditor.eat(edit self) {
+  said = passages(@game.answer("eat").lines)
+  spoken = said.filter(passage => passage.contains("\""))
+  expect spoken.size == regions.size
+  for index, region in regions {
+    words = spoken[index]
+    expect words.starts_with("{region} \"") and signs.all(sign => not words.contains(sign))
+    for gerund in gerunds {
+      if words.contains(gerund) { expect past_tense(gerund) == @doing[region] }
+    }
+
+    is_untouched = @diaries[region].all(entry => entry.sign == "Stillness")
+    expect surprises.any(surprise => words.contains(surprise)) == is_untouched
+  }
+
+  expect flowed(said).contains(" and {@verses.size.with_noun("verse")} ")
+}
+
 fn Auditor.is_believed(self, about: Entry) -> Bool {
   regions.any(region => @believed.has((region, about)))
 }
@@ -317,6 +345,7 @@ test "any game keeps the rules" (seed: u64, moves: List<Move>) {
   var auditor = Auditor(seed)
   for move in moves { auditor.play(move) }
   auditor.check_records()
+  auditor.eat()
 }
 
 type Neglect = Int where 1 <= it <= 40
@@ -330,6 +359,7 @@ test "ignoring the cheese for many nights keeps the rules" (
   for move in moves { auditor.play(move) }
   auditor.neglect(nights)
   auditor.check_records()
+  auditor.eat()
 }
 
 // A player with a few favorite moves makes coincidences often, and changes them now and then.
@@ -346,6 +376,7 @@ test "long games keep the rules, and reach every kind of verse" {
 
     auditor.neglect([1, 2, 3, 4, 5, 10, 20, 40][seed])
     auditor.check_records()
+    auditor.eat()
 
     headings.add_all(auditor.headings)
   }

@@ -1,5 +1,6 @@
 import ./annals { Conduct, Day }
 import ./routine { Motive }
+import ./words { expect_only }
 
 const song_brings_glow = Doctrine { conduct: :sing, sign: :glow }
 const song_brings_cold = Doctrine { conduct: :sing, sign: :cold }
@@ -48,4 +49,25 @@ test "a petition is granted by its sign, and a plea by any other" {
   felt = each(Sign.all)
   expect Prayer.petition(song_brings_glow).is_granted_by(felt) == (felt == :glow)
   expect Prayer.plea(song_brings_cold).is_granted_by(felt) == (felt != :cold)
+}
+
+// The proofs are about a prayer's sign and its tally, so the words mustn't add to either.
+test "no wording of a prayer has a number, or speaks of any sign but its own" {
+  sign = each(Sign.all)
+  doctrine = Doctrine { conduct: each(Conduct.all), sign }
+  tally = Tally { doctrine, from: 0, to: 2, trials: 1, hits: 1, other_hits: 0 }
+  prayers: List<Prayer> = [
+    :petition(doctrine),
+    :reminder(doctrine),
+    :plea(doctrine),
+    :confession(doctrine),
+    :hunch(tally),
+    :protest(doctrine),
+    :thanks(sign),
+    :lament(sign),
+    :habit(sign),
+  ]
+
+  for words in prayers.flat_map(wordings) { expect_only(sign, words) }
+  for words in wordings(:longing) + wordings(:unbelief) { expect_only(none, words) }
 }

@@ -1,4 +1,6 @@
-import ./verse { Citation, Draft }
+import ./schools { nth_schism }
+import ./verse { Citation, Draft, Kind }
+import ./words { expect_only }
 
 const song_brings_cold = Doctrine { conduct: :sing, sign: :cold }
 
@@ -26,4 +28,23 @@ test "a verse shows its place, its author, its words and its count" {
     "      So that is what the Cold was for. We had been singing in ignorance.",
     "      (Days 1-3: the Cold came 2 of 2 times we sang, 0 of 1 otherwise.)",
   ]
+}
+
+// The proofs are about a verse's sign and its tally, so the words mustn't add to either.
+test "no wording of a verse has a number, or speaks of any sign but its own" {
+  doctrine = Doctrine { conduct: each(Conduct.all), sign: each(Sign.all) }
+  evidence = Tally { doctrine, from: 0, to: 3, trials: 2, hits: 2, other_hits: 0 }
+  for kind in Kind.all {
+    for turn in 0..7 {  // There are seven heresies, and seven manners of keeping a ritual.
+      draft = Draft { kind, region: :rind, evidence, schism: nth_schism(turn) }
+      verse = Verse {
+        citation: Citation { chapter: 1, number: 1 },
+        sage: "Ulm",
+        phrasing: turn,
+        draft,
+      }
+
+      for words in wordings(verse) + [rubric_of(verse)] { expect_only(doctrine.sign, words) }
+    }
+  }
 }
