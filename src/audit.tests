@@ -75,7 +75,9 @@ fn Auditor.play(edit self, move: Move) {
     @diaries.get_or_insert(region, []).push(Entry { conduct: @doing[region], sign })
   }
 
+  before = copy @believed
   @hear(lines)
+  @check_nobody_missed_a_doctrine(before)
   @hear(@game.answer("listen").lines)
 }
 
@@ -139,6 +141,8 @@ fn Auditor.check_verse(edit self, verse: Str, next: Str) {
   match heading {
     "Revelation" | "Conversion" | "Revival" | "Homecoming" => {
       expect count.hits >= 2 and not @believed.has(belief)
+      open = @open_to(region, @believed)
+      expect open.get(count.about) is some(strength) and strength == open.values().max()
       expect (heading == "Homecoming") == @denied.has(belief)
       expect (heading is "Conversion" | "Homecoming") == @is_believed(count.about)
       @believed.add(belief)
@@ -189,6 +193,48 @@ fn Auditor.check_annals(edit self) {
     }
 
     expect @game.answer("annals {region}").lines == expected
+  }
+}
+
+// A plain version of how a sage weighs coincidences, from NOTES.md. It gives each doctrine that the
+// region may take up, with its hits beyond chance. All that it knows of the other regions is what
+// they preach.
+fn Auditor.open_to(self, region: Str, preached: Set<(Text, Entry)>) -> Map<Entry, Int> {
+  var open = Map<Entry, Int>()
+  held = @believed.filter(belief => belief.0 == region).map(belief => belief.1)
+  if held.size >= 2 { return open }
+
+  recent = @diaries[region].last_items(14)
+  for gerund in gerunds {
+    ours = recent.filter(entry => entry.conduct == past_tense(gerund))
+    others = recent.filter(entry => entry.conduct != past_tense(gerund))
+    about = ours.last() else continue
+    if held.any(entry => entry.conduct == about.conduct or entry.sign == about.sign) { continue }
+
+    hits = ours.count(entry => entry == about)
+    other_hits = others.count(entry => entry.sign == about.sign)
+    is_preached = preached.any(belief => belief.1 == about)
+    is_regular = 3 * hits >= 2 * ours.size or (is_preached and 2 * hits >= ours.size)
+    is_frequent = if about.sign == "Stillness" {
+      hits >= 3 and 2 * other_hits < others.size
+    } else {
+      hits >= 2
+    }
+
+    beyond_chance = hits * recent.size - (hits + other_hits) * ours.size
+    if is_regular and is_frequent and beyond_chance > 0 { open[about] = beyond_chance }
+  }
+
+  open
+}
+
+// A region takes up one doctrine in a night, unless none is open to it. `before` is what was
+// believed that morning. What others took up tonight may have come too late for it.
+fn Auditor.check_nobody_missed_a_doctrine(self, before: Set<(Text, Entry)>) {
+  for region in regions {
+    taken_up = @believed.difference(before).count(belief => belief.0 == region)
+    expect taken_up == 1
+      or (taken_up == 0 and @open_to(region, @believed.intersection(before)).is_empty())
   }
 }
 
