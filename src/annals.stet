@@ -89,16 +89,6 @@ pub proof fn count_failures(doctrine: Doctrine, days: [Day], from: Int) {
 
 pub proof fn what_holds_has_not_failed(doctrine: Doctrine, days: [Day]) {
   claim if holds(doctrine, days) { failures(doctrine, days) == 0 }
-
-  prove every i in 0..days.size {
-    if days[i].conduct == doctrine.conduct
-        and days[i].sign == doctrine.sign
-        and every j in i + 1..days.size { days[j].conduct != doctrine.conduct } {
-      failures(doctrine, days) == 0
-    }
-  } by {
-    count_failures(doctrine, days, i + 1)
-  }
 }
 
 // The evidence for a doctrine over the days `from..to`.

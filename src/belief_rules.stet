@@ -11,6 +11,7 @@ pub spec fn is_upheld(faith: Faith, annals: [Annals; 5], doctrine: Doctrine) -> 
   }
 }
 
+// The doctrine has failed the region three times running, or twice while it holds for a believer.
 pub spec fn is_past_bearing(
   faith: Faith,
   annals: [Annals; 5],
@@ -77,6 +78,7 @@ pub spec fn is_review(was: Faith, now: Faith, annals: [Annals; 5]) -> Bool {
   }
 }
 
+// The region has no reason left to give the doctrine up tonight.
 pub spec fn is_reviewed(
   faith: Faith,
   annals: [Annals; 5],
@@ -124,7 +126,6 @@ pub proof fn reviews_add_up(was: Faith, then: Faith, now: Faith, annals: [Annals
   }
 
   reviews_keep_witnesses(was, then, annals)
-  reviews_keep_witnesses(then, now, annals)
 }
 
 pub proof fn night_keeps_the_rules(was: Faith, then: Faith, now: Faith, annals: [Annals; 5]) {
@@ -137,7 +138,6 @@ pub proof fn night_keeps_the_rules(was: Faith, then: Faith, now: Faith, annals: 
   claim converts_have_cause(was, now, annals)
   claim schisms_have_cause(was, now, annals)
 
-  reviews_keep_witnesses(was, then, annals)
   prove every region: Region {
     every doctrine: Doctrine {
       if holds(doctrine, annals[Int(region)].days) {

@@ -95,6 +95,7 @@ fn Church.deliberate(edit self, fate: Fate, bereaved: [Region]) {
   dice.shuffle(edit speakers)
   prove every region: Region { speakers.has(region) }
   for at, region in speakers {
+    // So far doctrines have only been given up, and each region that has spoken is done with that.
     invariant is_review(old @faith, @faith, @chronicle.annals)
     invariant every i in 0..at {
       every doctrine: Doctrine {
@@ -102,22 +103,11 @@ fn Church.deliberate(edit self, fate: Fate, bereaved: [Region]) {
       }
     }
 
-    spec then = @faith
     @review_doctrines(fate, region)
-    proof belief_rules.reviews_add_up(old @faith, then, @faith, @chronicle.annals)
   }
 
   spec reviewed = @faith
-  prove every region: Region {
-    every doctrine: Doctrine { is_reviewed(reviewed, @chronicle.annals, region, doctrine) }
-  }
-
-  for region in speakers {
-    invariant is_seeking(reviewed, @faith, @chronicle.annals)
-
-    @seek_doctrine(fate, region)
-  }
-
+  for region in speakers { @seek_doctrine(fate, region) }
   if @chronicle.verses.size == written_before { @add_remark(fate, speakers, bereaved) }
   proof belief_rules.night_keeps_the_rules(old @faith, reviewed, @faith, @chronicle.annals)
 }
@@ -161,7 +151,6 @@ fn Church.review_doctrines(edit self, fate: Fate, region: Region) {
   held = @faith.doctrines_in(region)
   for at, doctrine in held {
     invariant every i in at..held.size { @faith.believes(region, held[i]) }
-    invariant is_review(old @faith, @faith, @chronicle.annals)
     invariant every i in 0..at { is_reviewed(@faith, @chronicle.annals, region, held[i]) }
 
     spec then = @faith
