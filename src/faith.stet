@@ -134,13 +134,17 @@ pub fn Faith.doctrines_in(self, region: Region) -> List<Doctrine> {
 pub fn Faith.kept_in(self, region: Region) -> List<Ritual> {
   claim every ritual in result { @believes(region, ritual.doctrine) }
 
-  @held_in(region).map(creed => creed.ritual())
+  @creeds.filter_map(creed => if creed.stance(region) is :believes(_) {
+    creed.ritual()
+  } else {
+    none
+  })
 }
 
 pub fn Faith.denied_in(self, region: Region) -> List<Ritual> {
   claim every ritual in result { @dissents(region, ritual.doctrine) }
 
-  @creeds.filter(creed => creed.stance(region) == :dissents).map(creed => creed.ritual())
+  @creeds.filter_map(creed => if creed.stance(region) == :dissents { creed.ritual() } else { none })
 }
 
 pub fn Faith.living_doctrines(self) -> List<Doctrine> {
