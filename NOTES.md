@@ -5,7 +5,10 @@
   worms must know nothing of acts that missed them. Here opinions travel and evidence doesn't: a
   region hears who holds or denies a doctrine, but only if it has met that coincidence itself, and
   it never learns another region's counts. Only the player reads the whole book. Whether a region
-  splits off does depend on how the doctrine is faring elsewhere, as the spec asks.
+  splits off does depend on how the doctrine is faring elsewhere, as the spec asks. Rule 3 below
+  lists all that gets through.
+- **May a region join a schism while the doctrine holds nowhere?** Here it may. A schism begins only
+  as rule 5 says, but while one lasts, any keeper but the last who gives up joins the dissenters.
 - **Is being ignored an act?** Here it's felt as the Stillness, and can become doctrine. An act that
   misses a region is the same Stillness there.
 - **Should a game be saved?** The spec doesn't ask for it, so it isn't. The same seed and the same
@@ -14,8 +17,17 @@
 ## Rules that must always hold
 1. Worms believe a doctrine only if its coincidence really happened to them.
 2. Every count that a worm cites is correct.
-3. Worms know nothing of an act that never reached their part of the cheese.
-4. Old scripture is annotated, and never rewritten or removed.
+3. Worms know nothing of an act that never reached their part of the cheese. That night is the
+   Stillness to them, as any other miss would be. The act can reach their conduct, prayers and
+   beliefs only as news of a coincidence that they have met twice themselves:
+   - who believes or denies it, which may lower the bar for taking it up, or end their dissent
+   - whether it holds for each of those believers, which may cost it their patience
+   - when it was revealed, which sets its ritual day, and its turn when two rituals clash.
+
+   The book is shared, so the act may also change the numbers, headings and wordings of their
+   verses, the names of their schools, and which of their remarks are written and later glossed.
+4. Old scripture is annotated, and never rewritten or removed. Each verse has a number of its own,
+   and a note is on an earlier verse of the same chapter.
 5. Worms split into schools only when a doctrine has failed in one region and holds in another.
 6. Looking, reading and mistyping never change the game.
 
