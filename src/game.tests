@@ -110,6 +110,12 @@ test "after long neglect, the latest verses are shown and the rest are counted" 
   expect answer.count(", day ") == 4 and answer.contains(" {verses[verses.size - 1].citation} ")
 }
 
+test "an endless neglect is refused, and the game goes on" {
+  var game = Game(1)
+  nights = each(100_001, 9_999_999_999, Int.max_value())
+  expect game.say("ignore {nights}").starts_with("Say how many nights") and game == Game(1)
+}
+
 test "eating the cheese ends the game, with last words from every region" {
   var game = Game(1)
   _ = game.say("turn")
