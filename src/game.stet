@@ -32,6 +32,9 @@ pub fn Game.answer(edit self, line: Str) -> Page {
   claim identical(self, old self)
     or (command.parse(line) returns some(order) and order is :act(_) | :ignore(_) | :eat | :quit)
 
+  // Nothing that's typed keeps the player waiting for more than 100,000 nights.
+  claim @world.today <= (old @world).today + 100_000
+
   var page = Page()
   parsed = command.parse(line) catch mistake {
     page.line(mistake.advice)
