@@ -54,6 +54,6 @@
   cheese up.
 - A plea to be spared a sign is answered by any night without it, though that weakens the doctrine.
 - After `ignore N` for several nights, the latest four new verses are shown. The rest are in the
-  book. N has no limit, and time and memory grow with it.
+  book. N is at most 100,000, and a larger one is refused.
 - Commands ignore case and words such as "the" and "cheese". A blank line does nothing, and the end
   of the input quits.

@@ -1,7 +1,8 @@
 // Turns a typed line into a command.
 import ./kitchen { Act, Region }
 
-pub type Nights = Int where it >= 1
+// Nights are passed one at a time, and can't be interrupted without losing the game.
+pub type Nights = Int where 1 <= it <= 100_000
 
 pub type Command =
   | act(Act)
@@ -20,7 +21,7 @@ pub table Mistake | advice: Str {
   unknown         | "The kitchen offers no such thing. Try \"help\"."
   bad_region      | "Name one part of the cheese: crown, foot, point, rind or heart."
   bad_chapter     | "Name a chapter, as in \"read 2\". \"book\" lists them."
-  bad_nights      | "Say how many nights, as in \"ignore 7\"."
+  bad_nights      | "Say how many nights, from 1 to 100000, as in \"ignore 7\"."
 }
 
 // These are dropped, so that "turn the cheese over" and "ignore it for 3 days" work.
@@ -66,6 +67,7 @@ test "commands may be written as plain sentences" {
   expect parse("  Turn the cheese over ") == :act(:turn)
   expect parse("slice the HEART") == :act(:slice(:heart))
   expect parse("ignore it for 12 days") == :ignore(12)
+  expect parse("ignore 100000") == :ignore(100_000)
   expect parse("read chapter 3") == :read_chapter(3)
   expect parse(" ") is none
 }
