@@ -42,7 +42,10 @@ fn on_verse(region: Region, annals: Annals, held: [Creed], verse: Verse) -> Draf
 fn on_wonder(region: Region, annals: Annals, last_night: Day) -> Draft? {
   Day { conduct, sign } = last_night
   if sign == :stillness { return none }
-  if annals.days.find_where(day => day.sign == sign) != annals.days.size - 1 { return none }
+
+  // Searching backward stops at the sign's last coming, so no day is passed twice for one sign.
+  earlier = annals.days[..annals.days.size - 1]
+  if earlier.find_last_where(day => day.sign == sign) is not none { return none }
   Draft { kind: :wonder, region, evidence: sages.recent_tally(annals, Doctrine { conduct, sign }) }
 }
 
