@@ -36,6 +36,15 @@ test "dissenters do anything else on the day of the ritual" {
   }
 }
 
+test "dissenters don't protest at one ritual by keeping another that they deny" {
+  hymn = Ritual { doctrine: Doctrine { conduct: :sing, sign: :cold }, founded: 4 }
+  supper = Ritual { doctrine: Doctrine { conduct: :feast, sign: :glow }, founded: 7 }
+  for day in 7..97 by 3 {
+    plan = plan_day(Fate { seed: 1, day }, :rind, [], [hymn, supper])
+    expect plan.motive is :protest(_) and plan.conduct is :tunnel | :quarrel
+  }
+}
+
 test "no whim stays away for nine days" (seed: u64, first_day: u16, region: Region) {
   whims = List.filled_by(9, day => inclination(Fate { seed, day: Int(first_day) + day }, region))
   expect Conduct.all.all(conduct => whims.has(conduct))
