@@ -8,6 +8,18 @@ pub type Motive = whim | ritual(Doctrine) | abstinence(Doctrine) | sin | protest
 
 pub data Plan { conduct: Conduct, motive: Motive }
 
+spec fn asks_for(rituals: [Ritual], today: Size, conduct: Conduct) -> Bool {
+  any ritual in rituals {
+    ritual.doctrine.conduct == conduct and (today - ritual.founded) % 3 == 0
+  }
+}
+
+spec fn forbids(rituals: [Ritual], conduct: Conduct) -> Bool {
+  any ritual in rituals {
+    ritual.doctrine.conduct == conduct and not ritual.doctrine.sign.is_welcome
+  }
+}
+
 // `held` is what the region believes, and `denied` is what it dissents from. Every doctrine has a
 // ritual, so that it keeps being put to the test. One with a dreaded sign also bans its conduct on
 // the days between.
@@ -16,6 +28,14 @@ pub fn plan_day(fate: Fate, region: Region, held: [Ritual], denied: [Ritual]) ->
     :ritual(doctrine) | :abstinence(doctrine) => held.any(ritual => ritual.doctrine == doctrine)
     :protest(doctrine) => denied.any(ritual => ritual.doctrine == doctrine)
     :whim | :sin => true
+  }
+
+  // Dissenters do what a denied ritual asks only for one of their own, or for want of anything
+  // else.
+  claim if asks_for(denied, fate.day, result.conduct) and result.motive is not :ritual(_) {
+    every conduct in Conduct.all {
+      asks_for(denied, fate.day, conduct) or forbids(held, conduct)
+    }
   }
 
   var dice = fate.dice(region, :piety)
