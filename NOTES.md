@@ -39,8 +39,10 @@
   one in a night.
 - The Stillness needs three hits, and has to have come on fewer than half of the other days.
 - A region holds at most two doctrines, which share neither a conduct nor a sign.
-- Believers keep a doctrine's ritual every third day, and dissenters then do something else. If two
-  rituals fall on one day, a region keeps one of them.
+- Believers keep a doctrine's ritual every third day. If two fall on one day, they keep one of them.
+- On a ritual's day its dissenters protest, unless they have a ritual of their own to keep. They do
+  something that no ritual they deny asks for that day. If their bans leave no such thing, they
+  avoid just the oldest of those rituals.
 - The Cold, Overturning, Thunder and Blade are dreaded, and a conduct that brings one is banned
   between rituals. A third of temptations break the ban. The other signs are welcome.
 - A doctrine holds in a region if it came true when last tried there, within the last 14 days.

@@ -46,9 +46,21 @@ pub fn plan_day(fate: Fate, region: Region, held: [Ritual], denied: [Ritual]) ->
 
   bans = held.map(ritual => ritual.doctrine).filter(doctrine => not doctrine.sign.is_welcome)
   allowed = Conduct.all.filter(conduct => bans.all(doctrine => doctrine.conduct != conduct))
-  if denied.first_where(ritual => ritual.is_due(fate.day)) is some(ritual) {
-    others = allowed.filter(conduct => conduct != ritual.doctrine.conduct)
-    return Plan { conduct: pick(edit dice, others), motive: :protest(ritual.doctrine) }
+  shunned = denied.filter(ritual => ritual.is_due(fate.day)).map(ritual => ritual.doctrine)
+  prove every conduct: Conduct { allowed.has(conduct) != forbids(held, conduct) }
+  prove every conduct: Conduct {
+    shunned.any(doctrine => doctrine.conduct == conduct) == asks_for(denied, fate.day, conduct)
+  }
+
+  if shunned.first() is some(target) {
+    others = allowed.filter(conduct => conduct != target.conduct)
+    blameless = others.filter(conduct => shunned.all(doctrine => doctrine.conduct != conduct))
+    prove every conduct: Conduct {
+      blameless.has(conduct) == (allowed.has(conduct) and not asks_for(denied, fate.day, conduct))
+    }
+
+    conduct = pick(edit dice, if blameless.is_empty() { others } else { blameless })
+    return Plan { conduct, motive: :protest(target) }
   }
 
   wish = inclination(fate, region)

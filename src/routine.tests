@@ -45,6 +45,28 @@ test "dissenters don't protest at one ritual by keeping another that they deny" 
   }
 }
 
+// A region holds two doctrines at most, and may deny any number.
+test "bans and protests always leave something to do" (
+  fate: (u64, u16),
+  held: (Ritual, Ritual),
+  denied: List<Ritual>,
+) {
+  plan = plan_day(Fate { seed: fate.0, day: fate.1 }, :rind, [held.0, held.1], denied)
+  is_banned = [held.0.doctrine, held.1.doctrine].any(
+    doctrine => doctrine.conduct == plan.conduct and not doctrine.sign.is_welcome
+  )
+
+  if is_banned { expect plan.motive is :ritual(_) | :sin }
+  if plan.motive is :protest(doctrine) { expect plan.conduct != doctrine.conduct }
+}
+
+test "dissenters who have left every ritual of the day protest at the first" {
+  denied =
+    Conduct.all.map(conduct => Ritual { doctrine: Doctrine { conduct, sign: :glow }, founded: 4 })
+  plan = plan_day(Fate { seed: u64(each(0..10)), day: 4 }, :rind, [], denied)
+  expect plan.motive == :protest(denied[0].doctrine) and plan.conduct != denied[0].doctrine.conduct
+}
+
 test "no whim stays away for nine days" (seed: u64, first_day: u16, region: Region) {
   whims = List.filled_by(9, day => inclination(Fate { seed, day: Int(first_day) + day }, region))
   expect Conduct.all.all(conduct => whims.has(conduct))
