@@ -66,6 +66,12 @@ pub spec fn Faith.is_split(self, doctrine: Doctrine) -> Bool {
   any region: Region { @dissents(region, doctrine) }
 }
 
+spec fn Faith.is_instituted(self, ritual: Ritual) -> Bool {
+  any creed in @creeds {
+    creed.doctrine == ritual.doctrine and creed.founded == ritual.founded
+  }
+}
+
 // Whether the verse fits what's believed when it's written.
 pub spec fn Faith.admits(self, draft: Draft) -> Bool {
   doctrine = draft.evidence.doctrine
@@ -132,7 +138,13 @@ pub fn Faith.doctrines_in(self, region: Region) -> List<Doctrine> {
 }
 
 pub fn Faith.kept_in(self, region: Region) -> List<Ritual> {
-  claim every ritual in result { @believes(region, ritual.doctrine) }
+  claim every ritual in result {
+    @believes(region, ritual.doctrine) and @is_instituted(ritual)
+  }
+
+  claim every doctrine: Doctrine {
+    if @believes(region, doctrine) { result.any(ritual => ritual.doctrine == doctrine) }
+  }
 
   @creeds.filter_map(creed => if creed.stance(region) is :believes(_) {
     creed.ritual()
@@ -142,7 +154,13 @@ pub fn Faith.kept_in(self, region: Region) -> List<Ritual> {
 }
 
 pub fn Faith.denied_in(self, region: Region) -> List<Ritual> {
-  claim every ritual in result { @dissents(region, ritual.doctrine) }
+  claim every ritual in result {
+    @dissents(region, ritual.doctrine) and @is_instituted(ritual)
+  }
+
+  claim every doctrine: Doctrine {
+    if @dissents(region, doctrine) { result.any(ritual => ritual.doctrine == doctrine) }
+  }
 
   @creeds.filter_map(creed => if creed.stance(region) == :dissents { creed.ritual() } else { none })
 }

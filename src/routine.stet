@@ -20,6 +20,22 @@ spec fn forbids(rituals: [Ritual], conduct: Conduct) -> Bool {
   }
 }
 
+// Believers keep a ritual that's due, and break a ban only for that or as a sin. Dissenters do what
+// a denied ritual asks only to keep one of their own, or for want of anything else.
+pub spec fn is_observant(plan: Plan, today: Size, held: [Ritual], denied: [Ritual]) -> Bool {
+  if any conduct in Conduct.all { asks_for(held, today, conduct) } {
+    return plan.motive is :ritual(_) and asks_for(held, today, plan.conduct)
+  }
+
+  is_cornered = every conduct in Conduct.all {
+    asks_for(denied, today, conduct) or forbids(held, conduct)
+  }
+
+  plan.motive is not :ritual(_)
+    and forbids(held, plan.conduct) == (plan.motive == :sin)
+    and (is_cornered or not asks_for(denied, today, plan.conduct))
+}
+
 // `held` is what the region believes, and `denied` is what it dissents from. Every doctrine has a
 // ritual, so that it keeps being put to the test. One with a dreaded sign also bans its conduct on
 // the days between.
@@ -30,13 +46,7 @@ pub fn plan_day(fate: Fate, region: Region, held: [Ritual], denied: [Ritual]) ->
     :whim | :sin => true
   }
 
-  // Dissenters do what a denied ritual asks only for one of their own, or for want of anything
-  // else.
-  claim if asks_for(denied, fate.day, result.conduct) and result.motive is not :ritual(_) {
-    every conduct in Conduct.all {
-      asks_for(denied, fate.day, conduct) or forbids(held, conduct)
-    }
-  }
+  claim is_observant(result, fate.day, held, denied)
 
   var dice = fate.dice(region, :piety)
   due = held.filter(ritual => ritual.is_due(fate.day))

@@ -5,7 +5,7 @@ import ./church { Church }
 import ./fate { Fate }
 import ./kitchen { Act, Cheese, Region, promised_sign }
 import ./prayer { Prayer }
-import ./routine { Plan }
+import ./routine { Plan, is_observant }
 
 pub type World {
   pub readonly seed: u64,
@@ -28,6 +28,8 @@ pub fn World.plan_in(self, region: Region) -> Plan {
     :protest(doctrine) => @church.faith.stance(region, doctrine) == :dissents
     :whim | :sin => true
   }
+
+  claim is_observant(result, @today, @church.faith.kept_in(region), @church.faith.denied_in(region))
 
   routine.plan_day(@fate(), region, @church.faith.kept_in(region), @church.faith.denied_in(region))
 }
