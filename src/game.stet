@@ -1,7 +1,7 @@
 // A game as a function from typed lines to printed lines. It uses no ports.
-import ./command { Command }
+import ./command { Command, Nights }
 import ./ending
-import ./kitchen { Act, Region }
+import ./kitchen { Act, Region, promised_sign }
 import ./narration
 import ./page { Page }
 import ./reading
@@ -27,10 +27,37 @@ pub fn Game.opening(self) -> Page {
   page
 }
 
+spec fn is_obeyed(order: Command, was: Game, now: Game) -> Bool {
+  match order {
+    :act(act) => has_passed(was.world, now.world, act, 1) and now.is_over == was.is_over
+    :ignore(nights) =>
+      has_passed(was.world, now.world, :ignore, nights) and now.is_over == was.is_over
+    :eat | :quit => now.is_over and identical(now.world, was.world)
+    else => identical(now, was)
+  }
+}
+
+// That many nights have passed, and each region has felt what `help` promises of the act. Only
+// ignoring is done for more than one night at a time.
+spec fn has_passed(was: World, now: World, act: Act, nights: Int) -> Bool {
+  now.today == was.today + nights
+    and (nights == 0 or now.cheese.previous_act == act)
+    and every region: Region {
+      every day in was.today..now.today {
+        if day == was.today or act == :ignore {
+          now.church.days_in(region)[day].sign == promised_sign(was.cheese, region, act)
+        }
+      }
+    }
+}
+
 pub fn Game.answer(edit self, line: Str) -> Page {
   // Looking, reading and mistyping never change the game.
   claim identical(self, old self)
     or (command.parse(line) returns some(order) and order is :act(_) | :ignore(_) | :eat | :quit)
+
+  // A line that's read as a command is carried out.
+  claim if command.parse(line) returns some(order) { is_obeyed(order, old self, self) }
 
   // Nothing that's typed keeps the player waiting for more than 100,000 nights.
   claim @world.today <= (old @world).today + 100_000
@@ -46,12 +73,7 @@ pub fn Game.answer(edit self, line: Str) -> Page {
 }
 
 fn Game.obey(edit self, edit page: Page, order: Command) {
-  claim match order {
-    :act(act) => @world.today == (old @world).today + 1 and @world.cheese.previous_act == act
-    :ignore(nights) => @world.today == (old @world).today + nights
-    :eat | :quit => @is_over and identical(@world, old @world)
-    else => identical(self, old self)
-  }
+  claim is_obeyed(order, old self, self)
 
   match order {
     :act(act) => {
@@ -77,9 +99,17 @@ fn Game.obey(edit self, edit page: Page, order: Command) {
   }
 }
 
-fn Game.pass_nights(edit self, edit page: Page, act: Act, nights: Int) {
+fn Game.pass_nights(edit self, edit page: Page, act: Act, nights: Nights) {
+  claim has_passed(old @world, @world, act, nights)
+
   verses_before = @world.church.chronicle.verses.size
-  for _ in 0..nights { @world.pass_night(act) }
+  for night in 0..nights {
+    invariant has_passed(old @world, @world, act, night)
+    invariant night > 0 or identical(@world, old @world)
+
+    @world.pass_night(act)
+  }
+
   most = if nights == 1 { @world.church.chronicle.verses.size } else { verses_shown_after_neglect }
   screens.show_new_verses(edit page, @world, verses_before, most)
   @greet_morning(edit page)
