@@ -67,6 +67,7 @@ test "commands may be written as plain sentences" {
   expect parse("  Turn the cheese over ") == :act(:turn)
   expect parse("slice the HEART") == :act(:slice(:heart))
   expect parse("ignore it for 12 days") == :ignore(12)
+  expect parse("ignore it for 1 night") == :ignore(1)
   expect parse("ignore 100000") == :ignore(100_000)
   expect parse("read chapter 3") == :read_chapter(3)
   expect parse(" ") is none
