@@ -73,6 +73,11 @@ test "commands may be written as plain sentences" {
   expect parse(" ") is none
 }
 
+test "any count may be given in days or in nights" (count: Nights) {
+  unit = each("day", "days", "night", "nights")
+  expect parse("{each("ignore", "wait")} for {count} {unit}") == :ignore(count)
+}
+
 test "a mistake is named" {
   expect parse("grate") fails :unknown
   expect parse("the cheese") fails :unknown
