@@ -26,7 +26,7 @@ pub table Mistake | advice: Str {
 
 // These are dropped, so that "turn the cheese over" and "ignore it for 3 days" work.
 const filler: List<Text> = [
-  "the", "cheese", "chapter", "it", "of", "on", "over", "for", "days", "nights",
+  "the", "cheese", "chapter", "it", "of", "on", "over", "for", "day", "days", "night", "nights",
 ]
 
 // Returns none for a blank line.
