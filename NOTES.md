@@ -9,6 +9,15 @@
   lists all that gets through.
 - **May a region join a schism while the doctrine holds nowhere?** Here it may. A schism begins only
   as rule 5 says, but while one lasts, any keeper but the last who gives up joins the dissenters.
+  That's about one defection in eight. The alternative is that it just lapses.
+- **Must a doctrine be believed where it holds, for a schism?** Here it must. If its last believers
+  give it up on the night that another region first takes it up, the book has a recantation and
+  then a revival. The alternative is to count the newcomer as a keeper, and have a schism.
+- **Is a dissenting school's teaching a doctrine?** Here it isn't. The split rests on the school's
+  own failures, but what it teaches, such as that the Cold is being saved up, rests on no
+  coincidence. The alternative is that dissenters only deny.
+- **Is 100,000 nights enough for one `ignore`?** The spec has no limit. Without one, a mistyped
+  number freezes a game that can't be saved.
 - **Is being ignored an act?** Here it's felt as the Stillness, and can become doctrine. An act that
   misses a region is the same Stillness there.
 - **Should a game be saved?** The spec doesn't ask for it, so it isn't. The same seed and the same
