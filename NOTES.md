@@ -1,27 +1,7 @@
 # Notes
 
 ## Open questions about the spec
-- **May worms hear of an act from another region?** A schism needs regions to share a doctrine, but
-  worms must know nothing of acts that missed them. Here opinions travel and evidence doesn't: a
-  region hears who holds or denies a doctrine, but only if it has met that coincidence itself, and
-  it never learns another region's counts. Only the player reads the whole book. Whether a region
-  splits off does depend on how the doctrine is faring elsewhere, as the spec asks. Rule 3 below
-  lists all that gets through.
-- **May a region join a schism while the doctrine holds nowhere?** Here it may. A schism begins only
-  as rule 5 says, but while one lasts, any keeper but the last who gives up joins the dissenters.
-  That's about one defection in eight. The alternative is that it just lapses.
-- **Must a doctrine be believed where it holds, for a schism?** Here it must. If its last believers
-  give it up on the night that another region first takes it up, the book has a recantation and
-  then a revival. The alternative is to count the newcomer as a keeper, and have a schism.
-- **Is a dissenting school's teaching a doctrine?** Here it isn't. The split rests on the school's
-  own failures, but what it teaches, such as that the Cold is being saved up, rests on no
-  coincidence. The alternative is that dissenters only deny.
-- **Is 100,000 nights enough for one `ignore`?** The spec has no limit. Without one, a mistyped
-  number freezes a game that can't be saved.
-- **Is being ignored an act?** Here it's felt as the Stillness, and can become doctrine. An act that
-  misses a region is the same Stillness there.
-- **Should a game be saved?** The spec doesn't ask for it, so it isn't. The same seed and the same
-  commands give the same game again.
+None.
 
 ## Rules that must always hold
 1. Worms believe a doctrine only if its coincidence really happened to them.
@@ -31,7 +11,8 @@
    beliefs only as news of a coincidence that they have met twice themselves:
    - who believes or denies it, which may lower the bar for taking it up, or end their dissent
    - whether it holds for each of those believers, which may cost it their patience
-   - when it was revealed, which sets its ritual day, and its turn when two rituals clash.
+   - when it was revealed, which sets its ritual day, and its turn when two rituals clash
+   - the days of its ordeals, and which Challenge was written first when two ordeals clash.
 
    The book is shared, so the act may also change the numbers, headings and wordings of their
    verses, the names of their schools, and which of their remarks are written and later glossed.
@@ -39,8 +20,15 @@
    and a note is on an earlier verse of the same chapter.
 5. Worms split into schools only when a doctrine has failed in one region and holds in another.
 6. Looking, reading and mistyping never change the game.
+7. A region's verdict depends only on its own school and on what it felt itself that night. It never
+   tells what another region felt.
+8. Ordeals are held on just the days that their Challenge announced, and only while their schism
+   lasts.
+9. Nobody changes sides at an ordeal without a verse that says so, with correct counts.
 
 ## Other rules
+- Opinions travel between regions, and evidence doesn't. Only the player reads the whole book.
+- Being ignored is felt as the Stillness, which can become doctrine like any other sign.
 - Sages weigh the last 14 days. For each conduct, they consider only the sign that followed it last.
 - A coincidence becomes doctrine if it happened at least twice, on two thirds of the days with that
   conduct, and at a higher rate than on other days. Half is enough if another region believes it.
@@ -57,10 +45,15 @@
 - A doctrine holds in a region if it came true when last tried there, within the last 14 days.
 - A region gives a doctrine up after three failures running, or after two if it holds for another
   believer. In that case the region founds a dissenting school, or joins the one that there is.
+- While a schism lasts, any keeper but the last who gives up joins it, even if the doctrine then
+  holds nowhere.
+- A schism needs a region that already believes the doctrine where it holds. If its last believers
+  give it up on the night that another region takes it up, that's a recantation and a revival.
+- What a dissenting school teaches isn't a doctrine, and rests on no coincidence.
 - A schism ends when its last dissenters return to the doctrine, or its last keepers give it up.
 - An abandoned doctrine can be revived on fresh evidence, in its old chapter.
-- A night that changes nobody's mind gets at most one verse: a sign's first coming, a new sage's
-  gloss, an excuse, a run of 7, 40 or 365 like nights, or now and then a routine remark.
+- A night with no verdict and no change of mind gets at most one verse: a sign's first coming, a new
+  sage's gloss, an excuse, a run of 7, 40 or 365 like nights, or now and then a routine remark.
 - A region gets a new sage every 30 days, and whenever the Blade reaches it. Slicing never uses the
   cheese up.
 - A plea to be spared a sign is answered by any night without it, though that weakens the doctrine.
@@ -68,3 +61,29 @@
   book. N is at most 100,000, and a larger one is refused.
 - Commands ignore case and words such as "the" and "cheese". A blank line does nothing, and the end
   of the input quits.
+- A game isn't saved.
+
+### Ordeals
+- The region that founds a schism answers the anathema with a Challenge. It names the doctrine's
+  first ritual day that's at least two days later, and another ordeal follows every sixth day.
+- Each morning, and `look`, says which face is on top, and gives each schism's next ordeal, with its
+  day, its doctrine and the regions on each side.
+- Every region that keeps or denies the doctrine that morning attends, and does its conduct,
+  whatever its bans, protests or other rituals ask. Of two ordeals on one day, it attends only the
+  one whose Challenge was written first. The other goes ahead without it, even if nobody comes.
+- Keepers pray for the sign, even a dreaded one, and dissenters pray that it stay away. The morning
+  quotes a prayer from each school that attends, and at least two in all.
+- Each region that attended writes one verdict on the Challenge, by whether it felt the sign. A
+  keeper stays (Vindication) or joins the dissenters (Defeat). A dissenter returns to the keepers
+  (Return) or stays (Refutation).
+- A Return counts back to the sign's previous coming after that conduct, so it cites two
+  coincidences. A Defeat counts the failures since the last one. The other verses of an ordeal count
+  the last 14 days.
+- A returning region gives up any doctrine that shares the conduct or the sign, or else, if it holds
+  two, the one whose present profession is older. Each gets a Farewell, a note on that profession.
+  That makes nobody a dissenter, but a doctrine left without believers is abandoned.
+- A night's verdicts and Farewells all take effect together. With no keeper left, the doctrine is
+  abandoned, and with no dissenter, the schism is healed. Otherwise it keeps its names and its days,
+  even if the sides have changed places.
+- The narrator says how each ordeal came out, during `ignore N` too. The night's usual changes of
+  mind come after that, but a region that has just returned takes up nothing more.
