@@ -100,6 +100,14 @@ test "two prayers are overheard each morning, and all five by listening" {
   expect game.say("listen").count("\"") == 2 * 5
 }
 
+test "every morning says which face is on top" {
+  var game = Game(1)
+  expect game.opening().lines.has("The Crown is on top.")
+  expect game.answer("turn").lines.has("The Foot is on top.")
+  expect game.answer(each("look", "chill", "ignore 3")).lines.has("The Foot is on top.")
+  expect game.answer("turn").lines.has("The Crown is on top.")
+}
+
 test "after long neglect, the latest verses are shown and the rest are counted" {
   var game = Game(1)
   _ = game.train(:rind, :sing, "sniff rind", "Revelation")

@@ -13,6 +13,7 @@ pub fn show_morning(edit page: Page, world: World) {
   dice.shuffle(edit by_loudness)
   by_loudness.sort_by(region => -prayer.loudness(world.prayer_in(region)))
   show_day(edit page, world, by_loudness.first_items(prayers_overheard))
+  page.line("The {world.cheese.top().title} is on top.")
 }
 
 pub fn show_day(edit page: Page, world: World, overheard: [Region]) {
