@@ -48,6 +48,8 @@ data Count { first: Int, last: Int, about: Entry, hits: Int, trials: Int, others
 
 data Chapter { about: Entry?, title: Text, citations: List<Text> = [] }
 
+data Challenge { about: Entry, citation: Text, first_day: Int }
+
 type Auditor {
   game: Game,
   diaries: Map<Text, List<Entry>> = Map.of(regions, region => (region, List<Entry>())),
@@ -55,6 +57,8 @@ type Auditor {
   believed: Set<(Text, Entry)> = Set(),
   denied: Set<(Text, Entry)> = Set(),
   schools: Map<Entry, Set<Text>> = Map(),  // the two names, while a schism lasts
+  revealed: Map<Entry, Int> = Map(),       // on which day
+  challenges: List<Challenge> = [],        // of the schisms that last, in the order written
   chapters: List<Chapter> = [],
   notes: Map<Text, List<Text>> = Map(),  // the verses that annotate each one
   verses: Map<Text, Text> = Map(),       // as first printed, by citation
@@ -159,22 +163,41 @@ fn Auditor.check_verse(edit self, verse: Str, next: Str) {
     "Anathema" | "Fulfillment" | "Explanation" | "Difficulty" | "Gloss" =>
       expect @believed.has(belief)
     "Retrospect" => expect not @believed.has(belief)
+    "Challenge" => @check_challenge(verse, count)
     else => {}
   }
 
   // The schools keep their names for as long as their schism lasts.
   if heading == "Schism" { @schools[count.about] = school_names(verse) }
-  if heading is "Anathema" | "Defection" | "Homecoming" | "Surrender" {
+  if heading is "Anathema" | "Challenge" | "Defection" | "Homecoming" | "Surrender" {
     expect @schools[count.about].has_all(school_names(verse))
   }
 
-  if @dissenters(count.about).is_empty() { _ = @schools.swap_remove(count.about) }
+  @forget_ended_schisms()
+  if heading == "Revelation" { @revealed[count.about] = count.last }
+  if heading == "Anathema" { expect next.contains(" Challenge, on {words[0]}. ") }
 
   if heading == "Schism" {
     keeper = author_of(next)
     expect next.contains("Anathema") and @believed.has(("{keeper}", count.about))
     expect @diaries[keeper].last_where(entry => entry.conduct == count.about.conduct) == count.about
   }
+}
+
+fn Auditor.forget_ended_schisms(edit self) {
+  denied = @denied.map(denial => denial.1)
+  @schools.retain((about, _) => denied.has(about))
+  @challenges.retain(challenge => denied.has(challenge.about))
+}
+
+// A schism has one Challenge, by its founders, for the first ritual day at least two days later.
+fn Auditor.check_challenge(edit self, verse: Str, count: Count) {
+  expect @dissenters(count.about) == [author_of(verse)]
+  expect @challenges.all(challenge => challenge.about != count.about)
+  var first_day = @revealed[count.about] + 1
+  while first_day < count.last + 2 { first_day += 3 }
+  expect verse.contains(" ordeal on day {first_day}, ")
+  @challenges.push(Challenge { about: count.about, citation: verse.cut(' ').0, first_day })
 }
 
 fn Auditor.check_records(edit self) {
@@ -427,5 +450,5 @@ test "long games keep the rules, and reach every kind of verse" {
     headings.add_all(auditor.headings)
   }
 
-  expect headings.size == 17
+  expect headings.size == 18
 }

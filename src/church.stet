@@ -180,7 +180,10 @@ fn Church.review_doctrine(edit self, fate: Fate, region: Region, doctrine: Doctr
   kind = renunciation(creed.believers() == [region], creed.schism is not none, witness is not none)
   schism = if kind == :schism { some(nth_schism(@turn(fate, :schism))) } else { creed.schism }
   verse = @publish(fate, Draft { kind, region, evidence, on: creed.profession(region), schism })
-  if kind == :schism and witness is some(keeper) { @condemn(fate, keeper, verse) }
+  if kind == :schism and witness is some(keeper) {
+    anathema = @condemn(fate, keeper, verse)
+    @challenge(fate, region, anathema, creed.first_ordeal(fate.day))
+  }
 }
 
 table renunciation(is_last: Bool, is_split: Bool, holds_elsewhere: Bool) -> Kind {
@@ -191,7 +194,7 @@ table renunciation(is_last: Bool, is_split: Bool, holds_elsewhere: Bool) -> Kind
   false | false | false => :lapse
 }
 
-fn Church.condemn(edit self, fate: Fate, region: Region, heresy: Verse) {
+fn Church.condemn(edit self, fate: Fate, region: Region, heresy: Verse) -> Verse {
   proved require @chronicle.verses.has(heresy) and heresy.draft.kind == :schism
   proved require @faith.believes(region, heresy.draft.doctrine())
   proved require @faith.is_split(heresy.draft.doctrine()) and heresy.draft.schism is not none
@@ -205,7 +208,18 @@ fn Church.condemn(edit self, fate: Fate, region: Region, heresy: Verse) {
     else panic("a schism has a witness")
 
   on = heresy.citation
-  _ = @publish(fate, Draft { kind: :anathema, region, evidence, on, schism: heresy.draft.schism })
+  @publish(fate, Draft { kind: :anathema, region, evidence, on, schism: heresy.draft.schism })
+}
+
+fn Church.challenge(edit self, fate: Fate, region: Region, anathema: Verse, first_day: Size) {
+  _ = @publish(fate, Draft {
+    kind: :challenge,
+    region,
+    evidence: sages.recent_tally(@chronicle.annals_of(region), anathema.draft.doctrine()),
+    on: anathema.citation,
+    schism: anathema.draft.schism,
+    ordeal: first_day,
+  })
 }
 
 fn Church.seek_doctrine(edit self, fate: Fate, region: Region) {

@@ -90,7 +90,7 @@ test "an abandoned doctrine is revived in its old chapter" {
 
 test "a doctrine that fails in one region and holds in another splits them" {
   var church = believing([:crown, :rind])
-  [schism, anathema] = church.sing(2, [:crown]) else panic("expected two verses")
+  [schism, anathema, _] = church.sing(2, [:crown]) else panic("expected three verses")
   expect schism.draft.kind == :schism and schism.draft.region == :rind
   expect anathema.draft.kind == :anathema and anathema.draft.region == :crown
   expect anathema.draft.on == schism.citation
@@ -100,9 +100,19 @@ test "a doctrine that fails in one region and holds in another splits them" {
   expect creed.schism is not none and creed.schism == schism.draft.schism
 }
 
+test "a schism's founders name the first ritual day that's at least two days later" {
+  (idle_days, split_on, ordeal_on) = each((0, 5, 7), (1, 6, 10), (2, 7, 10), (3, 8, 10))
+  var church = believing([:crown, :rind])  // The ritual is on days 4, 7, 10 and so on.
+  for _ in 0..idle_days { _ = church.live(:feast, :stillness, []) }
+  [_, anathema, challenge, ..] = church.sing(2, [:crown]) else panic("expected three verses")
+  expect challenge.draft.kind == :challenge and challenge.draft.region == :rind
+  expect challenge.draft.on == anathema.citation and challenge.draft.evidence.to == split_on
+  expect challenge.draft.ordeal == ordeal_on - 1
+}
+
 test "regions where it fails on the same night form one school" {
   var church = believing([:crown, :foot, :rind])
-  expect kinds(church.sing(2, [:crown])) == [:schism, :anathema, :defection]
+  expect kinds(church.sing(2, [:crown])) == [:schism, :anathema, :challenge, :defection]
   expect church.faith.creeds[0].dissenters() == [:foot, :rind]
 }
 

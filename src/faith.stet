@@ -24,6 +24,12 @@ pub fn Ritual.is_due(self, today: Size) -> Bool { (@founded - today).floor_mod(3
 
 fn Creed.ritual(self) -> Ritual { Ritual { doctrine: @doctrine, founded: @founded } }
 
+// The first ritual day that's at least two days after this one.
+pub fn Creed.first_ordeal(self, today: Size) -> Size {
+  earliest = today + 2
+  earliest + (@founded - earliest).floor_mod(3)
+}
+
 pub fn Creed.stance(self, region: Region) -> Stance { @stances[Int(region)] }
 
 pub fn Creed.profession(self, region: Region) -> Citation? {
@@ -88,6 +94,7 @@ pub spec fn Faith.admits(self, draft: Draft) -> Bool {
     :recantation => is_believed and not is_shared and not is_split
     :surrender => is_believed and not is_shared and is_split and names_schools
     :anathema => is_believed and is_split and names_schools
+    :challenge => @dissents(draft.region, doctrine) and names_schools and draft.ordeal is not none
     :fulfillment | :excuse | :difficulty | :gloss | :retrospect | :wonder | :age => true
   }
 }
@@ -208,7 +215,7 @@ fn Creed.heed(edit self, verse: Verse) {
     :lapse => @stances[author] = :unmoved
     :schism | :defection => @stances[author] = :dissents
     :recantation | :surrender => @stances = [Stance.unmoved; 5]  // There's nothing left to deny.
-    :anathema | :fulfillment | :excuse | :difficulty | :gloss | :retrospect => return
+    :anathema | :challenge | :fulfillment | :excuse | :difficulty | :gloss | :retrospect => return
     :wonder | :age => panic("a wonder belongs to no creed")
   }
 

@@ -131,3 +131,24 @@ test "eating the cheese ends the game, with last words from every region" {
   expect game.is_over and answer.count("\"") == 2 * 5 and answer.contains("1 verse of theology")
   expect answer.contains("Heart \"Oh. There is an outside.\"")
 }
+
+// A game of that cheese, after commands that are separated by commas.
+fn played(seed: u64, commands: Str) -> Game {
+  var game = Game(seed)
+  for line in commands.split(',') { _ = game.say(line) }
+  game
+}
+
+// In cheese 227, these split the Foot from the Crown on day 7, over whether singing brings the
+// Blade.
+const blade_schism = "slice heart, ignore, ignore, ignore, slice heart, slice crown, ignore"
+
+test "a schism's founders answer the anathema with a Challenge" {
+  var game = played(227, blade_schism)
+  chapter = game.say("read 2")
+  expect chapter.contains("2:4 Schism, on 2:1. Edda the Doubled of the Foot, day 7.")
+  expect chapter.contains("2:5 Anathema, on 2:4.")
+  expect chapter.contains("2:6 Challenge, on 2:5. Edda the Doubled of the Foot, day 7.")
+  expect chapter.contains("Let there be an ordeal on day 9, and every sixth day after")
+  expect chapter.ends_with("(Days 1-7: the Blade came 2 of 4 times we sang, 0 of 3 otherwise.)")
+}

@@ -1,5 +1,5 @@
 // The words of the book. A wording names only its own verse's sign, and gives no number: every
-// count comes from `cited`.
+// count comes from `cited`, and every date from `appointment`.
 import ./annals { Conduct, Doctrine, Tally }
 import ./kitchen { Sign }
 import ./page { Page }
@@ -13,7 +13,11 @@ pub fn show_verse(edit page: Page, verse: Verse) {
   page.paragraph("{draft.kind.heading}{subject}. {author}, day {draft.evidence.to}.", lead)
 
   indent = " ".repeat(lead.size)
-  rubric = if draft.kind == :revelation { rubric_of(verse) } else { "" }
+  rubric = match draft.ordeal {
+    some(day) => appointment(day)
+    none => if draft.kind == :revelation { rubric_of(verse) } else { "" }
+  }
+
   page.paragraph("{chosen(wordings(verse), verse)} {rubric}", indent)
   page.paragraph("({cited(draft.evidence)})", indent)
 }
@@ -63,6 +67,10 @@ table ritual_noun(conduct: Conduct) -> Str {
 }
 
 fn chosen(choices: [Text], verse: Verse) -> Text { choices[verse.phrasing % choices.size] }
+
+fn appointment(first_day: Size) -> Text {
+  "Let there be an ordeal on day {first_day + 1}, and every sixth day after, until it is settled."
+}
 
 // How a revelation institutes its ritual.
 fn rubric_of(verse: Verse) -> Text {
@@ -231,6 +239,16 @@ fn wordings(verse: Verse) -> List<Text> {
         "May the {dissenters} dry out. We {keepers} felt {sign} with our own skins.",
         "We {keepers} do not hate the {dissenters}. We only observe that it works for good worms.",
         "Let no worm share a crumb with the {dissenters}, for we {acted}, and {sign} came.",
+      ]
+    }
+    :challenge => {
+      Sides { keepers, dissenters, .. } = sides(verse)
+      [
+        "We have read the anathema, and eaten it. If {law}, let the {keepers} do it while we watch.",
+        "The {keepers} are very brave on parchment. Let us all {act}, and see who gets {sign}.",
+        "We {dissenters} will {act} just once more, and only to show that nothing comes of it.",
+        "We would throw down a glove before the {keepers}, but it is the Hand that has the gloves.",
+        "Let the Hand judge between us and the {keepers}. It can hardly have anything else to do.",
       ]
     }
     :defection => {

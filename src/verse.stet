@@ -19,6 +19,7 @@ pub table Kind | heading: Str  | role: Role {
   defection    | "Defection"   | :renunciation  // to the dissenters' school
   surrender    | "Surrender"   | :renunciation  // by the last of the keepers' school
   anathema     | "Anathema"    | :testimony     // the answer to a schism
+  challenge    | "Challenge"   | :discussion    // the answer to an anathema
   fulfillment  | "Fulfillment" | :testimony     // the conduct brought the sign
   excuse       | "Explanation" | :discussion    // the conduct didn't bring the sign
   difficulty   | "Difficulty"  | :discussion    // the sign came without the conduct
@@ -41,6 +42,7 @@ pub data Draft {
   evidence: Tally,
   on: Citation? = none,    // the earlier verse that this one annotates
   schism: Schism? = none,  // the split over this doctrine, if there is one
+  ordeal: Size? = none,    // the day that a Challenge names, indexed from 0
 }
 
 pub data Verse {
