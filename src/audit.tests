@@ -82,6 +82,7 @@ fn Auditor.play(edit self, move: Move) {
   before = copy @believed
   @hear(lines)
   @check_nobody_missed_a_doctrine(before)
+  @check_notices(lines)
   @hear(@game.answer("listen").lines)
 }
 
@@ -198,6 +199,30 @@ fn Auditor.check_challenge(edit self, verse: Str, count: Count) {
   while first_day < count.last + 2 { first_day += 3 }
   expect verse.contains(" ordeal on day {first_day}, ")
   @challenges.push(Challenge { about: count.about, citation: verse.cut(' ').0, first_day })
+}
+
+fn Auditor.today(self) -> Int { @diaries["Crown"].size + 1 }
+
+fn Auditor.next_ordeal(self, challenge: Challenge) -> Int {
+  var day = challenge.first_day
+  while day < @today() { day += 6 }
+  day
+}
+
+// The morning gives each schism's next ordeal, with its doctrine and its sides, and no other.
+fn Auditor.check_notices(self, lines: [Text]) {
+  notices = passages(lines).filter(passage => passage.starts_with("Ordeal "))
+  expect notices.size == @schools.size and notices.size == @challenges.size
+  for index, challenge in @challenges {
+    about = challenge.about
+    day = @next_ordeal(challenge)
+    tonight = if day == @today() { " (tonight)" } else { "" }
+    expect notices[index].starts_with("Ordeal on day {day}{tonight}: whether {title_of(about)}. ")
+    (kept, some(denied)) = notices[index].cut_text(", and the ") else panic("expected two sides")
+    expect regions_named(kept) == regions.filter(region => @believed.has((region, about)))
+    expect regions_named(denied) == @dissenters(about)
+    expect school_names(notices[index]) == @schools[about]
+  }
 }
 
 fn Auditor.check_records(edit self) {

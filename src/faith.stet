@@ -2,6 +2,7 @@
 // of it.
 import ./annals { Doctrine }
 import ./kitchen { Region }
+import ./ordeal { Challenge }
 import ./schools { Schism }
 import ./verse { Citation, Draft, Verse }
 
@@ -47,7 +48,10 @@ pub fn Creed.dissenters(self) -> List<Region> {
 pub fn Creed.is_alive(self) -> Bool { @stances.any(stance => stance is :believes(_)) }
 
 // There's a creed for each doctrine that has ever been professed.
-pub type Faith { pub readonly creeds: List<Creed> = [] }
+pub type Faith {
+  pub readonly creeds: List<Creed> = [],
+  pub readonly challenges: List<Challenge> = [],  // each doctrine's latest, in the order written
+}
   claim every i, creed in @creeds {
     every j in 0..i { @creeds[j].doctrine != creed.doctrine }
   }
@@ -176,6 +180,11 @@ pub fn Faith.living_doctrines(self) -> List<Doctrine> {
   @creeds.filter(creed => creed.is_alive()).map(creed => creed.doctrine)
 }
 
+// The Challenges of the schisms that still last, in the order written.
+pub fn Faith.open_challenges(self) -> List<Challenge> {
+  @challenges.filter(challenge => @creed(challenge.doctrine)?.schism is not none)
+}
+
 pub fn Faith.heed(edit self, verse: Verse) {
   proved require @admits(verse.draft)
   claim every region: Region {
@@ -199,6 +208,11 @@ pub fn Faith.heed(edit self, verse: Verse) {
       founded: verse.draft.evidence.to,
       stances: [Stance.unmoved; 5],
     })
+  }
+
+  if verse.draft.ordeal is some(first_day) {
+    @challenges.retain(earlier => earlier.doctrine != doctrine)
+    @challenges.push(Challenge { doctrine, verse: verse.citation, first_day })
   }
 
   edit creed = @creeds.first_where(known => known.doctrine == doctrine)

@@ -152,3 +152,25 @@ test "a schism's founders answer the anathema with a Challenge" {
   expect chapter.contains("Let there be an ordeal on day 9, and every sixth day after")
   expect chapter.ends_with("(Days 1-7: the Blade came 2 of 4 times we sang, 0 of 3 otherwise.)")
 }
+
+test "each morning gives notice of the next ordeal" {
+  var game = played(227, blade_schism)
+  stakes = "whether singing brings the Blade. The Old Singers keep it in the Crown, and the "
+    + "Backward Singers deny it in the Foot."
+
+  expect game.say("look").ends_with("The Crown is on top. Ordeal on day 9: {stakes}")
+  expect game.say("ignore").ends_with("The Crown is on top. Ordeal on day 9 (tonight): {stakes}")
+}
+
+test "a schism that ends before its ordeal has none" {
+  var game = played(612, "knock, knock, knock, wash, wash, sniff rind, sniff rind, knock")
+  expect game.say("wash").contains("Ordeal on day 12: whether singing brings the Brine.")
+  expect game.say("wash").contains("Ordeal on day 12: whether singing brings the Brine.")
+
+  morning = game.say("wash")
+  expect morning.contains("Homecoming") and not morning.lower_ascii().contains("ordeal")
+  expect morning.contains("Crown feasting, to keep the Rumbling Supper")
+  expect morning.contains("Foot feasting, to keep the Rumbling Supper")
+  night = game.say("wash")
+  expect not night.contains("on 2:6") and not night.contains("ordeal of day 12")
+}

@@ -1,5 +1,7 @@
 // The views of a world that the player can ask for.
 import ./kitchen { Region }
+import ./narration { regions_listed }
+import ./ordeal { Challenge }
 import ./page { Page }
 import ./prayer
 import ./routine { Plan }
@@ -14,6 +16,20 @@ pub fn show_morning(edit page: Page, world: World) {
   by_loudness.sort_by(region => -prayer.loudness(world.prayer_in(region)))
   show_day(edit page, world, by_loudness.first_items(prayers_overheard))
   page.line("The {world.cheese.top().title} is on top.")
+  for challenge in world.church.faith.open_challenges() {
+    page.paragraph(notice(world, challenge), "Ordeal ")
+  }
+}
+
+fn notice(world: World, challenge: Challenge) -> Text {
+  doctrine = challenge.doctrine
+  creed = world.church.faith.creed(doctrine) else panic("a Challenge is over a creed")
+  schism = creed.schism else panic("an open Challenge has a schism")
+  day = challenge.next_day(world.today)
+  "on day {day + 1}{if day == world.today { " (tonight)" } else { "" }}: "
+    + "whether {scripture.stated(doctrine)}. "
+    + "The {schism.keepers(doctrine)} keep it in {regions_listed(creed.believers())}, and "
+    + "the {schism.dissenters(doctrine)} deny it in {regions_listed(creed.dissenters())}."
 }
 
 pub fn show_day(edit page: Page, world: World, overheard: [Region]) {
