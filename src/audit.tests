@@ -83,6 +83,7 @@ fn Auditor.play(edit self, move: Move) {
   @hear(lines)
   @check_nobody_missed_a_doctrine(before)
   @check_notices(lines)
+  @check_attendance(lines)
   @hear(@game.answer("listen").lines)
 }
 
@@ -223,6 +224,40 @@ fn Auditor.check_notices(self, lines: [Text]) {
     expect regions_named(denied) == @dissenters(about)
     expect school_names(notices[index]) == @schools[about]
   }
+}
+
+// The ordeal that each region has to attend today, if any.
+fn Auditor.summoned(self) -> Map<Text, Challenge> {
+  var summoned = Map<Text, Challenge>()
+  for challenge in @challenges.filter(challenge => @next_ordeal(challenge) == @today()) {
+    for region in regions {
+      side = (region, challenge.about)
+      if (@believed.has(side) or @denied.has(side)) and not summoned.has(region) {
+        summoned[region] = challenge
+      }
+    }
+  }
+
+  summoned
+}
+
+// Just those who are summoned do an ordeal's conduct for its sake, and each school there is quoted.
+fn Auditor.check_attendance(self, lines: [Text]) {
+  summoned = @summoned()
+  var present = Set<(Entry, Bool)>(), quoted = Set<(Entry, Bool)>(), prayers = 0
+  for passage in passages(lines) {
+    [region, doing, ..] = passage.words().list() else continue
+    if not (regions.has(region) and gerunds.has(doing.trim_suffix(","))) { continue }
+    if passage.contains("\"") { prayers += 1 }
+    expect passage.contains(", for the ordeal of ") == summoned.has(region)
+    about = summoned.get(region)?.about else continue
+    expect @doing[region] == about.conduct
+    school = (about, @believed.has((region, about)))
+    present.add(school)
+    if passage.contains("\"") { quoted.add(school) }
+  }
+
+  expect quoted == present and prayers == max(present.size, 2)
 }
 
 fn Auditor.check_records(edit self) {

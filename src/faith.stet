@@ -185,6 +185,17 @@ pub fn Faith.open_challenges(self) -> List<Challenge> {
   @challenges.filter(challenge => @creed(challenge.doctrine)?.schism is not none)
 }
 
+// The ordeal that the region attends today. Of two, it's the one whose Challenge was written first.
+pub fn Faith.summons(self, region: Region, today: Size) -> Challenge? {
+  try @challenges.first_where(
+    challenge => challenge.is_due(today) and @is_in_schism(region, challenge.doctrine)
+  )
+}
+
+fn Faith.is_in_schism(self, region: Region, doctrine: Doctrine) -> Bool {
+  @creed(doctrine) is some(creed) and creed.schism is not none and creed.stance(region) != :unmoved
+}
+
 pub fn Faith.heed(edit self, verse: Verse) {
   proved require @admits(verse.draft)
   claim every region: Region {

@@ -174,3 +174,35 @@ test "a schism that ends before its ordeal has none" {
   night = game.say("wash")
   expect not night.contains("on 2:6") and not night.contains("ordeal of day 12")
 }
+
+test "both schools attend the ordeal, and pray against each other" {
+  var game = played(227, "{blade_schism}, ignore")
+  blade = Doctrine { conduct: :sing, sign: :blade }
+  expect game.world.prayer_in(:crown) == :wager(blade)
+  expect game.world.prayer_in(:foot) == :defiance(blade)
+
+  morning = game.say("look")
+  expect morning.contains("Crown singing, for the ordeal of the Thin Hymn \"")
+  expect morning.contains("Foot singing, for the ordeal of the Thin Hymn \"")
+}
+
+test "an ordeal's prayers can be answered" {
+  var game = played(227, "{blade_schism}, ignore")
+  (line, answered) = each(("slice crown", "Crown and Foot"), ("ignore", "Foot"))
+  expect game.say(line).contains("A prayer is answered in the {answered}.")
+}
+
+// In cheese 190, these lead to two ordeals on day 16, and the Crown and the Foot are party to both.
+const two_schisms = "sniff rind, turn, turn, sniff rind, sniff rind, turn, turn, turn, ignore, "
+  + "ignore, turn, ignore, ignore, turn, ignore"
+
+test "a region with two ordeals attends the one whose Challenge was written first" {
+  var game = played(190, two_schisms)
+  morning = game.say("look")
+  for region in ["Crown", "Foot", "Point"] {
+    expect morning.contains("{region} feasting, for the ordeal of the Dizzy Supper")
+  }
+
+  expect morning.contains("Rind singing, for the ordeal of the Dizzy Hymn \"")
+  expect morning.count("Ordeal on day 16 (tonight)") == 2 and morning.count("\"") == 2 * 3
+}

@@ -31,7 +31,12 @@ type Opinion = unmoved | believes_and_it_holds | believes | dissents
 
 // All that may reach a region from the others, about a coincidence that it has met twice itself.
 // There's no count in it, and no sign but the doctrine's.
-data News { doctrine: Doctrine, founded: Size, opinions: List<Opinion> }
+data News {
+  doctrine: Doctrine,
+  founded: Size,
+  opinions: List<Opinion>,
+  ordeal: (Size, Size)?,  // its first day, and its Challenge's place among those that were heard of
+}
 
 fn days_of(world: World, region: Region) -> [Day] { world.church.chronicle.annals_of(region).days }
 fn coincidence(doctrine: Doctrine) -> Day { Day { conduct: doctrine.conduct, sign: doctrine.sign } }
@@ -48,6 +53,9 @@ fn opinion(world: World, region: Region, creed: Creed) -> Opinion {
 }
 
 fn news_for(world: World, region: Region, lived: [Day]) -> List<News> {
+  challenges = world.church.faith.open_challenges()
+    .filter(challenge => lived.count(day => day == coincidence(challenge.doctrine)) >= 2)
+
   var news = List<News>()
   for creed in world.church.faith.creeds {
     if lived.count(day => day == coincidence(creed.doctrine)) < 2 { continue }
@@ -60,7 +68,9 @@ fn news_for(world: World, region: Region, lived: [Day]) -> List<News> {
     )
 
     if is_own and opinions.all(opinion => opinion == :unmoved) { continue }
-    news.push(News { doctrine: creed.doctrine, founded: creed.founded, opinions })
+    place = challenges.find_where(challenge => challenge.doctrine == creed.doctrine)
+    ordeal = place.map(at => (challenges[at].first_day, at))
+    news.push(News { doctrine: creed.doctrine, founded: creed.founded, opinions, ordeal })
   }
 
   news

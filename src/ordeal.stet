@@ -13,6 +13,8 @@ pub fn Challenge.next_day(self, today: Size) -> Int {
   today + (@first_day - today).floor_mod(days_between_ordeals)
 }
 
+pub fn Challenge.is_due(self, today: Size) -> Bool { @next_day(today) == today }
+
 test "an ordeal comes on the day named, and on every sixth day after it" {
   challenge = Challenge {
     doctrine: Doctrine { conduct: :sing, sign: :cold },

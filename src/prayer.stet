@@ -11,6 +11,8 @@ pub type Prayer =
   | reminder(Doctrine)    // the same, after a disappointment
   | plea(Doctrine)        // today's ritual should bring a dreaded sign
   | confession(Doctrine)  // and so should today's sin
+  | wager(Doctrine)       // a keeper at an ordeal wants the sign, even a dreaded one
+  | defiance(Doctrine)    // and a dissenter wants it to stay away
   | hunch(Tally)
   | protest(Doctrine)
   | thanks(Sign)
@@ -24,7 +26,7 @@ pub spec fn Prayer.sign(self) -> Sign? {
   match self {
     :petition(doctrine) | :reminder(doctrine) | :plea(doctrine) | :confession(doctrine) =>
       doctrine.sign
-    :protest(doctrine) => doctrine.sign
+    :wager(doctrine) | :defiance(doctrine) | :protest(doctrine) => doctrine.sign
     :hunch(tally) => tally.doctrine.sign
     :thanks(sign) | :lament(sign) | :habit(sign) => sign
     :longing | :unbelief => none
@@ -35,10 +37,14 @@ pub fn compose(annals: Annals, held: [Doctrine], plan: Plan) -> Prayer {
   claim if result.sign() is some(sign) {
     is_felt(sign, annals.days)
       or held.any(doctrine => doctrine.sign == sign)
-      or (plan.motive is :protest(doctrine) and doctrine.sign == sign)
+      or (plan.motive is :protest(doctrine) | :ordeal(doctrine) and doctrine.sign == sign)
   }
 
   claim if result is :hunch(tally) { may_cite(tally, annals.days) and tally.hits >= 1 }
+
+  if plan.motive is :ordeal(doctrine) {
+    return if held.has(doctrine) { :wager(doctrine) } else { :defiance(doctrine) }
+  }
 
   if held.first_where(doctrine => doctrine.conduct == plan.conduct) is some(doctrine) {
     return expectation(annals, doctrine, plan)
@@ -64,16 +70,17 @@ fn expectation(annals: Annals, doctrine: Doctrine, plan: Plan) -> Prayer {
 
 // The morning's summary quotes the loudest prayers, which are those that tonight's act will test.
 pub table loudness(prayer: Prayer) -> Int {
+  :wager(_) or :defiance(_) => 4
   :petition(_) or :reminder(_) or :plea(_) or :confession(_) => 3
-  :hunch(_)             => 2
+  :hunch(_)                 => 2
   :protest(_) or :thanks(_) or :lament(_) or :habit(_) => 1
-  :longing or :unbelief => 0
+  :longing or :unbelief     => 0
 }
 
 pub fn Prayer.is_granted_by(self, felt: Sign) -> Bool {
   match self {
-    :petition(doctrine) | :reminder(doctrine) => felt == doctrine.sign
-    :plea(doctrine) | :confession(doctrine) => felt != doctrine.sign
+    :petition(doctrine) | :reminder(doctrine) | :wager(doctrine) => felt == doctrine.sign
+    :plea(doctrine) | :confession(doctrine) | :defiance(doctrine) => felt != doctrine.sign
     :hunch(tally) => felt == tally.doctrine.sign
     :protest(_) | :thanks(_) | :lament(_) | :habit(_) | :longing | :unbelief => false
   }
@@ -115,6 +122,20 @@ fn wordings(prayer: Prayer) -> List<Text> {
       "We are weak, having no bones. Do not send {sign.named()}.",
       "The young ones started it. Must we all have {sign.named()}?",
       "We repent of this {conduct.gerund}, and will stop shortly.",
+    ]
+    :wager(Doctrine { conduct, sign }) => [
+      "Send {sign.named()}, O Hand, and plenty of it. People are watching.",
+      "Let {sign.named()} come, though it finish us. We would rather be right.",
+      "Never mind what we have asked before. Tonight, {sign.named()}.",
+      "We have told everyone that thou wilt send {sign.named()}. Do not embarrass us.",
+      "If ever {conduct.gerund} brought {sign.named()}, now would be a good time.",
+    ]
+    :defiance(Doctrine { conduct, sign }) => [
+      "We are {conduct.gerund} sarcastically. On no account send {sign.named()}.",
+      "Keep {sign.named()} away tonight. We have already written the speech.",
+      "Anything but {sign.named()}, O Hand. We should never hear the end of it.",
+      "Thou dost not care who is {conduct.gerund}. Show it, and withhold {sign.named()}.",
+      "No {sign.title} for us, thank you. We are making a point.",
     ]
     :hunch(Tally { doctrine: Doctrine { conduct, sign }, .. }) => [
       "Was it our {conduct.gerund}? If so, send {sign.named()} again.",

@@ -51,6 +51,18 @@ test "a petition is granted by its sign, and a plea by any other" {
   expect Prayer.plea(song_brings_cold).is_granted_by(felt) == (felt != :cold)
 }
 
+test "at an ordeal keepers pray for the sign, even a dreaded one, and dissenters against it" {
+  (doctrine, rival) =
+    each((song_brings_cold, song_brings_glow), (song_brings_glow, song_brings_cold))
+  keeper = prayed([(:sing, doctrine.sign)], [doctrine], :ordeal(doctrine))
+  dissenter = prayed([(:sing, doctrine.sign)], [rival], :ordeal(doctrine))
+  expect keeper == :wager(doctrine) and dissenter == :defiance(doctrine)
+
+  felt = each(Sign.all)
+  expect keeper.is_granted_by(felt) == (felt == doctrine.sign)
+  expect dissenter.is_granted_by(felt) == (felt != doctrine.sign)
+}
+
 // The proofs are about a prayer's sign and its tally, so the words mustn't add to either.
 test "no wording of a prayer has a number, or speaks of any sign but its own" {
   sign = each(Sign.all)
@@ -61,6 +73,8 @@ test "no wording of a prayer has a number, or speaks of any sign but its own" {
     :reminder(doctrine),
     :plea(doctrine),
     :confession(doctrine),
+    :wager(doctrine),
+    :defiance(doctrine),
     :hunch(tally),
     :protest(doctrine),
     :thanks(sign),

@@ -4,7 +4,13 @@ import ./faith { Ritual }
 import ./fate { Fate, pick }
 import ./kitchen { Region }
 
-pub type Motive = whim | ritual(Doctrine) | abstinence(Doctrine) | sin | protest(Doctrine)
+pub type Motive =
+  | whim
+  | ritual(Doctrine)
+  | abstinence(Doctrine)
+  | sin
+  | protest(Doctrine)
+  | ordeal(Doctrine)
 
 pub data Plan { conduct: Conduct, motive: Motive }
 
@@ -44,6 +50,7 @@ pub fn plan_day(fate: Fate, region: Region, held: [Ritual], denied: [Ritual]) ->
     :ritual(doctrine) | :abstinence(doctrine) => held.any(ritual => ritual.doctrine == doctrine)
     :protest(doctrine) => denied.any(ritual => ritual.doctrine == doctrine)
     :whim | :sin => true
+    :ordeal(_) => false
   }
 
   claim is_observant(result, fate.day, held, denied)

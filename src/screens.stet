@@ -11,14 +11,33 @@ import ./world { World }
 const prayers_overheard = 2
 
 pub fn show_morning(edit page: Page, world: World) {
-  var by_loudness = copy Region.all[..], dice = world.fate().shared_dice(:prayer)
-  dice.shuffle(edit by_loudness)
-  by_loudness.sort_by(region => -prayer.loudness(world.prayer_in(region)))
-  show_day(edit page, world, by_loudness.first_items(prayers_overheard))
+  show_day(edit page, world, loudest(world))
   page.line("The {world.cheese.top().title} is on top.")
   for challenge in world.church.faith.open_challenges() {
     page.paragraph(notice(world, challenge), "Ordeal ")
   }
+}
+
+// Each school at an ordeal is overheard, however many there are.
+fn loudest(world: World) -> List<Region> {
+  prayers = Region.all.map(region => world.prayer_in(region))
+  var by_loudness = copy Region.all[..], dice = world.fate().shared_dice(:prayer)
+  dice.shuffle(edit by_loudness)
+  by_loudness.sort_by(region => -prayer.loudness(prayers[Int(region)]))
+
+  var heard = List<Region>()
+  for region in by_loudness {
+    said = prayers[Int(region)]
+    if said is :wager(_) | :defiance(_) and heard.all(other => prayers[Int(other)] != said) {
+      heard.push(region)
+    }
+  }
+
+  for region in by_loudness {
+    if heard.size < prayers_overheard { heard.push_unique(region) }
+  }
+
+  heard
 }
 
 fn notice(world: World, challenge: Challenge) -> Text {
@@ -50,6 +69,7 @@ fn described(plan: Plan) -> Text {
     :abstinence(ban) => "{doing}, so as not to {ban.conduct.present}"
     :sin => "{doing}, though it is forbidden"
     :protest(doctrine) => "{doing}, in protest at {scripture.ritual_name(doctrine)}"
+    :ordeal(doctrine) => "{doing}, for the ordeal of {scripture.ritual_name(doctrine)}"
   }
 }
 

@@ -26,10 +26,26 @@ pub fn World.plan_in(self, region: Region) -> Plan {
   claim match result.motive {
     :ritual(doctrine) | :abstinence(doctrine) => @church.faith.believes(region, doctrine)
     :protest(doctrine) => @church.faith.stance(region, doctrine) == :dissents
+    :ordeal(doctrine) => @church.faith.stance(region, doctrine) != :unmoved
     :whim | :sin => true
   }
 
-  claim is_observant(result, @today, @church.faith.kept_in(region), @church.faith.denied_in(region))
+  // An ordeal comes before any ban, protest or ritual.
+  claim match @church.faith.summons(region, @today) {
+    some(challenge) =>
+      result.motive == :ordeal(challenge.doctrine) and result.conduct == challenge.doctrine.conduct
+    none => result.motive is not :ordeal(_)
+      and is_observant(
+        result,
+        @today,
+        @church.faith.kept_in(region),
+        @church.faith.denied_in(region),
+      )
+  }
+
+  if @church.faith.summons(region, @today) is some(challenge) {
+    return Plan { conduct: challenge.doctrine.conduct, motive: :ordeal(challenge.doctrine) }
+  }
 
   routine.plan_day(@fate(), region, @church.faith.kept_in(region), @church.faith.denied_in(region))
 }
@@ -77,7 +93,8 @@ pub fn World.pass_night(edit self, act: Act) {
 }
 
 // Whatever has gone on elsewhere, a region's conduct and prayer come from the seed, the date, its
-// own annals, and the doctrines that it holds or denies, with their ritual days.
+// own annals, the doctrines that it holds or denies, with their ritual days, and which of them it
+// has to put to the ordeal today.
 pub proof fn a_day_ignores_other_regions(one: World, other: World, region: Region) {
   require one.seed == other.seed and one.today == other.today
   require identical(
@@ -87,6 +104,8 @@ pub proof fn a_day_ignores_other_regions(one: World, other: World, region: Regio
   require one.church.faith.doctrines_in(region) == other.church.faith.doctrines_in(region)
   require one.church.faith.kept_in(region) == other.church.faith.kept_in(region)
   require one.church.faith.denied_in(region) == other.church.faith.denied_in(region)
+  require one.church.faith.summons(region, one.today)?.doctrine
+    == other.church.faith.summons(region, other.today)?.doctrine
   claim if one.plan_in(region) returns plan and other.plan_in(region) returns other_plan {
     plan == other_plan
   }
