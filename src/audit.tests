@@ -12,6 +12,10 @@ const signs: List<Text> = [
 const gerunds: List<Text> = ["tunneling", "singing", "quarreling", "feasting"]
 const blank_book: Text = "The book is still blank. Give them something to write about."
 
+const remarks: List<Text> = [
+  "Fulfillment", "Explanation", "Difficulty", "Gloss", "Retrospect", "Wonder", "Chronicle",
+]
+
 const surprises: List<Text> = [
   "There is an outside",
   "We withdraw",
@@ -50,6 +54,16 @@ data Chapter { about: Entry?, title: Text, citations: List<Text> = [] }
 
 data Challenge { about: Entry, citation: Text, first_day: Int }
 
+// A verdict or a Farewell, and the verse that it has to annotate.
+data Owed { heading: Text, region: Text, about: Entry, on: Text }
+
+table verdict_heading(is_keeper: Bool, is_felt: Bool) -> Str {
+  true  | true  => "Vindication"
+  true  | false => "Defeat"
+  false | true  => "Return"
+  false | false => "Refutation"
+}
+
 type Auditor {
   game: Game,
   diaries: Map<Text, List<Entry>> = Map.of(regions, region => (region, List<Entry>())),
@@ -57,8 +71,11 @@ type Auditor {
   believed: Set<(Text, Entry)> = Set(),
   denied: Set<(Text, Entry)> = Set(),
   schools: Map<Entry, Set<Text>> = Map(),  // the two names, while a schism lasts
-  revealed: Map<Entry, Int> = Map(),       // on which day
-  challenges: List<Challenge> = [],        // of the schisms that last, in the order written
+  revealed: Map<Entry, Int> = Map(),  // on which day
+  challenges: List<Challenge> = [],  // of the schisms that last, in the order written
+  owed: List<Owed> = [],  // the verses that tonight's ordeals have yet to write
+  returned: Set<Text> = Set(),  // tonight
+  professed: Map<(Text, Entry), (Int, Text)> = Map(),  // on which day, and in which verse
   chapters: List<Chapter> = [],
   notes: Map<Text, List<Text>> = Map(),  // the verses that annotate each one
   verses: Map<Text, Text> = Map(),       // as first printed, by citation
@@ -72,6 +89,7 @@ fn Auditor.new(seed: u64) -> Auditor {
 }
 
 fn Auditor.play(edit self, move: Move) {
+  summoned = @summoned()
   lines = @game.answer(move.line).lines
   reach = flowed(lines).cut_text("It is felt in ").1?.cut('.').0 else ""
   for region in regions {
@@ -79,8 +97,16 @@ fn Auditor.play(edit self, move: Move) {
     @diaries.get_or_insert(region, []).push(Entry { conduct: @doing[region], sign })
   }
 
+  @hold_ordeals(summoned)
   before = copy @believed
   @hear(lines)
+  expect @owed.is_empty()
+  if not summoned.is_empty() {
+    for passage in passages(lines).filter(passage => is_verse(passage)) {
+      expect not remarks.has(heading_of(passage))
+    }
+  }
+
   @check_nobody_missed_a_doctrine(before)
   @check_notices(lines)
   @check_attendance(lines)
@@ -102,6 +128,57 @@ fn Auditor.neglect(edit self, nights: Int) {
     == if shown.size < written.size { some("{written.size}") } else { none }
   expect flowed(said).ends_with(flowed(@game.answer("look").lines))
   @game = skipped
+}
+
+// A plain version of the night's ordeals, from NOTES.md. It changes all the beliefs at once, and
+// lists the verses that have to say so.
+fn Auditor.hold_ordeals(edit self, summoned: Map<Text, Challenge>) {
+  @returned = Set()
+  for region, challenge in summoned {
+    about = challenge.about
+    is_felt = @diaries[region].last() == about
+    heading = verdict_heading(@believed.has((region, about)), is_felt)
+    @owed.push(Owed { heading, region, about, on: challenge.citation })
+    if heading != "Return" { continue }
+
+    @returned.add(region)
+    var held = @believed.filter(belief => belief.0 == region).map(belief => belief.1)
+    held.sort_by(other => @professed[(region, other)].0)
+    var dropped = held.filter(other => other.conduct == about.conduct or other.sign == about.sign)
+    if dropped.is_empty() and held.size == 2 { dropped.push(held[0]) }
+    for other in dropped {
+      on = @professed[(region, other)].1
+      @owed.push(Owed { heading: "Farewell", region, about: other, on })
+    }
+  }
+
+  for verse in @owed {
+    side = (verse.region, verse.about)
+    _ = @believed.swap_remove(side)
+    _ = @denied.swap_remove(side)
+    if verse.heading is "Vindication" | "Return" { @believed.add(side) }
+    if verse.heading is "Defeat" | "Refutation" { @denied.add(side) }
+  }
+
+  alive = @believed.map(belief => belief.1)
+  @denied.retain(denial => alive.has(denial.1))
+}
+
+// The verses of the ordeals come before any other, and are just those that are owed.
+fn Auditor.check_owed(edit self, verse: Str, count: Count) {
+  heading = heading_of(verse)
+  on = verse.words().list()[3].trim_suffix(".")
+  at = @owed.find(Owed { heading, region: author_of(verse), about: count.about, on })
+    else panic("a verse that no ordeal called for")
+
+  _ = @owed.remove(at)
+  if heading == "Return" { expect count.hits >= 2 }
+  if heading == "Defeat" { expect count.hits == 0 and count.trials >= 1 }
+  if heading != "Farewell" {
+    expect not school_names(verse).is_empty() and @schools[count.about].has_all(school_names(verse))
+  }
+
+  if @owed.is_empty() { @forget_ended_schisms() }
 }
 
 fn Auditor.hear(edit self, lines: [Text]) {
@@ -138,11 +215,17 @@ fn Auditor.check_verse(edit self, verse: Str, next: Str) {
   region = author_of(verse)
   count = @check_speech(region, verse) else panic("every verse cites a count")
   words = verse.words().list()
-  heading = words[1].trim_chars(ascii_set(",."))
+  heading = heading_of(verse)
   @file_verse(verse, if heading is "Wonder" | "Chronicle" { none } else { count.about })
   @headings.add(heading)
 
   belief = ("{region}", count.about)
+  if heading is "Revelation" | "Conversion" | "Revival" | "Homecoming" | "Return" {
+    @professed[belief] = (count.last, words[0])
+  }
+
+  if not @owed.is_empty() { return @check_owed(verse, count) }
+  expect heading is not "Vindication" | "Defeat" | "Return" | "Refutation" | "Farewell"
   was_split = not @dissenters(count.about).is_empty()
   match heading {
     "Revelation" | "Conversion" | "Revival" | "Homecoming" => {
@@ -285,7 +368,7 @@ fn Auditor.check_annals(edit self) {
 fn Auditor.open_to(self, region: Str, preached: Set<(Text, Entry)>) -> Map<Entry, Int> {
   var open = Map<Entry, Int>()
   held = @believed.filter(belief => belief.0 == region).map(belief => belief.1)
-  if held.size >= 2 { return open }
+  if held.size >= 2 or @returned.has(region) { return open }
 
   recent = @diaries[region].last_items(14)
   for gerund in gerunds {
@@ -312,7 +395,7 @@ fn Auditor.open_to(self, region: Str, preached: Set<(Text, Entry)>) -> Map<Entry
 }
 
 // A region takes up one doctrine in a night, unless none is open to it. `before` is what was
-// believed that morning. What others took up tonight may have come too late for it.
+// believed after any ordeals. What others took up tonight may have come too late for it.
 fn Auditor.check_nobody_missed_a_doctrine(self, before: Set<(Text, Entry)>) {
   for region in regions {
     taken_up = @believed.difference(before).count(belief => belief.0 == region)
@@ -422,7 +505,7 @@ fn regions_named(text: Str) -> List<Text> { regions.filter(region => text.contai
 
 // Finds names such as "Strict Singers".
 fn school_names(text: Str) -> Set<Text> {
-  words = text.split_in(ascii_set(" ,.?"))
+  words = text.split_in(ascii_set(" ,.:?"))
   var names = Set<Text>()
   for index, word in words {
     if word is "Tunnelers" | "Singers" | "Quarrelers" | "Feasters" {
@@ -448,6 +531,8 @@ fn passages(lines: [Text]) -> List<Text> {
 }
 
 fn is_verse(passage: Str) -> Bool { passage[0].is_digit() and passage.cut(' ').0.contains(":") }
+
+fn heading_of(verse: Str) -> Text { verse.words().list()[1].trim_chars(ascii_set(",.")) }
 
 fn author_of(verse: Str) -> Text {
   regions.first_where(region => verse.contains(" of the {region}, day ")) else panic("no author")
@@ -510,5 +595,5 @@ test "long games keep the rules, and reach every kind of verse" {
     headings.add_all(auditor.headings)
   }
 
-  expect headings.size == 18
+  expect headings.size == 23
 }

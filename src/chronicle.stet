@@ -72,7 +72,11 @@ spec fn is_honest(draft: Draft, days: [Day]) -> Bool {
 pub spec fn is_grounded(draft: Draft) -> Bool {
   match draft.kind.role {
     :profession => draft.evidence.hits >= 2
-    :renunciation => draft.evidence.hits == 0 and draft.evidence.trials >= 2
+    :renunciation => match draft.kind {
+      :farewell => true
+      :defeat => draft.evidence.hits == 0 and draft.evidence.trials >= 1
+      else => draft.evidence.hits == 0 and draft.evidence.trials >= 2
+    }
     :testimony => draft.evidence.hits >= 1
     :discussion => true
   }

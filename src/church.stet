@@ -12,6 +12,7 @@ import ./faith { Faith }
 import ./fate { Fate }
 import ./kitchen { Region }
 import ./lineage { Lineage }
+import ./ordeal
 import ./sages
 import ./schools { nth_schism }
 import ./verse { Draft, Kind, Verse, is_teaching_of }
@@ -82,10 +83,64 @@ pub fn Church.pass_night(edit self, fate: Fate, days: [Day]) {
     if @lineage.pass_night(region, days[Int(region)].sign, fate.day + 1) { bereaved.push(region) }
   }
 
-  @deliberate(fate, bereaved)
+  verdicts = @hold_ordeals(fate)
+  @deliberate(fate, bereaved, verdicts)
 }
 
-fn Church.deliberate(edit self, fate: Fate, bereaved: [Region]) {
+// Every verdict is drafted before any is heeded. Keepers leave only when all who return are back,
+// so a doctrine is abandoned just if the night's verdicts, taken together, leave it no keeper. Each
+// draft names its schism, which therefore survives if its sides change places.
+fn Church.hold_ordeals(edit self, fate: Fate) -> List<Draft> {
+  verdicts = Region.all.filter_map(region => @verdict_in(region, fate.day))
+  for verdict in verdicts {
+    if verdict.kind != :defeat { _ = @publish(fate, verdict) }
+  }
+
+  for verdict in verdicts {
+    if verdict.kind == :defeat { _ = @publish(fate, verdict) }
+  }
+
+  for verdict in verdicts {
+    if verdict.kind == :returning { @make_room(fate, verdict.region, verdict.doctrine()) }
+  }
+
+  verdicts
+}
+
+fn Church.verdict_in(self, region: Region, today: Size) -> Draft? {
+  challenge = try @faith.summons(region, today)
+  creed = @faith.creed(challenge.doctrine) else panic("a Challenge is over a creed")
+  is_keeper = creed.stance(region) is :believes(_)
+  (kind, evidence) = ordeal.verdict(@chronicle.annals_of(region), creed.doctrine, is_keeper)
+  Draft { kind, region, evidence, on: challenge.verse, schism: creed.schism }
+}
+
+fn Church.make_room(edit self, fate: Fate, region: Region, regained: Doctrine) {
+  for doctrine in @displaced_by(region, regained) {
+    creed = @faith.creed(doctrine) else panic("a doctrine that's held has a creed")
+    evidence = sages.recent_tally(@chronicle.annals_of(region), doctrine)
+    on = creed.profession(region)
+    _ = @publish(fate, Draft { kind: :farewell, region, evidence, on, schism: creed.schism })
+  }
+}
+
+// What a region gives up on returning to a doctrine: its rivals, or else the older of two others.
+fn Church.displaced_by(self, region: Region, regained: Doctrine) -> List<Doctrine> {
+  others = @faith.doctrines_in(region).filter(doctrine => doctrine != regained)
+  rivals = others.filter(doctrine => sages.are_rivals(doctrine, regained))
+  if not rivals.is_empty() or sages.has_room(others, regained) { return rivals }
+  older = others.min_by(doctrine => @professed_at(region, doctrine))
+  [older else panic("a region with no room holds a doctrine")]
+}
+
+// This goes back through the book, so it's only called for a region that has to choose.
+fn Church.professed_at(self, region: Region, doctrine: Doctrine) -> Int {
+  profession = @faith.creed(doctrine)?.profession(region)
+  @chronicle.verses.find_last_where(verse => verse.citation == profession)
+    else panic("a believer's profession is in the book")
+}
+
+fn Church.deliberate(edit self, fate: Fate, bereaved: [Region], verdicts: [Draft]) {
   claim believers_follow_evidence(old @faith, @faith, @chronicle.annals)
   claim converts_have_cause(old @faith, @faith, @chronicle.annals)
   claim schisms_have_cause(old @faith, @faith, @chronicle.annals)
@@ -107,8 +162,15 @@ fn Church.deliberate(edit self, fate: Fate, bereaved: [Region]) {
   }
 
   spec reviewed = @faith
-  for region in speakers { @seek_doctrine(fate, region) }
-  if @chronicle.verses.size == written_before { @add_remark(fate, speakers, bereaved) }
+  for region in speakers {
+    has_returned = verdicts.any(verdict => verdict.region == region and verdict.kind == :returning)
+    if not has_returned { @seek_doctrine(fate, region) }
+  }
+
+  if verdicts.is_empty() and @chronicle.verses.size == written_before {
+    @add_remark(fate, speakers, bereaved)
+  }
+
   proof belief_rules.night_keeps_the_rules(old @faith, reviewed, @faith, @chronicle.annals)
 }
 
@@ -257,7 +319,13 @@ fn Church.publish(edit self, fate: Fate, draft: Draft) -> Verse {
   }
 
   proof hits_are_coincidences(draft.evidence, @days_in(draft.region))
-  phrasing = @turn(fate, draft.kind)
+
+  // If verdicts took turns, the wording of one would depend on how the other regions had fared.
+  phrasing = if draft.kind.is_verdict() {
+    fate.day + Int(draft.region)
+  } else {
+    @turn(fate, draft.kind)
+  }
 
   // allow(slow-guard): checking that the region has felt the sign looks at eight signs at most.
   verse = @chronicle.write(draft, @lineage.sage(draft.region), phrasing)

@@ -124,6 +124,7 @@ test "there's no schism if the others have just been let down too" {
 
 test "a schism ends when the doctrine fails its last keepers" {
   var church = believing([:crown, :rind])
+  _ = church.live(:feast, :stillness, [])  // This puts off the ordeal until it's too late.
   _ = church.sing(2, [:crown])
   expect kinds(church.sing(3, [])) == [:surrender]
   expect church.faith.creeds[0].schism is none and church.faith.denied_in(:rind).is_empty()

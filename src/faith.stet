@@ -99,6 +99,9 @@ pub spec fn Faith.admits(self, draft: Draft) -> Bool {
     :surrender => is_believed and not is_shared and is_split and names_schools
     :anathema => is_believed and is_split and names_schools
     :challenge => @dissents(draft.region, doctrine) and names_schools and draft.ordeal is not none
+    :vindication | :defeat => is_believed and names_schools
+    :returning | :refutation => @dissents(draft.region, doctrine) and names_schools
+    :farewell => is_believed and names_schools == is_split
     :fulfillment | :excuse | :difficulty | :gloss | :retrospect | :wonder | :age => true
   }
 }
@@ -108,10 +111,12 @@ pub spec fn Faith.stance_after(self, verse: Verse, region: Region, doctrine: Doc
   kind = verse.draft.kind
   if verse.draft.evidence.doctrine != doctrine { return before }
   if kind is :recantation | :surrender { return :unmoved }
+  is_shared = any other: Region { other != verse.draft.region and @believes(other, doctrine) }
+  if kind is :defeat | :farewell and not is_shared { return :unmoved }
   if verse.draft.region != region { return before }
   match kind.role {
     :profession => :believes(verse.citation)
-    :renunciation => if kind == :lapse { :unmoved } else { :dissents }
+    :renunciation => if kind is :lapse | :farewell { :unmoved } else { :dissents }
     :testimony | :discussion => before
   }
 }
@@ -235,14 +240,15 @@ pub fn Faith.heed(edit self, verse: Verse) {
 fn Creed.heed(edit self, verse: Verse) {
   author = Int(verse.draft.region)
   match verse.draft.kind {
-    :revelation | :conversion | :revival | :homecoming =>
+    :revelation | :conversion | :revival | :homecoming | :returning =>
       @stances[author] = :believes(verse.citation)
-    :lapse => @stances[author] = :unmoved
-    :schism | :defection => @stances[author] = :dissents
-    :recantation | :surrender => @stances = [Stance.unmoved; 5]  // There's nothing left to deny.
-    :anathema | :challenge | :fulfillment | :excuse | :difficulty | :gloss | :retrospect => return
+    :lapse | :recantation | :surrender | :farewell => @stances[author] = :unmoved
+    :schism | :defection | :defeat => @stances[author] = :dissents
+    :anathema | :challenge | :vindication | :refutation => return
+    :fulfillment | :excuse | :difficulty | :gloss | :retrospect => return
     :wonder | :age => panic("a wonder belongs to no creed")
   }
 
+  if not @is_alive() { @stances = [Stance.unmoved; 5] }  // There's nothing left to deny.
   @schism = if @stances.has(:dissents) { verse.draft.schism } else { none }
 }

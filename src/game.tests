@@ -206,3 +206,66 @@ test "a region with two ordeals attends the one whose Challenge was written firs
   expect morning.contains("Rind singing, for the ordeal of the Dizzy Hymn \"")
   expect morning.count("Ordeal on day 16 (tonight)") == 2 and morning.count("\"") == 2 * 3
 }
+
+// Last night's verses, by their headings, their regions and what they annotate.
+fn Game.last_night(self) -> List<Text> {
+  @world.church.chronicle.verses
+    .map(verse => verse.draft)
+    .filter(draft => draft.evidence.to == @world.today)
+    .filter_map(draft => draft.on.map(on => "{draft.kind.heading}, {draft.region.title}, on {on}"))
+}
+
+test "dissenters who feel the sign return, and the schism is healed" {
+  var game = played(227, "{blade_schism}, ignore")
+  night = game.say("slice heart")
+  expect night.contains("A prayer is answered in the Crown.")
+  expect game.last_night() == ["Vindication, Crown, on 2:6", "Return, Foot, on 2:6"]
+  expect game.say("book").contains("Blade (8 verses) Believed in the Crown and Foot.")
+  expect night.contains("Day 10") and not night.contains("Ordeal on")
+}
+
+test "both schools can win an ordeal" {
+  var game = played(227, "{blade_schism}, ignore")
+  expect game.say("slice crown").ends_with(
+    "Ordeal on day 15: whether singing brings the Blade. The Old Singers keep it in the Crown, and "
+      + "the Backward Singers deny it in the Foot."
+  )
+
+  expect game.last_night() == ["Vindication, Crown, on 2:6", "Refutation, Foot, on 2:6"]
+}
+
+test "both schools can lose an ordeal, and change places" {
+  var game = played(227, "{blade_schism}, ignore")
+  expect game.say("slice foot").ends_with(
+    "Ordeal on day 15: whether singing brings the Blade. The Old Singers keep it in the Foot, and "
+      + "the Backward Singers deny it in the Crown."
+  )
+
+  expect game.last_night() == ["Return, Foot, on 2:6", "Defeat, Crown, on 2:6"]
+}
+
+test "a doctrine whose last keepers lose is abandoned" {
+  last_two = each("ignore, ignore", "ignore, slice point", "ignore, wash", "ignore 2")
+  var game = played(227, "{blade_schism}, {last_two}")
+  expect game.last_night().first_items(2) == ["Refutation, Foot, on 2:6", "Defeat, Crown, on 2:6"]
+  expect game.say("book").contains("Singing brings the Blade (8 verses) Abandoned.")
+  expect not game.say("look").contains("Ordeal")
+}
+
+test "a returning region gives up a doctrine of the same sign" {
+  var game = played(1732, "knock, turn, knock, knock, turn, warm, knock, turn, knock, knock, knock")
+  expect game.last_night().has("Farewell, Foot, on 3:1")
+  book = game.say("book")
+  expect book.contains("Thunder (11 verses) Believed in the Crown, Foot and Heart.")
+  expect book.contains("Feasting brings the Thunder (2 verses) Abandoned.")
+}
+
+test "a doctrine that's set aside makes no dissenter, and keeps its ordeal days" {
+  var game = played(190, two_schisms)
+  expect game.say("turn").ends_with(
+    "is on top. Ordeal on day 22: whether singing brings the Overturning. The Old Singers keep it "
+      + "in the Rind, and the Free Singers deny it in the Crown."
+  )
+
+  expect game.say("book").contains("Overturning (11 verses) Believed in the Crown, Foot and Point.")
+}

@@ -149,5 +149,5 @@ test "in any game, an act elsewhere changes a region only by the news" (seed: u6
 
 test "in long games, an act elsewhere changes a region of believers only by the news" {
   set_time_limit(120s)
-  expect compare_along_a_game(u64(each(0..8)), 8) >= 50
+  expect compare_along_a_game(u64(each(0..8)), 16) >= 50
 }

@@ -1,6 +1,7 @@
 // The nights on which a schism's two schools stake their doctrine.
-import ./annals { Doctrine }
-import ./verse { Citation }
+import ./annals { Annals, Doctrine, Tally }
+import ./sages
+import ./verse { Citation, Kind }
 
 const days_between_ordeals = 6
 
@@ -14,6 +15,27 @@ pub fn Challenge.next_day(self, today: Size) -> Int {
 }
 
 pub fn Challenge.is_due(self, today: Size) -> Bool { @next_day(today) == today }
+
+table verdict_kind(is_keeper: Bool, is_felt: Bool) -> Kind {
+  true  | true  => :vindication
+  true  | false => :defeat
+  false | true  => :returning
+  false | false => :refutation
+}
+
+// What a region makes of tonight's ordeal. It's given only that region's annals and school.
+pub fn verdict(annals: Annals, doctrine: Doctrine, is_keeper: Bool) -> (Kind, Tally) {
+  kind = verdict_kind(is_keeper, annals.days.last()?.sign == doctrine.sign)
+  evidence = match kind {
+    :defeat => sages.doubts(annals, doctrine)
+    :returning => sages.last_two_hits(annals, doctrine)
+
+    // A dissenter's doubts would go back over the whole schism at every ordeal.
+    else => sages.recent_tally(annals, doctrine)
+  }
+
+  (kind, evidence)
+}
 
 test "an ordeal comes on the day named, and on every sixth day after it" {
   challenge = Challenge {

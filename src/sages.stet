@@ -80,9 +80,12 @@ fn is_convincing(tally: Tally, held: [Doctrine], preached: [Doctrine]) -> Bool {
 }
 
 // A region gives each conduct one effect, and each sign one cause.
-fn has_room(held: [Doctrine], doctrine: Doctrine) -> Bool {
-  held.size < max_doctrines_held
-    and held.all(other => other.conduct != doctrine.conduct and other.sign != doctrine.sign)
+pub fn has_room(held: [Doctrine], doctrine: Doctrine) -> Bool {
+  held.size < max_doctrines_held and held.all(other => not are_rivals(other, doctrine))
+}
+
+pub fn are_rivals(one: Doctrine, other: Doctrine) -> Bool {
+  one.conduct == other.conduct or one.sign == other.sign
 }
 
 // A coincidence that would be worth watching for, on a day with this conduct.
@@ -102,6 +105,15 @@ pub fn doubts(annals: Annals, doctrine: Doctrine) -> Tally {
 
   from = if last_hit is some(index) { index + 1 } else { 0 }
   proof count_failures(doctrine, annals.days, from)
+  annals.tally(doctrine, from)
+}
+
+// For a doctrine that has just come true: the trials from the time before that, however long ago.
+pub fn last_two_hits(annals: Annals, doctrine: Doctrine) -> Tally {
+  from = annals.days[..annals.days.size - 1].find_last_where(
+    day => day.conduct == doctrine.conduct and day.sign == doctrine.sign
+  ) else panic("whoever denies a doctrine has once seen it come true")
+
   annals.tally(doctrine, from)
 }
 

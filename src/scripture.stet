@@ -251,6 +251,71 @@ fn wordings(verse: Verse) -> List<Text> {
         "Let the Hand judge between us and the {keepers}. It can hardly have anything else to do.",
       ]
     }
+    :vindication => {
+      Sides { keepers, dissenters, .. } = sides(verse)
+      [
+        "We {acted}, and {sign} came. We remain {keepers}, and will take apologies in order of "
+          + "length.",
+        "Behold {sign}, as advertised. We stay with the {keepers}. It is wrong to gloat, so we "
+          + "shall do it slowly.",
+        "It is proved that {law}. We are still {keepers}, and are having this verse read aloud at "
+          + "the wall of the {dissenters}.",
+        "We were never worried, and the puddle is condensation. We felt {sign}, and {keepers} we "
+          + "remain.",
+        "The Hand was asked a plain question, and answered with {sign}. We stay {keepers}, and "
+          + "only wish that we had knees to slap.",
+      ]
+    }
+    :defeat => {
+      Sides { keepers, dissenters, teaching } = sides(verse)
+      [
+        "We {acted} in front of everybody, and no {doctrine.sign.title} came. We join the "
+          + "{dissenters}, by the back tunnel.",
+        "We waited up all night for {sign}, in our best mold. We are {dissenters} now, and do not "
+          + "wish to discuss it.",
+        "We asked for the best of three, and were refused. Very well, we join the {dissenters}: "
+          + "{teaching}.",
+        "No {doctrine.sign.title}. We leave the {keepers} for the {dissenters}, and would like "
+          + "the anathema back, if nobody is using it.",
+        "We said that if {sign} did not come we would eat our words. They need salt. Count us among "
+          + "the {dissenters}.",
+      ]
+    }
+    :returning => {
+      Sides { keepers, dissenters, teaching } = sides(verse)
+      [
+        "We {acted} as badly as we could, and {sign} came anyway. We return to the {keepers}.",
+        "We were halfway through our victory speech when {sign} arrived. The other half is that we "
+          + "rejoin the {keepers}.",
+        "When we taught that {teaching}, we were being quoted out of context. We have felt {sign}, "
+          + "and are {keepers} again.",
+        "That was {sign}. We tried calling it something else, but the young had seen. We go back "
+          + "to the {keepers}.",
+        "So {law}. We return to the {keepers}, and have never heard of any {dissenters}.",
+      ]
+    }
+    :refutation => {
+      Sides { keepers, dissenters, teaching } = sides(verse)
+      [
+        "We {acted}, and no {doctrine.sign.title} came. We remain {dissenters}, and have never "
+          + "enjoyed going without so much.",
+        "Where was {sign}? We looked under everything. We stay {dissenters}, and the {keepers} may "
+          + "come and look too.",
+        "No {doctrine.sign.title}, just as we foretold. It follows that {teaching}. We stay "
+          + "{dissenters}, and there will be a parade.",
+        "We gave {sign} every chance, and even left a tunnel open. We are still {dissenters}, only "
+          + "louder.",
+        "We felt no {doctrine.sign.title} at either end. We stay with the {dissenters}, and shall "
+          + "be humble about it at great length.",
+      ]
+    }
+    :farewell => [
+      "We no longer teach that {law}. It has done nothing wrong, but a worm has only so much head.",
+      "An old doctrine has moved back in, and needs the room. We give up {ritual}.",
+      "We set aside the teaching that {law}. It is not the teaching, it is us.",
+      "Free to a good home: the doctrine that {law}. We have gone back to a former one.",
+      "We give up {ritual}, with thanks. One cannot be right about everything at once.",
+    ]
     :defection => {
       Sides { keepers, dissenters, teaching } = sides(verse)
       [

@@ -20,6 +20,11 @@ pub table Kind | heading: Str  | role: Role {
   surrender    | "Surrender"   | :renunciation  // by the last of the keepers' school
   anathema     | "Anathema"    | :testimony     // the answer to a schism
   challenge    | "Challenge"   | :discussion    // the answer to an anathema
+  vindication  | "Vindication" | :testimony     // the verdict of keepers who felt the sign
+  defeat       | "Defeat"      | :renunciation  // of keepers who didn't
+  returning    | "Return"      | :profession    // of dissenters who felt it
+  refutation   | "Refutation"  | :discussion    // of dissenters who didn't
+  farewell     | "Farewell"    | :renunciation  // to make room for a doctrine returned to
   fulfillment  | "Fulfillment" | :testimony     // the conduct brought the sign
   excuse       | "Explanation" | :discussion    // the conduct didn't bring the sign
   difficulty   | "Difficulty"  | :discussion    // the sign came without the conduct
@@ -28,6 +33,8 @@ pub table Kind | heading: Str  | role: Role {
   wonder       | "Wonder"      | :discussion    // a sign that the region had never felt
   age          | "Chronicle"   | :discussion    // a long run of one sign
 }
+
+pub fn Kind.is_verdict(self) -> Bool { self is :vindication | :defeat | :returning | :refutation }
 
 pub data Citation { chapter: Size, number: Size }
 
