@@ -76,6 +76,7 @@ type Auditor {
   owed: List<Owed> = [],  // the verses that tonight's ordeals have yet to write
   returned: Set<Text> = Set(),  // tonight
   professed: Map<(Text, Entry), (Int, Text)> = Map(),  // on which day, and in which verse
+  outcomes: List<Text> = [],  // as the narrator told them
   chapters: List<Chapter> = [],
   notes: Map<Text, List<Text>> = Map(),  // the verses that annotate each one
   verses: Map<Text, Text> = Map(),       // as first printed, by citation
@@ -89,6 +90,7 @@ fn Auditor.new(seed: u64) -> Auditor {
 }
 
 fn Auditor.play(edit self, move: Move) {
+  due = @due_today()
   summoned = @summoned()
   lines = @game.answer(move.line).lines
   reach = flowed(lines).cut_text("It is felt in ").1?.cut('.').0 else ""
@@ -98,6 +100,7 @@ fn Auditor.play(edit self, move: Move) {
   }
 
   @hold_ordeals(summoned)
+  @check_outcomes(lines, due, summoned)
   before = copy @believed
   @hear(lines)
   expect @owed.is_empty()
@@ -119,8 +122,10 @@ fn Auditor.neglect(edit self, nights: Int) {
   var skipped = copy @game
   said = passages(skipped.answer("ignore {nights}").lines)
   known = @verses.size
+  told = @outcomes.size
   for _ in 0..nights { @play(:ignore) }
 
+  expect outcomes_in(said) == @outcomes[told..]
   written = copy @verses.values()[known..]
   shown = if nights == 1 { written[..] } else { written.last_items(4) }
   expect said.filter(passage => is_verse(passage)) == shown
@@ -162,6 +167,37 @@ fn Auditor.hold_ordeals(edit self, summoned: Map<Text, Challenge>) {
 
   alive = @believed.map(belief => belief.1)
   @denied.retain(denial => alive.has(denial.1))
+}
+
+// The narrator has a sentence for each ordeal that was due, on who felt its sign and what came of
+// it.
+fn Auditor.check_outcomes(
+  edit self,
+  lines: [Text],
+  due: [Challenge],
+  summoned: Map<Text, Challenge>,
+) {
+  told = outcomes_in(lines)
+  expect told.size == due.size
+  for index, challenge in due {
+    about = challenge.about
+    expect told[index].starts_with("{@today() - 1} asks whether {title_of(about)}: ")
+    present = regions.filter(region => summoned.get(region) == challenge)
+    (yes, no) =
+      told[index].cut_text(if told[index].contains("doesn't") { "doesn't" } else { "but not" })
+    expect regions_named(yes) == present.filter(region => @believed.has((region, about)))
+    expect regions_named(no else "") == present.filter(region => not @believed.has((region, about)))
+    expect told[index].ends_with("abandoned") == not @is_believed(about)
+    expect told[index].ends_with("healed")
+      == (@is_believed(about) and @dissenters(about).is_empty())
+  }
+
+  @outcomes += told
+}
+
+fn outcomes_in(lines: [Text]) -> List<Text> {
+  sentences = flowed(lines).split_text("The ordeal of day ")
+  sentences[1..].map(rest => "{rest.cut('.').0}")
 }
 
 // The verses of the ordeals come before any other, and are just those that are owed.
@@ -309,10 +345,14 @@ fn Auditor.check_notices(self, lines: [Text]) {
   }
 }
 
+fn Auditor.due_today(self) -> List<Challenge> {
+  @challenges.filter(challenge => @next_ordeal(challenge) == @today())
+}
+
 // The ordeal that each region has to attend today, if any.
 fn Auditor.summoned(self) -> Map<Text, Challenge> {
   var summoned = Map<Text, Challenge>()
-  for challenge in @challenges.filter(challenge => @next_ordeal(challenge) == @today()) {
+  for challenge in @due_today() {
     for region in regions {
       side = (region, challenge.about)
       if (@believed.has(side) or @denied.has(side)) and not summoned.has(region) {

@@ -8,7 +8,7 @@ import ./belief_rules {
 }
 import ./chronicle { Chronicle, has_verse, is_anchored, is_grounded, profession_in }
 import ./commentary
-import ./faith { Faith }
+import ./faith { Creed, Faith }
 import ./fate { Fate }
 import ./kitchen { Region }
 import ./lineage { Lineage }
@@ -16,6 +16,10 @@ import ./ordeal
 import ./sages
 import ./schools { nth_schism }
 import ./verse { Draft, Kind, Verse, is_teaching_of }
+
+// How an ordeal came out. `before` is its creed that morning, and `after` is the same once all of
+// the night's verdicts have taken effect.
+pub data Outcome { day: Size, verdicts: List<Draft>, before: Creed, after: Creed }
 
 pub type Church {
   pub readonly chronicle: Chronicle = Chronicle(),
@@ -66,8 +70,8 @@ pub spec fn Church.days_in(self, region: Region) -> [Day] { @chronicle.annals[In
 
 pub fn Church.new(seed: u64) -> Church { Church { lineage: Lineage(seed) } }
 
-// `days` has what each region did today and felt tonight.
-pub fn Church.pass_night(edit self, fate: Fate, days: [Day]) {
+// `days` has what each region did today and felt tonight. Returns how any ordeals came out.
+pub fn Church.pass_night(edit self, fate: Fate, days: [Day]) -> List<Outcome> {
   require days.size == 5
   claim every i in 0..5 {
     @chronicle.annals[i].days == (old @chronicle).annals[i].days + [days[i]]
@@ -83,8 +87,17 @@ pub fn Church.pass_night(edit self, fate: Fate, days: [Day]) {
     if @lineage.pass_night(region, days[Int(region)].sign, fate.day + 1) { bereaved.push(region) }
   }
 
+  at_stake = @faith.creeds_on_trial(fate.day)
   verdicts = @hold_ordeals(fate)
+  outcomes = at_stake.map(before => Outcome {
+    day: fate.day,
+    verdicts: verdicts.filter(verdict => verdict.doctrine() == before.doctrine),
+    before,
+    after: @faith.creed(before.doctrine) else panic("a creed is never forgotten"),
+  })
+
   @deliberate(fate, bereaved, verdicts)
+  outcomes
 }
 
 // Every verdict is drafted before any is heeded. Keepers leave only when all who return are back,

@@ -5,7 +5,7 @@ import ./kitchen { Sign }
 fn Church.live(edit self, conduct: Conduct, sign: Sign, reached: [Region]) -> List<Verse> {
   written = @chronicle.verses.size
   fate = Fate { seed: 1, day: @chronicle.annals_of(:crown).days.size }
-  @pass_night(fate, Region.all.map(region => Day {
+  _ = @pass_night(fate, Region.all.map(region => Day {
     conduct,
     sign: if reached.has(region) { sign } else { :stillness },
   }))

@@ -190,6 +190,14 @@ pub fn Faith.open_challenges(self) -> List<Challenge> {
   @challenges.filter(challenge => @creed(challenge.doctrine)?.schism is not none)
 }
 
+// The creeds that have an ordeal today, in the order of their Challenges.
+pub fn Faith.creeds_on_trial(self, today: Size) -> List<Creed> {
+  @challenges
+    .filter(challenge => challenge.is_due(today))
+    .filter_map(challenge => @creed(challenge.doctrine))
+    .filter(creed => creed.schism is not none)
+}
+
 // The ordeal that the region attends today. Of two, it's the one whose Challenge was written first.
 pub fn Faith.summons(self, region: Region, today: Size) -> Challenge? {
   try @challenges.first_where(

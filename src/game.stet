@@ -107,7 +107,7 @@ fn Game.pass_nights(edit self, edit page: Page, act: Act, nights: Nights) {
     invariant has_passed(old @world, @world, act, night)
     invariant night > 0 or identical(@world, old @world)
 
-    @world.pass_night(act)
+    for outcome in @world.pass_night(act) { narration.tell_ordeal(edit page, outcome) }
   }
 
   most = if nights == 1 { @world.church.chronicle.verses.size } else { verses_shown_after_neglect }

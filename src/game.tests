@@ -269,3 +269,24 @@ test "a doctrine that's set aside makes no dissenter, and keeps its ordeal days"
 
   expect game.say("book").contains("Overturning (11 verses) Believed in the Crown, Foot and Point.")
 }
+
+test "the narrator says how the ordeal came out" {
+  var game = played(227, "{blade_schism}, ignore")
+  (line, told) = each(
+    ("slice heart", "it does in the Crown and Foot, and the schism is healed"),
+    (
+      "slice crown",
+      "it does in the Crown but not in the Foot, and both schools go home in triumph",
+    ),
+    ("slice foot", "it does in the Foot but not in the Crown, and the two schools change places"),
+    ("ignore 30", "it doesn't in the Crown and Foot, and the doctrine is abandoned"),
+  )
+
+  expect game.say(line)
+    .contains("The ordeal of day 9 asks whether singing brings the Blade: {told}.")
+}
+
+test "help explains ordeals" {
+  var game = Game(1)
+  expect game.say("help").contains("A schism leads to an ordeal")
+}

@@ -107,8 +107,8 @@ fn compare_futures(past: World, region: Region, future: [Act], edit dice: Rng) -
       dice.choice(acts.filter(rival => other.cheese.felt_in(region, rival) == felt)) else break
 
     (one_before, other_before) = (copy one, copy other)
-    one.pass_night(act)
-    other.pass_night(lookalike)
+    _ = one.pass_night(act)
+    _ = other.pass_night(lookalike)
     lived = days_of(one, region)
     expect lived == days_of(other, region)
     expect one.church.lineage.sage(region) == other.church.lineage.sage(region)
@@ -137,7 +137,7 @@ fn compare_along_a_game(seed: u64, rounds: Int) -> Int {
       telling_nights += compare_futures(world, region, future, edit dice)
     }
 
-    for act in future { world.pass_night(act) }
+    for act in future { _ = world.pass_night(act) }
   }
 
   telling_nights

@@ -1,6 +1,8 @@
 // What the narrator tells the player. Unlike the worms, the narrator sees the whole kitchen.
+import ./church { Outcome }
 import ./kitchen { Act, Cheese, Region }
 import ./page { Page, listed }
+import ./scripture
 import ./world { World }
 
 pub const introduction = """
@@ -33,6 +35,13 @@ pub const help = """
 
   To found a religion, do the same thing whenever the worms do the same thing.
   To split one, keep your side of the bargain with only some of its believers.
+
+  A schism leads to an ordeal, on the day that its Challenge names and on every
+  sixth day after. Each morning gives notice. Both schools do the disputed
+  thing, and you decide who feels the sign that night. Whoever feels it keeps
+  the doctrine or returns to it, and whoever doesn't denies it. So both schools
+  can win, and both can lose. With no keepers left the doctrine is abandoned,
+  and with no dissenters the schism is healed.
   """
 
 pub fn regions_listed(regions: [Region]) -> Text {
@@ -63,6 +72,42 @@ pub fn tell_act(edit page: Page, world: World, act: Act) {
 
 pub fn tell_neglect(edit page: Page, nights: Int) {
   page.paragraph("You forget about the cheese for {nights.with_noun("night")}.")
+}
+
+pub fn tell_ordeal(edit page: Page, outcome: Outcome) {
+  law = scripture.stated(outcome.before.doctrine)
+  page.paragraph(
+    "The ordeal of day {outcome.day + 1} asks whether {law}: {finding(outcome)}, and {upshot(outcome)}."
+  )
+}
+
+fn finding(outcome: Outcome) -> Text {
+  var felt = List<Region>(), missed = List<Region>()
+  for verdict in outcome.verdicts {
+    edit side = if verdict.kind is :vindication | :returning { felt } else { missed }
+    side.push(verdict.region)
+  }
+
+  match (felt.is_empty(), missed.is_empty()) {
+    (true, true) => "everyone is away at another ordeal"
+    (true, false) => "it doesn't in {regions_listed(missed)}"
+    (false, true) => "it does in {regions_listed(felt)}"
+    (false, false) => "it does in {regions_listed(felt)} but not in {regions_listed(missed)}"
+  }
+}
+
+fn upshot(outcome: Outcome) -> Str {
+  Outcome { before, after, verdicts, .. } = outcome
+  if not after.is_alive() { return "the doctrine is abandoned" }
+  if after.schism is none { return "the schism is healed" }
+  if after.believers() == before.dissenters() and after.dissenters() == before.believers() {
+    return "the two schools change places"
+  }
+
+  kinds = verdicts.map(verdict => verdict.kind)
+  if kinds.has(:defeat) or kinds.has(:returning) { return "the schism goes on with new sides" }
+  if kinds.has(:vindication) and kinds.has(:refutation) { return "both schools go home in triumph" }
+  "the schism goes on"
 }
 
 fn deed(cheese: Cheese, act: Act) -> Text {

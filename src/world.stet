@@ -1,7 +1,7 @@
 // The cheese and everyone in it, and the passing of one night.
 import ./annals { Day, is_felt, may_cite }
 import ./belief_rules { believers_follow_evidence, converts_have_cause, schisms_have_cause }
-import ./church { Church }
+import ./church { Church, Outcome }
 import ./fate { Fate }
 import ./kitchen { Act, Cheese, Region, promised_sign }
 import ./prayer { Prayer }
@@ -75,7 +75,7 @@ spec fn World.due_day(self, region: Region, act: Act) -> Day {
   Day { conduct: @plan_in(region).conduct, sign: promised_sign(@cheese, region, act) }
 }
 
-pub fn World.pass_night(edit self, act: Act) {
+pub fn World.pass_night(edit self, act: Act) -> List<Outcome> {
   // Each region's annals gain what it really did, and what really reached it.
   claim every region: Region {
     @church.days_in(region) == (old @church).days_in(region) + [(old self).due_day(region, act)]
@@ -87,9 +87,10 @@ pub fn World.pass_night(edit self, act: Act) {
   claim converts_have_cause((old @church).faith, @church.faith, @church.chronicle.annals)
   claim schisms_have_cause((old @church).faith, @church.faith, @church.chronicle.annals)
 
-  @church.pass_night(@fate(), Region.all.map(region => @day_in(region, act)))
+  outcomes = @church.pass_night(@fate(), Region.all.map(region => @day_in(region, act)))
   @cheese.undergo(act)
   @today += 1
+  outcomes
 }
 
 // Whatever has gone on elsewhere, a region's conduct and prayer come from the seed, the date, its

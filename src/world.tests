@@ -3,7 +3,7 @@ import ./kitchen { Sign }
 
 fn played(seed: u64, acts: [Act]) -> World {
   var world = World(seed)
-  for act in acts { world.pass_night(act) }
+  for act in acts { _ = world.pass_night(act) }
   world
 }
 
@@ -22,7 +22,7 @@ test "the annals hold the conduct that the player was shown" (seed: u64, acts: L
   var world = World(seed)
   for today, act in acts {
     shown = Region.all.map(region => world.plan_in(region).conduct)
-    world.pass_night(act)
+    _ = world.pass_night(act)
     expect Region.all.map(region => world.church.chronicle.annals_of(region).days[today].conduct)
       == shown
   }
@@ -43,8 +43,8 @@ test "a region that no act reaches lives as if the cheese were ignored" (
   for _ in 0..4 {
     for act in acts {
       if handled.cheese.is_reached(region, act) { continue }
-      handled.pass_night(act)
-      ignored.pass_night(:ignore)
+      _ = handled.pass_night(act)
+      _ = ignored.pass_night(:ignore)
       expect handled.plan_in(region) == ignored.plan_in(region)
       expect handled.prayer_in(region) == ignored.prayer_in(region)
     }
