@@ -137,6 +137,48 @@ test "a schism ends when its last dissenters come home" {
   expect church.faith.creeds[0].schism is none and church.believers() == [:crown, :rind]
 }
 
+test "a returning region with no room gives up what it professed first, however new that is" {
+  var church = Church(1)
+  for (conduct, sign, region) in [
+    (Conduct.feast, Sign.glow, Region.foot),
+    (:tunnel, :brine, :rind),
+    (:feast, :glow, :rind),
+  ] {
+    for _ in 0..2 { _ = church.live(conduct, sign, [region, :foot]) }
+  }
+
+  [older, newer] = church.faith.doctrines_in(:rind) else panic("expected two doctrines")
+  expect older.sign == :glow and newer.sign == :brine
+  expect church.displaced_by(:rind, Doctrine { conduct: :sing, sign: :cold }) == [newer]
+  expect church.displaced_by(:rind, Doctrine { conduct: :sing, sign: :glow }) == [older]
+}
+
+test "a verdict is the same, word for word, however the other regions fare" {
+  var past = believing([:crown, :foot, :point, :rind])
+  _ = past.sing(2, [:crown, :point])
+  _ = past.live(:feast, :stillness, [])
+
+  region = each(Region.crown, :foot, :point, :rind)
+  is_felt = each(true, false)
+  mask = each(0..32)
+  crowd = Region.all.filter(other => if other == region {
+    is_felt
+  } else {
+    (mask >> Int(other)) % 2 == 1
+  })
+
+  var one = copy past, other = copy past
+  alone = one.live(:sing, :cold, crowd.filter(reached => reached == region))
+  together = other.live(:sing, :cold, crowd)
+  [mine, theirs] = [alone, together].map(
+    verses => verses
+      .filter(verse => verse.draft.region == region and verse.draft.kind.is_verdict())
+      .map(verse => (verse.sage, verse.phrasing, verse.draft))
+  ) else panic("expected two nights")
+
+  expect mine.size == 1 and mine == theirs
+}
+
 test "a disappointment is explained away, in a note on the profession" {
   var church = believing([:crown])
   [excuse] = church.live(:sing, :stillness, []) else panic("expected one verse")

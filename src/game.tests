@@ -290,3 +290,51 @@ test "help explains ordeals" {
   var game = Game(1)
   expect game.say("help").contains("A schism leads to an ordeal")
 }
+
+test "a returning region gives up both of a doctrine's rivals" {
+  var game = played(
+    11407,
+    "slice crown, slice, slice crown, slice, slice crown, slice crown, slice, "
+      + "slice, slice crown, slice crown, slice, slice, slice, slice crown",
+  )
+
+  expect game.last_night()[2..] == ["Farewell, Crown, on 3:1", "Farewell, Crown, on 4:1"]
+  expect game.world.church.faith.doctrines_in(:crown)
+    == [Doctrine { conduct: :feast, sign: :blade }]
+}
+
+test "a schism ends if its last keepers set the doctrine aside" {
+  var game = played(
+    2045,
+    "chill, chill, turn, turn, slice heart, slice heart, turn, chill, turn, "
+      + "chill, chill, slice heart",
+  )
+
+  expect game.say("look").contains("whether tunneling brings the Overturning")
+  expect not game.say("chill").contains("whether tunneling brings the Overturning")
+  expect game.say("book").contains("Tunneling brings the Overturning (7 verses) Abandoned.")
+}
+
+test "a doctrine survives if one region returns to it as its last keepers set it aside" {
+  var game = played(
+    19685,
+    "slice foot, slice heart, slice heart, wash, slice heart, wash, slice foot, "
+      + "slice foot, slice foot, slice heart, slice heart, slice foot, slice foot, slice heart, "
+      + "slice foot, wash, wash",
+  )
+
+  expect game.say("book").contains("Singers, in the Heart. Denied by the Allegorical Singers")
+  expect game.say("slice heart").count("the schism is healed") == 2
+  expect game.say("book").contains("Singing brings the Blade (7 verses) Believed in the Crown.")
+}
+
+test "an ordeal that nobody can attend changes nothing" {
+  var game = played(
+    15822,
+    "wash, wash, knock, knock, wash, sniff, wash, knock, knock, knock, sniff, " + "wash, knock",
+  )
+
+  night = game.say("sniff")
+  expect night.contains("the Brine: everyone is away at another ordeal, and the schism goes on.")
+  expect night.contains("Ordeal on day 20: whether quarreling brings the Brine.")
+}
