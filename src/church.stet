@@ -97,6 +97,7 @@ pub fn Church.pass_night(edit self, fate: Fate, days: [Day]) -> List<Outcome> {
   })
 
   @deliberate(fate, bereaved, verdicts)
+  @faith.close_challenges()
   outcomes
 }
 

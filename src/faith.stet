@@ -50,7 +50,7 @@ pub fn Creed.is_alive(self) -> Bool { @stances.any(stance => stance is :believes
 // There's a creed for each doctrine that has ever been professed.
 pub type Faith {
   pub readonly creeds: List<Creed> = [],
-  pub readonly challenges: List<Challenge> = [],  // each doctrine's latest, in the order written
+  pub readonly challenges: List<Challenge> = [],  // one for each schism, in the order written
 }
   claim every i, creed in @creeds {
     every j in 0..i { @creeds[j].doctrine != creed.doctrine }
@@ -185,28 +185,28 @@ pub fn Faith.living_doctrines(self) -> List<Doctrine> {
   @creeds.filter(creed => creed.is_alive()).map(creed => creed.doctrine)
 }
 
-// The Challenges of the schisms that still last, in the order written.
-pub fn Faith.open_challenges(self) -> List<Challenge> {
-  @challenges.filter(challenge => @creed(challenge.doctrine)?.schism is not none)
-}
-
 // The creeds that have an ordeal today, in the order of their Challenges.
 pub fn Faith.creeds_on_trial(self, today: Size) -> List<Creed> {
   @challenges
     .filter(challenge => challenge.is_due(today))
-    .filter_map(challenge => @creed(challenge.doctrine))
-    .filter(creed => creed.schism is not none)
+    .map(challenge => @creed(challenge.doctrine) else panic("a Challenge is over a creed"))
 }
 
 // The ordeal that the region attends today. Of two, it's the one whose Challenge was written first.
 pub fn Faith.summons(self, region: Region, today: Size) -> Challenge? {
   try @challenges.first_where(
-    challenge => challenge.is_due(today) and @is_in_schism(region, challenge.doctrine)
+    challenge => challenge.is_due(today) and @takes_sides(region, challenge.doctrine)
   )
 }
 
-fn Faith.is_in_schism(self, region: Region, doctrine: Doctrine) -> Bool {
-  @creed(doctrine) is some(creed) and creed.schism is not none and creed.stance(region) != :unmoved
+fn Faith.takes_sides(self, region: Region, doctrine: Doctrine) -> Bool {
+  @creed(doctrine) is some(creed) and creed.stance(region) != :unmoved
+}
+
+// Drops the Challenges of schisms that have ended. This waits for the end of the night, since a
+// schism whose sides are changing places has no dissenters for a moment.
+pub fn Faith.close_challenges(edit self) {
+  @challenges = @challenges.filter(challenge => @creed(challenge.doctrine)?.schism is not none)
 }
 
 pub fn Faith.heed(edit self, verse: Verse) {

@@ -53,8 +53,9 @@ fn opinion(world: World, region: Region, creed: Creed) -> Opinion {
 }
 
 fn news_for(world: World, region: Region, lived: [Day]) -> List<News> {
-  challenges = world.church.faith.open_challenges()
-    .filter(challenge => lived.count(day => day == coincidence(challenge.doctrine)) >= 2)
+  challenges = world.church.faith.challenges.filter(
+    challenge => lived.count(day => day == coincidence(challenge.doctrine)) >= 2
+  )
 
   var news = List<News>()
   for creed in world.church.faith.creeds {

@@ -13,7 +13,7 @@ const prayers_overheard = 2
 pub fn show_morning(edit page: Page, world: World) {
   show_day(edit page, world, loudest(world))
   page.line("The {world.cheese.top().title} is on top.")
-  for challenge in world.church.faith.open_challenges() {
+  for challenge in world.church.faith.challenges {
     page.paragraph(notice(world, challenge), "Ordeal ")
   }
 }
@@ -43,7 +43,7 @@ fn loudest(world: World) -> List<Region> {
 fn notice(world: World, challenge: Challenge) -> Text {
   doctrine = challenge.doctrine
   creed = world.church.faith.creed(doctrine) else panic("a Challenge is over a creed")
-  schism = creed.schism else panic("an open Challenge has a schism")
+  schism = creed.schism else panic("a Challenge has a schism")
   day = challenge.next_day(world.today)
   "on day {day + 1}{if day == world.today { " (tonight)" } else { "" }}: "
     + "whether {scripture.stated(doctrine)}. "
