@@ -25,7 +25,7 @@ pub fn remark(region: Region, annals: Annals, held: [Creed], studied: Verse?) ->
     draft.region == region and is_correct(draft.evidence, annals.days) and is_grounded(draft)
   }
 
-  claim if result is some(draft) { draft.kind == :fulfillment or draft.kind.role == :discussion }
+  claim if result is some(draft) { draft.is_remark() }
 
   last_night = try annals.days.last()
   if on_wonder(region, annals, last_night) is some(wonder) { return wonder }

@@ -27,6 +27,8 @@ fn Creed.ritual(self) -> Ritual { Ritual { doctrine: @doctrine, founded: @founde
 
 // The first ritual day that's at least two days after this one.
 pub fn Creed.first_ordeal(self, today: Size) -> Size {
+  claim today + 2 <= result <= today + 4 and (result - @founded) % 3 == 0
+
   earliest = today + 2
   earliest + (@founded - earliest).floor_mod(3)
 }
@@ -56,6 +58,10 @@ pub type Faith {
     every j in 0..i { @creeds[j].doctrine != creed.doctrine }
   }
 
+  claim every i, challenge in @challenges {
+    every j in 0..i { @challenges[j].doctrine != challenge.doctrine }
+  }
+
   // There are schools just while somebody dissents.
   claim every creed in @creeds { (creed.schism is not none) == creed.stances.has(:dissents) }
 
@@ -76,6 +82,20 @@ pub spec fn Faith.is_split(self, doctrine: Doctrine) -> Bool {
   any region: Region { @dissents(region, doctrine) }
 }
 
+pub spec fn Faith.is_kept(self, doctrine: Doctrine) -> Bool {
+  any region: Region { @believes(region, doctrine) }
+}
+
+pub spec fn Faith.challenge(self, doctrine: Doctrine) -> Challenge? {
+  index = @challenges.find_where(challenge => challenge.doctrine == doctrine) else return none
+  @challenges[index]
+}
+
+// There's a Challenge for each schism, and for nothing else.
+pub spec fn Faith.is_in_order(self) -> Bool {
+  every doctrine: Doctrine { @is_split(doctrine) == (@challenge(doctrine) is not none) }
+}
+
 spec fn Faith.is_instituted(self, ritual: Ritual) -> Bool {
   any creed in @creeds {
     creed.doctrine == ritual.doctrine and creed.founded == ritual.founded
@@ -89,6 +109,7 @@ pub spec fn Faith.admits(self, draft: Draft) -> Bool {
   is_believed = @believes(draft.region, doctrine)
   is_split = @is_split(doctrine)
   names_schools = draft.schism is not none
+  if (draft.ordeal is not none) != (draft.kind == :challenge) { return false }
   match draft.kind {
     :revelation => every creed in @creeds { creed.doctrine != doctrine }
     :conversion | :revival | :homecoming => not is_believed and names_schools == is_split
@@ -98,7 +119,7 @@ pub spec fn Faith.admits(self, draft: Draft) -> Bool {
     :recantation => is_believed and not is_shared and not is_split
     :surrender => is_believed and not is_shared and is_split and names_schools
     :anathema => is_believed and is_split and names_schools
-    :challenge => @dissents(draft.region, doctrine) and names_schools and draft.ordeal is not none
+    :challenge => @dissents(draft.region, doctrine) and names_schools
     :vindication | :defeat => is_believed and names_schools
     :returning | :refutation => @dissents(draft.region, doctrine) and names_schools
     :farewell => is_believed and names_schools == is_split
@@ -119,6 +140,14 @@ pub spec fn Faith.stance_after(self, verse: Verse, region: Region, doctrine: Doc
     :renunciation => if kind is :lapse | :farewell { :unmoved } else { :dissents }
     :testimony | :discussion => before
   }
+}
+
+pub spec fn Faith.challenge_after(self, verse: Verse, doctrine: Doctrine) -> Challenge? {
+  if verse.draft.ordeal is some(first_day) and verse.draft.evidence.doctrine == doctrine {
+    return Challenge { doctrine, verse: verse.citation, first_day }
+  }
+
+  @challenge(doctrine)
 }
 
 pub fn Faith.new() -> Faith { Faith {} }
@@ -194,18 +223,39 @@ pub fn Faith.creeds_on_trial(self, today: Size) -> List<Creed> {
 
 // The ordeal that the region attends today. Of two, it's the one whose Challenge was written first.
 pub fn Faith.summons(self, region: Region, today: Size) -> Challenge? {
+  claim if result is some(challenge) {
+    @challenges.has(challenge)
+      and @challenge(challenge.doctrine) == challenge
+      and challenge.announces(today)
+      and @stance(region, challenge.doctrine) != :unmoved
+  }
+
+  // Nobody who keeps or denies a doctrine misses its ordeal, except for an earlier Challenge's.
+  claim every i, challenge in @challenges {
+    if challenge.announces(today) and @stance(region, challenge.doctrine) != :unmoved {
+      result is some(attended) and @challenges[..i + 1].has(attended)
+    }
+  }
+
   try @challenges.first_where(
     challenge => challenge.is_due(today) and @takes_sides(region, challenge.doctrine)
   )
 }
 
 fn Faith.takes_sides(self, region: Region, doctrine: Doctrine) -> Bool {
+  claim result == (@stance(region, doctrine) != :unmoved)
+
   @creed(doctrine) is some(creed) and creed.stance(region) != :unmoved
 }
 
 // Drops the Challenges of schisms that have ended. This waits for the end of the night, since a
 // schism whose sides are changing places has no dissenters for a moment.
 pub fn Faith.close_challenges(edit self) {
+  claim every challenge in @challenges { (old @challenges).has(challenge) }
+  claim every doctrine: Doctrine {
+    @challenge(doctrine) == if @is_split(doctrine) { (old self).challenge(doctrine) } else { none }
+  }
+
   @challenges = @challenges.filter(challenge => @creed(challenge.doctrine)?.schism is not none)
 }
 
@@ -222,6 +272,15 @@ pub fn Faith.heed(edit self, verse: Verse) {
       or any known in old @creeds {
         known.doctrine == creed.doctrine and known.first_verse == creed.first_verse
       }
+  }
+
+  claim verse.draft.ordeal is not none or @challenges == old @challenges
+  claim every doctrine: Doctrine {
+    @challenge(doctrine) == (old self).challenge_after(verse, doctrine)
+  }
+
+  claim every challenge in @challenges {
+    (old @challenges).has(challenge) or challenge.is_made_in(verse)
   }
 
   doctrine = verse.draft.subject() else return

@@ -1,6 +1,6 @@
 // How a sage weighs coincidences. Everything here sees the annals of just one region.
 import ./annals {
-  Annals, Conduct, Doctrine, Tally, count_failures, failures, holds, is_correct, may_cite,
+  Annals, Conduct, Day, Doctrine, Tally, count_failures, failures, holds, is_correct, may_cite,
 }
 
 // Sages count only this many days back, so that a long game doesn't set in its ways.
@@ -110,6 +110,9 @@ pub fn doubts(annals: Annals, doctrine: Doctrine) -> Tally {
 
 // For a doctrine that has just come true: the trials from the time before that, however long ago.
 pub fn last_two_hits(annals: Annals, doctrine: Doctrine) -> Tally {
+  proved require annals.days.last() == Day { conduct: doctrine.conduct, sign: doctrine.sign }
+  claim result.doctrine == doctrine and may_cite(result, annals.days) and result.hits >= 2
+
   from = annals.days[..annals.days.size - 1].find_last_where(
     day => day.conduct == doctrine.conduct and day.sign == doctrine.sign
   ) else panic("whoever denies a doctrine has once seen it come true")

@@ -66,6 +66,11 @@ pub fn Draft.subject(self) -> Doctrine? {
   if @kind is :wonder | :age { none } else { @doctrine() }
 }
 
+pub spec fn Draft.is_remark(self) -> Bool {
+  @ordeal is none
+    and @kind is :fulfillment | :excuse | :difficulty | :gloss | :retrospect | :wonder | :age
+}
+
 pub spec fn is_teaching_of(region: Region, verse: Verse) -> Bool {
   verse.draft.region == region and verse.draft.kind is not :wonder | :age
 }

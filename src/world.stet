@@ -1,9 +1,9 @@
 // The cheese and everyone in it, and the passing of one night.
 import ./annals { Day, is_felt, may_cite }
-import ./belief_rules { believers_follow_evidence, converts_have_cause, schisms_have_cause }
 import ./church { Church, Outcome }
 import ./fate { Fate }
 import ./kitchen { Act, Cheese, Region, promised_sign }
+import ./ordeal_rules { is_lawful_night, verdicts_are_written }
 import ./prayer { Prayer }
 import ./routine { Plan, is_observant }
 
@@ -14,6 +14,7 @@ pub type World {
   pub readonly church: Church,
 }
   claim every region: Region { @church.days_in(region).size == @today }
+  claim @church.faith.is_in_order()
   claim every method {
     @church.chronicle.verses.starts_with((old @church).chronicle.verses)
   }
@@ -83,9 +84,8 @@ pub fn World.pass_night(edit self, act: Act) -> List<Outcome> {
 
   claim @cheese.is_upside_down == ((old @cheese).is_upside_down != (act == :turn))
   claim @cheese.previous_act == act and @today == old @today + 1
-  claim believers_follow_evidence((old @church).faith, @church.faith, @church.chronicle.annals)
-  claim converts_have_cause((old @church).faith, @church.faith, @church.chronicle.annals)
-  claim schisms_have_cause((old @church).faith, @church.faith, @church.chronicle.annals)
+  claim is_lawful_night((old @church).faith, @church.faith, @church.chronicle.annals, old @today)
+  claim verdicts_are_written((old @church).faith, @church.chronicle, old @today)
 
   outcomes = @church.pass_night(@fate(), Region.all.map(region => @day_in(region, act)))
   @cheese.undergo(act)
