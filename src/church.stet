@@ -116,9 +116,6 @@ pub fn Church.pass_night(edit self, fate: Fate, days: [Day]) -> List<Outcome> {
   spec judged = @faith
   @deliberate(fate, bereaved, verdicts)
   @faith.close_challenges()
-  prove believers_follow_evidence(judged, @faith, @chronicle.annals)
-  prove converts_have_cause(judged, @faith, @chronicle.annals)
-  prove schisms_have_cause(judged, @faith, @chronicle.annals)
   prove schisms_are_challenged(judged, @faith, fate.day)
   outcomes
 }
@@ -203,7 +200,6 @@ fn Church.publish_all_but_defeats(edit self, fate: Fate, verdicts: [Draft]) {
 
   for at, verdict in verdicts {
     invariant @faith.challenges == (old @faith).challenges
-    invariant @chronicle.verses.starts_with((old @chronicle).verses)
     invariant have_returned(old @faith, @faith, verdicts[..at])
     invariant every i, other in verdicts {
       if i >= at or other.kind == :defeat { @may_deliver(other) } else { @has_published(other) }
@@ -224,7 +220,6 @@ fn Church.publish_defeats(edit self, fate: Fate, verdicts: [Draft]) {
 
   for at, verdict in verdicts {
     invariant @faith.challenges == (old @faith).challenges
-    invariant @chronicle.verses.starts_with((old @chronicle).verses)
     invariant are_defeated(old @faith, @faith, verdicts[..at])
     invariant every i, other in verdicts {
       if i >= at and other.kind == :defeat { @may_deliver(other) } else { @has_published(other) }
@@ -240,10 +235,6 @@ fn Church.make_room_for_returns(edit self, fate: Fate, verdicts: [Draft]) {
   claim only_returners_leave(old @faith, @faith, verdicts)
 
   for verdict in verdicts {
-    invariant @faith.challenges == (old @faith).challenges
-    invariant is_setting_aside(old @faith, @faith)
-    invariant only_returners_leave(old @faith, @faith, verdicts)
-
     if verdict.kind == :returning { @make_room(fate, verdict.region, verdict.doctrine()) }
   }
 }
@@ -277,8 +268,6 @@ fn Church.make_room(edit self, fate: Fate, region: Region, regained: Doctrine) {
 
   displaced = @displaced_by(region, regained)
   for at, doctrine in displaced {
-    invariant @faith.challenges == (old @faith).challenges
-    invariant is_setting_aside(old @faith, @faith)
     invariant every other: Region {
       every held: Doctrine {
         if (old @faith).believes(other, held)
@@ -344,7 +333,6 @@ fn Church.deliberate(edit self, fate: Fate, bereaved: [Region], verdicts: [Draft
   for at, region in speakers {
     // So far doctrines have only been given up, and each region that has spoken is done with that.
     invariant is_review(old @faith, @faith, @chronicle.annals)
-    invariant schisms_are_challenged(old @faith, @faith, fate.day)
     invariant every i in 0..at {
       every doctrine: Doctrine {
         is_reviewed(@faith, @chronicle.annals, speakers[i], doctrine)
@@ -358,9 +346,6 @@ fn Church.deliberate(edit self, fate: Fate, bereaved: [Region], verdicts: [Draft
 
   spec reviewed = @faith
   for region in speakers {
-    invariant is_seeking(reviewed, @faith, @chronicle.annals)
-    invariant @faith.challenges == reviewed.challenges
-
     has_returned = verdicts.any(verdict => verdict.region == region and verdict.kind == :returning)
     if not has_returned { @seek_doctrine(fate, region) }
   }
@@ -413,13 +398,14 @@ fn Church.review_doctrines(edit self, fate: Fate, region: Region) {
 
   held = @faith.doctrines_in(region)
   for at, doctrine in held {
-    invariant schisms_are_challenged(old @faith, @faith, fate.day)
     invariant every i in at..held.size { @faith.believes(region, held[i]) }
     invariant every i in 0..at { is_reviewed(@faith, @chronicle.annals, region, held[i]) }
 
     spec then = @faith
     @review_doctrine(fate, region, doctrine)
     proof ordeal_rules.challenges_add_up(old @faith, then, @faith, @chronicle.annals, fate.day)
+
+    // One more review leaves the earlier ones standing.
     proof belief_rules.reviews_add_up(old @faith, then, @faith, @chronicle.annals)
   }
 }

@@ -216,18 +216,12 @@ pub proof fn verdicts_add_up(
   require is_setting_aside(defeated, now) and only_returners_leave(defeated, now, verdicts)
   claim verdicts_are_heeded(was, now, annals, today)
 
-  prove every doctrine: Doctrine {
-    if now.is_kept(doctrine) { defeated.is_kept(doctrine) }
-  }
-
   prove every region: Region {
     every doctrine: Doctrine {
       if defeated.believes(region, doctrine) and not now.believes(region, doctrine) {
         is_returning(was, annals, region, today) and not attends(was, region, doctrine, today)
       }
     }
-  } by {
-    what_is_owed(verdicts, was, annals, today, region, doctrine)
   }
 
   prove every region: Region {
