@@ -1,4 +1,6 @@
 // Each night the sages go over their annals, and decide what to write.
+part verdicts
+
 import ./annals {
   Day, Doctrine, coincidences, hits_are_coincidences, may_cite, what_holds_has_not_failed,
 }
@@ -118,206 +120,6 @@ pub fn Church.pass_night(edit self, fate: Fate, days: [Day]) -> List<Outcome> {
   @faith.close_challenges()
   prove schisms_are_challenged(judged, @faith, fate.day)
   outcomes
-}
-
-// Every region that's summoned today has done as its ordeal asks, and the night is in its annals.
-spec fn Church.is_ready_to_judge(self, today: Size) -> Bool {
-  @faith.is_in_order() and every region: Region {
-    days = @days_in(region)
-    days.size == today + 1
-      and if @faith.summons(region, today) is some(challenge) {
-        days[today].conduct == challenge.doctrine.conduct
-      }
-  }
-}
-
-// All that `publish` asks of a verdict.
-spec fn Church.may_deliver(self, verdict: Draft) -> Bool {
-  may_cite(verdict.evidence, @days_in(verdict.region))
-    and is_grounded(verdict)
-    and is_anchored(verdict, @chronicle.verses)
-    and @faith.admits(verdict)
-    and is_due_verdict(verdict, @faith, @days_in(verdict.region))
-}
-
-spec fn is_one_each(verdicts: [Draft]) -> Bool {
-  every i, verdict in verdicts {
-    every j in 0..i { verdicts[j].region != verdict.region }
-  }
-}
-
-spec fn Church.has_published(self, draft: Draft) -> Bool {
-  any verse in @chronicle.verses { verse.draft == draft }
-}
-
-// Every verdict is drafted before any is heeded. Keepers leave only when all who return are back,
-// so a doctrine is abandoned just if the night's verdicts, taken together, leave it no keeper. Each
-// draft names its schism, which therefore survives if its sides change places.
-fn Church.hold_ordeals(edit self, fate: Fate) -> List<Draft> {
-  proved require @is_ready_to_judge(fate.day)
-  claim verdicts_are_heeded(old @faith, @faith, @chronicle.annals, fate.day)
-  claim verdicts_are_written(old @faith, @chronicle, fate.day)
-  claim @faith.challenges == (old @faith).challenges
-  claim every doctrine: Doctrine {
-    if @faith.is_split(doctrine) { (old @faith).is_split(doctrine) }
-  }
-
-  verdicts = @draft_verdicts(fate.day)
-  @publish_all_but_defeats(fate, verdicts)
-  spec returned = @faith
-  @publish_defeats(fate, verdicts)
-  spec defeated = @faith
-  @make_room_for_returns(fate, verdicts)
-  proof ordeal_rules.verdicts_add_up(
-    old @faith,
-    returned,
-    defeated,
-    @faith,
-    verdicts,
-    @chronicle.annals,
-    fate.day,
-  )
-  proof ordeal_rules.owed_verdicts_are_written(old @faith, verdicts, @chronicle, fate.day)
-  verdicts
-}
-
-fn Church.draft_verdicts(self, today: Size) -> List<Draft> {
-  proved require @is_ready_to_judge(today)
-  claim is_one_each(result)
-  claim every verdict in result { @may_deliver(verdict) }
-  claim are_owed(result, @faith, @chronicle.annals, today)
-
-  Region.all.filter_map(region => @verdict_in(region, today))
-}
-
-fn Church.publish_all_but_defeats(edit self, fate: Fate, verdicts: [Draft]) {
-  proved require is_one_each(verdicts) and every verdict in verdicts { @may_deliver(verdict) }
-  claim @faith.challenges == (old @faith).challenges
-  claim have_returned(old @faith, @faith, verdicts)
-  claim every verdict in verdicts {
-    if verdict.kind == :defeat { @may_deliver(verdict) } else { @has_published(verdict) }
-  }
-
-  for at, verdict in verdicts {
-    invariant @faith.challenges == (old @faith).challenges
-    invariant have_returned(old @faith, @faith, verdicts[..at])
-    invariant every i, other in verdicts {
-      if i >= at or other.kind == :defeat { @may_deliver(other) } else { @has_published(other) }
-    }
-
-    if verdict.kind != :defeat { _ = @publish(fate, verdict) }
-  }
-}
-
-fn Church.publish_defeats(edit self, fate: Fate, verdicts: [Draft]) {
-  proved require is_one_each(verdicts) and every verdict in verdicts {
-    if verdict.kind == :defeat { @may_deliver(verdict) } else { @has_published(verdict) }
-  }
-
-  claim @faith.challenges == (old @faith).challenges
-  claim are_defeated(old @faith, @faith, verdicts)
-  claim every verdict in verdicts { @has_published(verdict) }
-
-  for at, verdict in verdicts {
-    invariant @faith.challenges == (old @faith).challenges
-    invariant are_defeated(old @faith, @faith, verdicts[..at])
-    invariant every i, other in verdicts {
-      if i >= at and other.kind == :defeat { @may_deliver(other) } else { @has_published(other) }
-    }
-
-    if verdict.kind == :defeat { _ = @publish(fate, verdict) }
-  }
-}
-
-fn Church.make_room_for_returns(edit self, fate: Fate, verdicts: [Draft]) {
-  claim @faith.challenges == (old @faith).challenges
-  claim is_setting_aside(old @faith, @faith)
-  claim only_returners_leave(old @faith, @faith, verdicts)
-
-  for verdict in verdicts {
-    if verdict.kind == :returning { @make_room(fate, verdict.region, verdict.doctrine()) }
-  }
-}
-
-fn Church.verdict_in(self, region: Region, today: Size) -> Draft? {
-  proved require @is_ready_to_judge(today)
-  claim (result is none) == (@faith.summons(region, today) is none)
-  claim if result is some(verdict) {
-    verdict.region == region
-      and @may_deliver(verdict)
-      and attends(@faith, region, verdict.evidence.doctrine, today)
-  }
-
-  challenge = try @faith.summons(region, today)
-  creed = @faith.creed(challenge.doctrine) else panic("a Challenge is over a creed")
-  is_keeper = creed.stance(region) is :believes(_)
-  (kind, evidence) = ordeal.verdict(@chronicle.annals_of(region), creed.doctrine, is_keeper)
-  Draft { kind, region, evidence, on: challenge.verse, schism: creed.schism }
-}
-
-fn Church.make_room(edit self, fate: Fate, region: Region, regained: Doctrine) {
-  claim @faith.challenges == (old @faith).challenges
-  claim is_setting_aside(old @faith, @faith)
-  claim every other: Region {
-    every doctrine: Doctrine {
-      if (old @faith).believes(other, doctrine) and (other != region or doctrine == regained) {
-        @faith.believes(other, doctrine)
-      }
-    }
-  }
-
-  displaced = @displaced_by(region, regained)
-  for at, doctrine in displaced {
-    invariant every other: Region {
-      every held: Doctrine {
-        if (old @faith).believes(other, held)
-            and (other != region or not displaced[..at].has(held)) {
-          @faith.believes(other, held)
-        }
-      }
-    }
-
-    @set_aside(fate, region, doctrine)
-  }
-}
-
-fn Church.set_aside(edit self, fate: Fate, region: Region, doctrine: Doctrine) {
-  proved require @faith.believes(region, doctrine)
-  claim @faith.challenges == (old @faith).challenges
-  claim is_setting_aside(old @faith, @faith)
-  claim every other: Region {
-    every held: Doctrine {
-      @faith.believes(other, held)
-        == ((old @faith).believes(other, held) and (other != region or held != doctrine))
-    }
-  }
-
-  creed = @faith.creed(doctrine) else panic("a doctrine that's held has a creed")
-  evidence = sages.recent_tally(@chronicle.annals_of(region), doctrine)
-  on = creed.profession(region)
-  _ = @publish(fate, Draft { kind: :farewell, region, evidence, on, schism: creed.schism })
-}
-
-// What a region gives up on returning to a doctrine: its rivals, or else the older of two others.
-fn Church.displaced_by(self, region: Region, regained: Doctrine) -> List<Doctrine> {
-  claim every i, doctrine in result {
-    doctrine != regained
-      and @faith.believes(region, doctrine)
-      and every j in 0..i { result[j] != doctrine }
-  }
-
-  others = @faith.doctrines_in(region).filter(doctrine => doctrine != regained)
-  rivals = others.filter(doctrine => sages.are_rivals(doctrine, regained))
-  if not rivals.is_empty() or sages.has_room(others, regained) { return rivals }
-  older = others.min_by(doctrine => @professed_at(region, doctrine))
-  [older else panic("a region with no room holds a doctrine")]
-}
-
-// This goes back through the book, so it's only called for a region that has to choose.
-fn Church.professed_at(self, region: Region, doctrine: Doctrine) -> Int {
-  profession = @faith.creed(doctrine)?.profession(region)
-  @chronicle.verses.find_last_where(verse => verse.citation == profession)
-    else panic("a believer's profession is in the book")
 }
 
 fn Church.deliberate(edit self, fate: Fate, bereaved: [Region], verdicts: [Draft]) {
