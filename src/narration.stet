@@ -75,9 +75,10 @@ pub fn tell_neglect(edit page: Page, nights: Int) {
 }
 
 pub fn tell_ordeal(edit page: Page, outcome: Outcome) {
-  law = scripture.stated(outcome.before.doctrine)
+  question = "whether {scripture.stated(outcome.before.doctrine)}"
   page.paragraph(
-    "The ordeal of day {outcome.day + 1} asks whether {law}: {finding(outcome)}, and {upshot(outcome)}."
+    "The ordeal of day {outcome.day + 1} asks {question}: {finding(outcome)}, "
+      + "and {upshot(outcome)}."
   )
 }
 

@@ -244,7 +244,8 @@ fn wordings(verse: Verse) -> List<Text> {
     :challenge => {
       Sides { keepers, dissenters, .. } = sides(verse)
       [
-        "We have read the anathema, and eaten it. If {law}, let the {keepers} do it while we watch.",
+        "We have read the anathema, and eaten it. If {law}, let the {keepers} do it while we "
+          + "watch.",
         "The {keepers} are very brave on parchment. Let us all {act}, and see who gets {sign}.",
         "We {dissenters} will {act} just once more, and only to show that nothing comes of it.",
         "We would throw down a glove before the {keepers}, but it is the Hand that has the gloves.",
@@ -277,8 +278,8 @@ fn wordings(verse: Verse) -> List<Text> {
           + "{teaching}.",
         "No {doctrine.sign.title}. We leave the {keepers} for the {dissenters}, and would like "
           + "the anathema back, if nobody is using it.",
-        "We said that if {sign} did not come we would eat our words. They need salt. Count us among "
-          + "the {dissenters}.",
+        "We said that if {sign} did not come we would eat our words. They need salt. Count us "
+          + "among the {dissenters}.",
       ]
     }
     :returning => {
@@ -299,8 +300,8 @@ fn wordings(verse: Verse) -> List<Text> {
       [
         "We {acted}, and no {doctrine.sign.title} came. We remain {dissenters}, and have never "
           + "enjoyed going without so much.",
-        "Where was {sign}? We looked under everything. We stay {dissenters}, and the {keepers} may "
-          + "come and look too.",
+        "Where was {sign}? We looked under everything. We stay {dissenters}, and the {keepers} "
+          + "may come and look too.",
         "No {doctrine.sign.title}, just as we foretold. It follows that {teaching}. We stay "
           + "{dissenters}, and there will be a parade.",
         "We gave {sign} every chance, and even left a tunnel open. We are still {dissenters}, only "

@@ -1,6 +1,6 @@
 #!/bin/sh
-# An ordeal costs no more in an old schism than in a new one. Each game here takes a few seconds, and
-# minutes if its verdicts go back over the annals or the book.
+# An ordeal costs no more in an old schism than in a new one. Each game here takes a few seconds,
+# and far longer if its verdicts go back over the annals or the book.
 set -eu
 
 # Splits the Foot from the Crown, and then plays the given commands over and over.
