@@ -1,7 +1,9 @@
 # Notes
 
 ## Open questions about the spec
-None.
+- Should a new name also show in verses that were written before it? The ticket on names has it
+  stand in wherever scripture is printed, but SPEC.md says that old scripture is never rewritten
+  (rule 4). The rule wins for now, so each verse keeps the name that it was written with.
 
 ## Rules that must always hold
 1. Worms believe a doctrine only if its coincidence really happened to them.
@@ -25,6 +27,8 @@ None.
 8. Ordeals are held on just the days that their Challenge announced, and only while their schism
    lasts.
 9. Nobody changes sides at an ordeal without a verse that says so, with correct counts.
+10. A name changes nobody's conduct or beliefs, no count, and no choice among wordings. Until one is
+    given, the worms speak of the Hand.
 
 ## Other rules
 - Opinions travel between regions, and evidence doesn't. Only the player reads the whole book.
@@ -59,8 +63,8 @@ None.
 - A plea to be spared a sign is answered by any night without it, though that weakens the doctrine.
 - After `ignore N` for several nights, the latest four new verses are shown. The rest are in the
   book. N is at most 100,000, and a larger one is refused.
-- Commands ignore case and words such as "the" and "cheese". A blank line does nothing, and the end
-  of the input quits.
+- Commands ignore case and, apart from `call me`, words such as "the" and "cheese". A blank line
+  does nothing, and the end of the input quits.
 - A game isn't saved.
 
 ### Ordeals
@@ -87,3 +91,15 @@ None.
   even if the sides have changed places.
 - The narrator says how each ordeal came out, during `ignore N` too. The night's usual changes of
   mind come after that, but a region that has just returned takes up nothing more.
+
+### Names
+- `call me NAME` takes no time and writes no verse, and all five regions learn the name at once.
+  `call me the Hand`, in any case, takes it back.
+- NAME is the rest of the line, with no white space at its ends, and one space for each run of it
+  inside. It's printed as typed, except that a first letter from a to z becomes a capital.
+- A name has 1 to 20 characters, as a reader counts them, so "ë" is one however it's encoded. A
+  missing, blank or longer name, or `call` without `me`, gets advice and changes nothing.
+- The name replaces "The Hand" and "the Hand", and otherwise the word "Hand". A "Hand" in the name
+  itself stays. Lines wrap by the columns that they take on the screen.
+- Prayers, last words and the teachings that `book` lists use the present name. A verse uses the
+  name of the night when it was written, even where it quotes a teaching.
