@@ -2,6 +2,7 @@
 // this type, so they hold whatever the rest of the program tries to write.
 import ./annals { Annals, Day, Doctrine, is_correct, may_cite }
 import ./kitchen { Region }
+import ./name { Name }
 import ./verse { Citation, Draft, Verse }
 
 pub data Chapter { subject: Doctrine?, size: Size }
@@ -10,6 +11,7 @@ pub type Chronicle {
   pub readonly annals: [Annals; 5],
   pub readonly verses: List<Verse> = [],  // in the order written
   pub readonly chapters: List<Chapter> = [],
+  pub readonly name: Name = Name.the_hand(),  // what the worms call the player now
 }
   claim every verse in @verses {
     is_honest(verse.draft, @annals[Int(verse.draft.region)].days)
@@ -100,6 +102,13 @@ pub fn Chronicle.new() -> Chronicle {
 }
 
 pub fn Chronicle.annals_of(self, region: Region) -> read Annals { @annals[Int(region)] }
+
+pub fn Chronicle.rename(edit self, take name: Name) { @name = name }
+
+// It has that name, and is otherwise as it was.
+pub spec fn Chronicle.is_renamed(self, was: Chronicle, name: Name) -> Bool {
+  identical(self, Chronicle { ..was, name })
+}
 
 // `days` has a day for each region.
 pub fn Chronicle.record(edit self, days: [Day]) {

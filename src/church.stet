@@ -14,6 +14,7 @@ import ./faith { Creed, Faith }
 import ./fate { Fate }
 import ./kitchen { Region }
 import ./lineage { Lineage }
+import ./name { Name }
 import ./ordeal
 import ./ordeal_rules {
   are_defeated, are_owed, attends, have_returned, is_due_verdict, is_lawful_night, is_setting_aside,
@@ -80,6 +81,12 @@ pub type Church {
 pub spec fn Church.days_in(self, region: Region) -> [Day] { @chronicle.annals[Int(region)].days }
 
 pub fn Church.new(seed: u64) -> Church { Church { lineage: Lineage(seed) } }
+pub fn Church.rename(edit self, take name: Name) { @chronicle.rename(name) }
+
+pub spec fn Church.is_renamed(self, was: Church, name: Name) -> Bool {
+  @chronicle.is_renamed(was.chronicle, name)
+    and identical(self, Church { ..was, chronicle: @chronicle })
+}
 
 // `days` has what each region did today and felt tonight. Returns how any ordeals came out.
 pub fn Church.pass_night(edit self, fate: Fate, days: [Day]) -> List<Outcome> {

@@ -1,5 +1,7 @@
 // Turns a typed line into a command.
+import unicode
 import ./kitchen { Act, Region }
+import ./name { Name }
 
 // Nights are passed one at a time, and can't be interrupted without losing the game.
 pub type Nights = Int where 1 <= it <= 100_000
@@ -14,6 +16,7 @@ pub type Command =
   | contents
   | read_chapter(Int)
   | read_all
+  | call(Name)
   | help
   | quit
 
@@ -22,6 +25,7 @@ pub table Mistake | advice: Str {
   bad_region      | "Name one part of the cheese: crown, foot, point, rind or heart."
   bad_chapter     | "Name a chapter, as in \"read 2\". \"book\" lists them."
   bad_nights      | "Say how many nights, from 1 to 100000, as in \"ignore 7\"."
+  bad_name        | "Give a name of up to 20 characters, as in \"call me Gerald\"."
 }
 
 // These are dropped, so that "turn the cheese over" and "ignore it for 3 days" work.
@@ -32,6 +36,13 @@ const filler: List<Text> = [
 // Returns none for a blank line.
 pub fn parse(line: Str) -> Command? {
   if line.is_blank() { return none }
+
+  // A name keeps its case and its filler.
+  typed = unicode.words(line)
+  if typed[0].equals_no_case_ascii("call") {
+    return :call(parse_name(typed[1..]) else fail Mistake.bad_name)
+  }
+
   lowered = line.lower_ascii()
   words = lowered.words().filter(word => not filler.has(word))
   match words {
@@ -63,6 +74,11 @@ pub fn parse(line: Str) -> Command? {
 fn parse_region(word: Str) -> Region { Region.from_name(word) else fail Mistake.bad_region }
 fn parse_nights(word: Str) -> Nights? { Nights.of(try word.to_int()) }
 
+fn parse_name(words: [Str]) -> Name? {
+  me = try words.first()
+  if me.equals_no_case_ascii("me") { Name.from_words(words[1..]) } else { none }
+}
+
 test "commands may be written as plain sentences" {
   expect parse("  Turn the cheese over ") == :act(:turn)
   expect parse("slice the HEART") == :act(:slice(:heart))
@@ -82,6 +98,7 @@ test "a mistake is named" {
   expect parse("grate") fails :unknown
   expect parse("the cheese") fails :unknown
   expect parse("chill heart") fails :unknown
+  expect parse("caller me Gerald") fails :unknown
   expect parse("slice moon") fails :bad_region
   expect parse("ignore {each("0", "-1", "x", "99999999999999999999")}") fails :bad_nights
 }

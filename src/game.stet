@@ -33,6 +33,7 @@ spec fn is_obeyed(order: Command, was: Game, now: Game) -> Bool {
     :ignore(nights) =>
       has_passed(was.world, now.world, :ignore, nights) and now.is_over == was.is_over
     :eat | :quit => now.is_over and identical(now.world, was.world)
+    :call(name) => now.world.is_renamed(was.world, name) and now.is_over == was.is_over
     else => identical(now, was)
   }
 }
@@ -54,7 +55,8 @@ spec fn has_passed(was: World, now: World, act: Act, nights: Int) -> Bool {
 pub fn Game.answer(edit self, line: Str) -> Page {
   // Looking, reading and mistyping never change the game.
   claim identical(self, old self)
-    or (command.parse(line) returns some(order) and order is :act(_) | :ignore(_) | :eat | :quit)
+    or (command.parse(line) returns some(order)
+      and order is :act(_) | :ignore(_) | :call(_) | :eat | :quit)
 
   // A line that's read as a command is carried out.
   claim if command.parse(line) returns some(order) { is_obeyed(order, old self, self) }
@@ -94,6 +96,10 @@ fn Game.obey(edit self, edit page: Page, order: Command) {
     :contents => reading.show_contents(edit page, @world.church)
     :read_chapter(number) => reading.show_chapter(edit page, @world.church, number)
     :read_all => reading.show_book(edit page, @world.church)
+    :call(name) => {
+      narration.tell_name(edit page, name)
+      @world.rename(name)
+    }
     :help => for line in narration.help.lines() { page.line(line) }
     :quit => @is_over = true
   }

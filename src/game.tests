@@ -338,3 +338,46 @@ test "an ordeal that nobody can attend changes nothing" {
   expect night.contains("the Brine: everyone is away at another ordeal, and the schism goes on.")
   expect night.contains("Ordeal on day 20: whether quarreling brings the Brine.")
 }
+
+test "giving a name prints one line, and takes no time" {
+  var game = Game(5)
+  morning = game.answer("look").lines
+  expect game.answer("call me gerald").lines == ["The worms will call you Gerald."]
+  expect game.answer("look").lines == morning and morning[0] == "Day 1"
+  expect game.say("book").contains("still blank")
+}
+
+test "a name is the rest of the line, with no word dropped" {
+  var game = Game(1)
+  (line, name) = each(
+    ("  CALL ME   the   night  cheese ", "The night cheese"),
+    ("call me McTavish", "McTavish"),
+    ("call me Zoë of the Back Room", "Zoë of the Back Room"),
+    ("Call\tMe  Zoë  of  the  Back \t Room\u{a0}", "Zoë of the Back Room"),
+    ("call me me", "Me"),
+    ("call me THE   hand", "the Hand"),
+  )
+
+  expect game.answer(line).lines == ["The worms will call you {name}."]
+}
+
+test "a missing or long name gets advice, and the name stays" {
+  var game = played(1, "call me Gerald")
+  line = each(
+    "call me Zoë of the Back Rooms",
+    "call me",
+    "call me \u{200b}",
+    "call",
+    "call Gerald",
+    "call meGerald",
+  )
+
+  expect game.answer(line).lines
+    == ["Give a name of up to 20 characters, as in \"call me Gerald\"."]
+  expect game == played(1, "call me Gerald") and game != Game(1)
+}
+
+test "help lists naming among the commands that take no time" {
+  var game = Game(1)
+  expect game.say("help").cut_text("These take no time:").1?.contains("call me NAME") == true
+}

@@ -1,6 +1,7 @@
 // What the narrator tells the player. Unlike the worms, the narrator sees the whole kitchen.
 import ./church { Outcome }
 import ./kitchen { Act, Cheese, Region }
+import ./name { Name }
 import ./page { Page, listed }
 import ./scripture
 import ./world { World }
@@ -31,6 +32,7 @@ pub const help = """
     book           the chapters of their scripture, and who believes each
     read N         chapter N with all its commentary, or "read all"
     annals PART    all that one part has done and felt
+    call me NAME   tell the worms your name, or go back to "the Hand"
     help, quit
 
   To found a religion, do the same thing whenever the worms do the same thing.
@@ -72,6 +74,10 @@ pub fn tell_act(edit page: Page, world: World, act: Act) {
 
 pub fn tell_neglect(edit page: Page, nights: Int) {
   page.paragraph("You forget about the cheese for {nights.with_noun("night")}.")
+}
+
+pub fn tell_name(edit page: Page, name: Name) {
+  page.line(name.put_in("The worms will call you the Hand."))
 }
 
 pub fn tell_ordeal(edit page: Page, outcome: Outcome) {

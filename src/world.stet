@@ -3,6 +3,7 @@ import ./annals { Day, is_felt, may_cite }
 import ./church { Church, Outcome }
 import ./fate { Fate }
 import ./kitchen { Act, Cheese, Region, promised_sign }
+import ./name { Name }
 import ./ordeal_rules { is_lawful_night, verdicts_are_written }
 import ./prayer { Prayer }
 import ./routine { Plan, is_observant }
@@ -21,6 +22,11 @@ pub type World {
 
 pub fn World.new(seed: u64) -> World { World { seed, church: Church(seed) } }
 pub fn World.fate(self) -> Fate { Fate { seed: @seed, day: @today } }
+pub fn World.rename(edit self, take name: Name) { @church.rename(name) }
+
+pub spec fn World.is_renamed(self, was: World, name: Name) -> Bool {
+  @church.is_renamed(was.church, name) and identical(self, World { ..was, church: @church })
+}
 
 pub fn World.plan_in(self, region: Region) -> Plan {
   // Worms keep only their own doctrines, and protest only at those that they've left.
