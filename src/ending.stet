@@ -7,10 +7,11 @@ import ./world { World }
 pub fn tell_eating(edit page: Page, world: World) {
   page.paragraph("You are hungry, and there are crackers. It is felt everywhere.")
   page.gap()
+  name = world.church.chronicle.name
   for region in Region.all {
     annals = world.church.chronicle.annals_of(region)
     words = last_words(annals, world.plan_in(region).conduct, world.today + Int(region))
-    page.paragraph("\"{words}\"", "  {region.title.pad_end(5)}  ")
+    page.paragraph("\"{name.put_in(words)}\"", "  {region.title.pad_end(5)}  ")
   }
 
   page.gap()

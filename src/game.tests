@@ -381,3 +381,25 @@ test "help lists naming among the commands that take no time" {
   var game = Game(1)
   expect game.say("help").cut_text("These take no time:").1?.contains("call me NAME") == true
 }
+
+test "prayers take up each new name at once" {
+  var game = played(5, "chill, ignore, chill, call me Aunt Marge")
+  morning = game.say("look")
+  expect morning.starts_with("Day 4 ") and morning.contains("Why the Cold, O Aunt Marge?")
+  _ = game.say("call me Zoë")
+  expect game.say("listen").contains("Why the Cold, O Zoë?")
+  expect game.say("call me THE HAND") == "The worms will call you the Hand."
+  expect game.say("look").contains("Why the Cold, O Hand?")
+}
+
+test "last words use the name" {
+  var game = played(5, "call me Gerald, chill, ignore, chill")
+  expect game.say("eat")
+    .contains("Crown \"We are being taken into Gerald itself. We must have done very well.\"")
+}
+
+test "the list of chapters gives a school's teaching with the present name" {
+  var game = played(190, each("call me Gerald, {two_schisms}", "{two_schisms}, call me Gerald"))
+  expect game.say("book")
+    .contains("teach that Gerald has excused us from the Overturning, as we are now perfect")
+}

@@ -1,4 +1,5 @@
 // Lays text out as whole lines for an 80-column terminal.
+import unicode
 import unicode/wrapping
 
 const width = 78
@@ -12,7 +13,7 @@ pub fn Page.gap(edit self) { @lines.push("") }
 // Wraps the text, with `lead` before its first line and as many spaces before the others.
 pub fn Page.paragraph(edit self, text: Str, lead: Str = "") {
   indent = " ".repeat(lead.size)
-  rows = wrapping.at_spaces(text, F64(width - lead.size), word => F64(word.size))
+  rows = wrapping.at_spaces(text, F64(width - lead.size), word => F64(unicode.display_width(word)))
   for index, row in rows { @lines.push("{if index == 0 { lead } else { indent }}{row}") }
 }
 
@@ -35,4 +36,11 @@ test "a long paragraph hangs from its lead" {
   var page = Page {}
   page.paragraph("{"a".repeat(70)} bb cc dd", lead: "1:1 ")
   expect page.lines == ["1:1 {"a".repeat(70)} bb", "    cc dd"]
+}
+
+test "a word is as wide as it looks" {
+  word = each("Zoey", "Zoëy", "Zoe\u{308}y", "虫虫")
+  var page = Page {}
+  page.paragraph("{"a".repeat(73)} {word} {"b".repeat(74)} {word}")
+  expect page.lines == ["{"a".repeat(73)} {word}", "b".repeat(74), word]
 }

@@ -2,6 +2,7 @@
 import ./chronicle { Chapter }
 import ./church { Church }
 import ./faith { Creed }
+import ./name { Name }
 import ./narration { regions_listed }
 import ./page { Page, capitalized }
 import ./scripture
@@ -16,7 +17,7 @@ pub fn show_contents(edit page: Page, church: Church) {
     lead = "{"{index + 1}".pad_start(3)}  "
     page.paragraph("{title(chapter)} ({chapter.size.with_noun("verse")})", lead)
     if chapter.subject is some(doctrine) and church.faith.creed(doctrine) is some(creed) {
-      page.paragraph(standing(creed), " ".repeat(lead.size + 2))
+      page.paragraph(standing(creed, church.chronicle.name), " ".repeat(lead.size + 2))
     }
   }
 }
@@ -61,11 +62,11 @@ fn title(chapter: Chapter) -> Text {
   capitalized(scripture.stated(doctrine))
 }
 
-fn standing(creed: Creed) -> Text {
+fn standing(creed: Creed, name: Name) -> Text {
   if not creed.is_alive() { return "Abandoned." }
   believers = regions_listed(creed.believers())
   schism = creed.schism else return "Believed in {believers}."
   "Kept by the {schism.keepers(creed.doctrine)}, in {believers}. "
     + "Denied by the {schism.dissenters(creed.doctrine)}, in {regions_listed(creed.dissenters())}, "
-    + "who teach that {schism.teaching(creed.doctrine)}."
+    + "who teach that {name.put_in(schism.teaching(creed.doctrine))}."
 }

@@ -56,7 +56,8 @@ pub fn show_day(edit page: Page, world: World, overheard: [Region]) {
   for region in Region.all {
     page.line("  {region.title.pad_end(5)}  {described(world.plan_in(region))}")
     if overheard.has(region) {
-      page.paragraph(world.prayer_in(region).spoken(world.today + Int(region)), "         ")
+      words = world.prayer_in(region).spoken(world.today + Int(region))
+      page.paragraph(world.church.chronicle.name.put_in(words), "         ")
     }
   }
 }
