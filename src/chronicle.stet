@@ -124,9 +124,10 @@ pub fn Chronicle.write(edit self, draft: Draft, sage: Str, phrasing: Size) -> Ve
   proved require is_anchored(draft, @verses)
   require draft.evidence.to == @annals_of(draft.region).days.size
   require @annals_of(draft.region).has_felt(draft.doctrine().sign)
-  claim @verses == old @verses + [result] and result.draft == draft
+  claim @verses == old @verses + [result] and result.draft == draft and result.name == @name
 
-  verse = Verse { citation: next_citation(edit @chapters, draft.subject()), sage, phrasing, draft }
+  citation = next_citation(edit @chapters, draft.subject())
+  verse = Verse { citation, sage, phrasing, name: @name, draft }
   @verses.push(verse)
   verse
 }

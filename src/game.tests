@@ -403,3 +403,41 @@ test "the list of chapters gives a school's teaching with the present name" {
   expect game.say("book")
     .contains("teach that Gerald has excused us from the Overturning, as we are now perfect")
 }
+
+test "new scripture uses the name" {
+  var game = played(5, "call me Gerald")
+  expect game.say("chill").contains("This was the Cold, and some Gerald did it.")
+  _ = game.say("ignore")
+
+  revelation = "Gerald thinks of nothing but us, and it is disappointed."
+  night = game.say("chill")
+  expect night.contains("Cold. {revelation}") and game.say("read 2").contains("Cold. {revelation}")
+  expect night.contains("\"Why the Cold, O Gerald? Was it something we ate?\"")
+}
+
+test "a verse quotes a school's teaching with the name that it was written with" {
+  var game = played(190, "call me Gerald, {two_schisms.trim_suffix(", turn, ignore")}")
+  teaching = "who know that Gerald has excused us from the Overturning"
+  night = game.say("turn")
+  expect night.contains("of the Crown, day 14.") and night.contains(teaching)
+  expect game.say("book").contains("teach that Gerald has excused us")
+
+  _ = game.say("call me Zoë")
+  expect game.say("read all").contains(teaching)
+  expect game.say("book").contains("teach that Zoë has excused us")
+}
+
+test "a new name doesn't rewrite old scripture" {
+  var game = played(5, "chill, call me Gerald, ignore, chill")
+  book = game.say("read all")
+  expect book.contains("some Hand did it") and book.contains("Gerald thinks of nothing but us")
+  _ = game.say(each("call me Zoë", "call me the Hand"))
+  expect game.say("read all") == book
+}
+
+test "a name that's taken back before it's used leaves no trace" {
+  var game = played(5, "call me Gerald, call me the Hand"), plain = Game(5)
+  for line in ["chill", "ignore", "chill", "read all", "eat"] {
+    expect game.answer(line).lines == plain.answer(line).lines
+  }
+}

@@ -18,7 +18,7 @@ pub fn show_verse(edit page: Page, verse: Verse) {
     none => if draft.kind == :revelation { rubric_of(verse) } else { "" }
   }
 
-  page.paragraph("{chosen(wordings(verse), verse)} {rubric}", indent)
+  page.paragraph(verse.name.put_in("{chosen(wordings(verse), verse)} {rubric}"), indent)
   page.paragraph("({cited(draft.evidence)})", indent)
 }
 

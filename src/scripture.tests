@@ -1,3 +1,4 @@
+import ./name { Name }
 import ./schools { nth_schism }
 import ./verse { Citation, Draft, Kind }
 import ./words { expect_only }
@@ -20,6 +21,7 @@ test "a verse shows its place, its author, its words and its count" {
     citation: Citation { ..on, number: 2 },
     sage: "Ulm",
     phrasing: 3,
+    name: Name.the_hand(),
     draft,
   })
 
@@ -41,6 +43,7 @@ test "no wording of a verse has a number, or speaks of any sign but its own" {
         citation: Citation { chapter: 1, number: 1 },
         sage: "Ulm",
         phrasing: turn,
+        name: Name.the_hand(),
         draft,
       }
 

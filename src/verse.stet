@@ -2,6 +2,7 @@
 // verse that isn't changed always reads the same.
 import ./annals { Doctrine, Tally }
 import ./kitchen { Region }
+import ./name { Name }
 import ./schools { Schism }
 
 // Whether the author's region takes the doctrine up, gives it up, stands by it or just
@@ -56,6 +57,7 @@ pub data Verse {
   citation: Citation,
   sage: Text,
   phrasing: Size,  // chooses among the wordings for its kind
+  name: Name,      // what the worms called the player when they wrote it
   draft: Draft,
 }
 
