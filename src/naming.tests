@@ -1,0 +1,102 @@
+// What a name may change. Two players do the same things to the same cheese, and only one of them
+// gives names. Everything that the two are shown has to match, apart from the Hand.
+import random
+import ./game { Game }
+
+table Alias | name: Str {
+  hand      | "the Hand"
+  bare      | "Hand"
+  plain     | "Gerald"
+  nested    | "The Hand of the Hand"
+  sign      | "Cold"
+  longest   | "ËëëëëëëëëëëëëëëëëëëË"
+}
+
+const acts: List<Text> = [
+  "chill", "warm", "turn", "wash", "knock", "slice", "slice heart", "sniff", "ignore", "ignore 3",
+]
+
+type Twins {
+  named: Game,
+  nameless: Game,
+  name: Text = "the Hand",
+  names_by_day: List<Text> = [],  // the name that each night was passed with
+  changed: Set<Text> = Set(),     // the commands whose answers have had a name in them
+}
+
+fn Twins.call(edit self, name: Str) {
+  expect @named.answer("call me {name}").lines == ["The worms will call you {name}."]
+  @name = name
+}
+
+fn Twins.play(edit self, act: Str) {
+  nights = if act == "ignore 3" { 3 } else { 1 }
+  @names_by_day.grow_by(nights, @name)
+  for line in [act, "listen", "book"] { @compare(line) }
+}
+
+fn Twins.compare(edit self, line: Str) {
+  shown = passages(@named.answer(line).lines)
+  usual = passages(@nameless.answer(line).lines)
+  expect shown == usual.map(passage => reworded(passage, @name_for(passage)))
+  if shown != usual { @changed.add(line) }
+}
+
+// A verse goes by the day in its heading.
+fn Twins.name_for(self, passage: Str) -> Text {
+  if not passage.cut(' ').0.contains(":") { return @name }
+  day = passage.cut_text(", day ").1?.cut('.').0.to_int() else panic("a verse has a day")
+  @names_by_day[day - 1]
+}
+
+// A plain version of the ticket's rule, which goes word by word.
+fn reworded(passage: Str, name: Str) -> Text {
+  if name == "the Hand" { return passage }
+  var out = List<Text>()
+  for word in passage.words() {
+    if word.trim_chars(ascii_set(",.?\"")) != "Hand" {
+      out.push(word)
+    } else if out.last() is some("The" | "the") {
+      out[out.size - 1] = "{name}{word.trim_prefix("Hand")}"
+    } else {
+      out.push("{name}{word.trim_prefix("Hand")}")
+    }
+  }
+
+  out.join(" ")
+}
+
+// Joins each line with the deeply indented lines that continue it.
+fn passages(lines: [Text]) -> List<Text> {
+  var joined = List<Text>()
+  for line in lines.filter(line => not line.is_blank()) {
+    expect line.char_count() <= 78
+    if not line.starts_with("      ") { joined.push("") }
+    joined[joined.size - 1].add(" {line}")
+  }
+
+  joined.map(passage => passage.words().list().join(" "))
+}
+
+test "names change only what the Hand is called, and never an old verse" {
+  set_time_limit(120s)
+  var changed = Set<Text>()
+  for seed in 0..12 {
+    var twins = Twins { named: Game(u64(seed)), nameless: Game(u64(seed)) }, dice = random.new(seed)
+    for _ in 0..6 {
+      favorites = dice.sample(acts, 3)
+      for _ in 0..30 {
+        if dice.below(4) == 0 { twins.call(Alias.all[dice.below(Alias.all.size)].name) }
+        twins.play(favorites[dice.below(3)])
+      }
+
+      twins.compare("read all")
+    }
+
+    twins.compare("annals crown")
+    twins.compare("eat")
+    changed.add_all(twins.changed)
+  }
+
+  expect changed == Set.of(acts + ["listen", "book", "read all", "eat"])
+}
