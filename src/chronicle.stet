@@ -50,6 +50,11 @@ pub type Chronicle {
     every i in 0..5 { @annals[i].days.starts_with((old @annals)[i].days) }
   }
 
+  // A new verse is written with the name that the player has then.
+  claim every method {
+    every i in (old @verses).size..@verses.size { @verses[i].name == old @name }
+  }
+
 spec fn verses_in(verses: [Verse], chapter: Int) -> Int {
   verses.count(verse => verse.citation.chapter == chapter)
 }
@@ -124,7 +129,7 @@ pub fn Chronicle.write(edit self, draft: Draft, sage: Str, phrasing: Size) -> Ve
   proved require is_anchored(draft, @verses)
   require draft.evidence.to == @annals_of(draft.region).days.size
   require @annals_of(draft.region).has_felt(draft.doctrine().sign)
-  claim @verses == old @verses + [result] and result.draft == draft and result.name == @name
+  claim @verses == old @verses + [result] and result.draft == draft
 
   citation = next_citation(edit @chapters, draft.subject())
   verse = Verse { citation, sage, phrasing, name: @name, draft }

@@ -39,9 +39,10 @@ spec fn is_obeyed(order: Command, was: Game, now: Game) -> Bool {
 }
 
 // That many nights have passed, and each region has felt what `help` promises of the act. Only
-// ignoring is done for more than one night at a time.
+// ignoring is done for more than one night at a time. No night changes the name.
 spec fn has_passed(was: World, now: World, act: Act, nights: Int) -> Bool {
   now.today == was.today + nights
+    and now.church.chronicle.name == was.church.chronicle.name
     and (nights == 0 or now.cheese.previous_act == act)
     and every region: Region {
       every day in was.today..now.today {
