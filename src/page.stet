@@ -13,7 +13,11 @@ pub fn Page.gap(edit self) { @lines.push("") }
 // Wraps the text, with `lead` before its first line and as many spaces before the others.
 pub fn Page.paragraph(edit self, text: Str, lead: Str = "") {
   indent = " ".repeat(lead.size)
-  rows = wrapping.at_spaces(text, F64(width - lead.size), word => F64(unicode.display_width(word)))
+  is_ascii = text.is_ascii()  // Then a byte is a column, which is much quicker to measure.
+  rows = wrapping.at_spaces(text, F64(width - lead.size), word => {
+    F64(if is_ascii { word.size } else { unicode.display_width(word) })
+  })
+
   for index, row in rows { @lines.push("{if index == 0 { lead } else { indent }}{row}") }
 }
 
