@@ -40,3 +40,46 @@ None of these breaks a rule in NOTES.md, but a player could mind them.
    tell of them. It happened 70 times in the 750,000 nights above.
 5. **A game isn't saved.** `quit`, `eat` or a stray Ctrl-D loses the book without asking. Only the
    seed and the same commands bring it back.
+
+## 2027-01-07: a second look, where the first didn't go (9385ca4)
+No bug was found.
+
+### What was tried
+All of it was on the built program.
+- **Whether the words are true.** In 4,000 games of about 200 nights, with `listen` every morning,
+  what prayers say of the past ("last time we sang", "we felt nothing last night") agreed with the
+  speaker's own days. So did each Wonder, Chronicle, Fulfillment, Explanation and Difficulty. Plain
+  requests to send or withhold a sign were called answered just when they were. Sages changed on
+  time, the Blade ate the one in office, and 33.4% of temptations broke a ban.
+- **What the tickets said must not change.** In 1,000 games with no name, the output was byte for
+  byte that of the build before names (3327002). Up to the first ordeal, their conduct and beliefs
+  were those of the build before ordeals (2a8508e). That ticket's eight cases still end as it says.
+- **Live play.** On a terminal and through pipes, each answer came before the next line was typed.
+  Resizing, suspending, a slow reader, Ctrl-D in mid-line and a letter split over two reads lost
+  nothing. A cheese picked at random replayed from its printed number.
+- **Command files.** CRLF, a byte order mark, no last newline, a NUL and a line of 50 MB. Unreadable
+  input and a full disk each gave a message and a failing exit code.
+- **Size.** A schism of 400,000 nights, and then `read all`, took 10 seconds, with 133,334 notes on
+  one verse. Up to five schisms ran at once in the games above.
+
+### For the owner to decide
+None of these changes a count or a belief, and some may pass as jokes.
+1. **A verse can misreport the book.** Cheese 104: `sniff crown`, then `slice crown` four times.
+   Gloss 2:2 asks of 2:1 'Why is it written "singing"?', but 2:1 doesn't have that word. That was so
+   for 3,126 of the 7,382 glosses with this wording. Less often, a Revival speaks of "the
+   recantation" in a chapter that has no Recantation, or a region converts from "ignorance" to a
+   doctrine that it revealed itself.
+2. **Two prayers ask for something, and are never called answered.** Cheese 28: `wash, wash, wash,
+   listen`. The Crown prays "Try leaving off the Brine for a night". `slice point` does so, and the
+   narrator says nothing of it. NOTES.md says that "a plea to be spared a sign is answered by any
+   night without it", but goes on to speak of the doctrine, so I read it as covering believers only.
+   Cheese 0: `listen, slice point` likewise doesn't answer the Point's "let it speak up".
+3. **`exit chapter` ends the game without a word.** "Chapter" is dropped as filler, so a player who
+   types that after `read 2`, meaning to close the book, loses it.
+4. **Names come round again.** Cheese 5: `slice` 66 times eats Mim the Moist on the first night and
+   again on the last. Two schisms can also have a school of the same name at once, which happened on
+   20 of 803,128 mornings.
+
+The owner has already answered two of the first review's points, in the ticket on ordeals (2a8508e).
+It accepts that a split depends on news from elsewhere (point 1), and says "Saving isn't wanted"
+(point 5).
