@@ -441,3 +441,18 @@ test "a name that's taken back before it's used leaves no trace" {
     expect game.answer(line).lines == plain.answer(line).lines
   }
 }
+
+test "closing a chapter doesn't end the game or pass a night" {
+  commands = "chill, ignore, chill, read 2"
+  var game = played(5, commands)
+  line = each("exit chapter", "quit the chapter", "ignore chapter 2", "turn the chapter")
+  expect game.answer(line).lines == ["The kitchen offers no such thing. Try \"help\"."]
+  expect game == played(5, commands) and game.say("look").starts_with("Day 4 ")
+}
+
+test "a chapter can be read or be a name, and other filler is dropped from any command" {
+  var game = played(5, "chill, ignore, chill")
+  expect game.say(each("read chapter 2", "book chapter 2")).starts_with("CHAPTER 2: ")
+  expect game.say("call me chapter") == "The worms will call you Chapter."
+  expect game.say("quit for the night") == "" and game.is_over
+}
