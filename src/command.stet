@@ -102,3 +102,17 @@ test "a mistake is named" {
   expect parse("slice moon") fails :bad_region
   expect parse("ignore {each("0", "-1", "x", "99999999999999999999")}") fails :bad_nights
 }
+
+test "a line that speaks of a chapter either reads the book or is a mistake" {
+  verbs = [
+    "chill", "warm", "turn", "wash", "knock", "slice", "sniff", "ignore", "wait", "eat", "look",
+    "listen", "annals", "book", "read", "help", "?", "quit", "exit",
+  ]
+
+  verb = each(verbs)
+  var words: List<Str> = [each("", "the"), verb, each("", "2", "crown", "all", "book", "it over")]
+  plain = parse(words.join(" ")) catch _ { none }
+  words.insert(each(0..=3), each("chapter", "CHAPTER"))
+  parsed = parse(words.join(" ")) catch _ { none }
+  expect parsed == if verb is "read" | "book" { plain } else { none }
+}
