@@ -65,6 +65,8 @@
   book. N is at most 100,000, and a larger one is refused.
 - Commands ignore case and, apart from `call me`, words such as "the" and "cheese". A blank line
   does nothing, and the end of the input quits.
+- Only `read` and `book` ignore the word "chapter". Any other line that has it, apart from a name,
+  gets advice and changes nothing.
 - A game isn't saved.
 
 ### Ordeals

@@ -30,7 +30,7 @@ pub table Mistake | advice: Str {
 
 // These are dropped, so that "turn the cheese over" and "ignore it for 3 days" work.
 const filler: List<Text> = [
-  "the", "cheese", "chapter", "it", "of", "on", "over", "for", "day", "days", "night", "nights",
+  "the", "cheese", "it", "of", "on", "over", "for", "day", "days", "night", "nights",
 ]
 
 // Returns none for a blank line.
@@ -44,8 +44,7 @@ pub fn parse(line: Str) -> Command? {
   }
 
   lowered = line.lower_ascii()
-  words = lowered.words().filter(word => not filler.has(word))
-  match words {
+  match without_filler(lowered) {
     ["chill"] => :act(:chill)
     ["warm"] => :act(:warm)
     ["turn"] => :act(:turn)
@@ -69,6 +68,13 @@ pub fn parse(line: Str) -> Command? {
     ["quit" | "exit"] => :quit
     else => fail Mistake.unknown
   }
+}
+
+// "Chapter" is filler only in a command that reads the book, or "exit chapter" would end the game.
+fn without_filler(line: Str) -> List<Str> {
+  words = line.words().filter(word => not filler.has(word))
+  others = words.filter(word => word != "chapter")
+  if others is ["read" | "book", ..] { others } else { words }
 }
 
 fn parse_region(word: Str) -> Region { Region.from_name(word) else fail Mistake.bad_region }
