@@ -456,3 +456,51 @@ test "a chapter can be read or be a name, and other filler is dropped from any c
   expect game.say("call me chapter") == "The worms will call you Chapter."
   expect game.say("quit for the night") == "" and game.is_over
 }
+
+// A verse as its chapter prints it, from its heading to the end of its count.
+fn Game.verse_at(edit self, chapter: Int, number: Int) -> Text {
+  lines = @answer("read {chapter}").lines
+  first = lines.find_where(line => line.starts_with("{chapter}:{number} ")) else panic("no verse")
+  "{lines[first..].join(" ").cut(')').0.words().list()[1..].join(" ")})"
+}
+
+test "a Gloss quotes only words that its verse has, whatever the player's name" {
+  commands = "sniff crown{", slice crown".repeat(4)}"
+  var game = played(104, commands), named = played(104, "call me singing, {commands}")
+  gloss = game.verse_at(2, 2)
+  expect gloss.starts_with("Gloss, on 2:1. Sbrinz the Moist of the Crown, day 5. Why is it written")
+  expect gloss.ends_with("(Days 1-5: the Blade came 3 of 3 times we sang, 1 of 2 otherwise.)")
+  expect named.verse_at(2, 2) == gloss
+
+  [_, first, _, second, _] = gloss.split('"').list() else panic("expected two quotations")
+  expect game.verse_at(2, 1).contains(each(first, second))
+}
+
+test "a doctrine that fell at an ordeal is revived with no talk of a recantation" {
+  var game = played(
+    880,
+    "warm, warm, knock, knock, warm, warm, knock, warm, knock, knock, warm, knock, knock",
+  )
+
+  revival = game.verse_at(2, 9)
+  expect revival.starts_with("Revival, ") and revival.contains(" of the Heart, day ")
+  expect not game.say("read 2").lower_ascii().contains("recant")
+}
+
+test "a former believer doesn't convert from ignorance" {
+  var game = played(2789, "wash, turn, turn, wash, wash, turn, wash, turn, turn, turn, wash")
+  conversion = game.verse_at(2, 8)
+  expect conversion.starts_with("Conversion, ") and conversion.contains(" of the Rind, day ")
+  expect not conversion.contains("ignorance")
+}
+
+test "a former believer doesn't deny having written of the doctrine" {
+  var game = played(
+    3775,
+    "turn, ignore, turn, ignore, turn, ignore, ignore, turn, turn, ignore, turn, ignore",
+  )
+
+  conversion = game.verse_at(2, 7)
+  expect conversion.starts_with("Conversion, ") and conversion.contains(" of the Foot, day ")
+  expect not conversion.contains("too modest to write")
+}
