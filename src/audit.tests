@@ -2,6 +2,7 @@
 // own diary of each region, and calls none of the game's logic.
 import random
 import ./game { Game }
+import ./words { quotations }
 
 const regions: List<Text> = ["Crown", "Foot", "Point", "Rind", "Heart"]
 
@@ -23,6 +24,9 @@ const surprises: List<Text> = [
   "on the very day",
   "what an event is like",
 ]
+
+// Ways of saying that a doctrine is new to the speakers, or that they never wrote of it.
+const novelties: List<Text> = ["ignoran", "So that is what", " new", "first", "never", "to write"]
 
 table Move    | line: Str     | sign: Str {
   ignore      | "ignore"      | "Stillness"
@@ -256,6 +260,7 @@ fn Auditor.check_verse(edit self, verse: Str, next: Str) {
   @headings.add(heading)
 
   belief = ("{region}", count.about)
+  @check_report(verse, count.about)
   if heading is "Revelation" | "Conversion" | "Revival" | "Homecoming" | "Return" {
     @professed[belief] = (count.last, words[0])
   }
@@ -302,6 +307,20 @@ fn Auditor.check_verse(edit self, verse: Str, next: Str) {
     keeper = author_of(next)
     expect next.contains("Anathema") and @believed.has(("{keeper}", count.about))
     expect @diaries[keeper].last_where(entry => entry.conduct == count.about.conduct) == count.about
+  }
+}
+
+// What a verse says of the earlier verses is so.
+fn Auditor.check_report(self, verse: Str, about: Entry) {
+  [_, _, "on", on, ..] = verse.words().list() else return
+  for quoted in quotations(verse) { expect @verses[on.trim_suffix(".")].contains(quoted) }
+  if verse.contains("recant") {
+    chapter = @chapters.first_where(chapter => chapter.about == about) else panic("no chapter")
+    expect chapter.citations.any(citation => heading_of(@verses[citation]) == "Recantation")
+  }
+
+  if heading_of(verse) == "Conversion" and @professed.has((author_of(verse), about)) {
+    for novelty in novelties { expect not verse.contains(novelty) }
   }
 }
 

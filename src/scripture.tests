@@ -1,7 +1,7 @@
 import ./name { Name }
 import ./schools { nth_schism }
 import ./verse { Citation, Draft, Kind }
-import ./words { expect_only }
+import ./words { expect_only, quotations }
 
 const song_brings_cold = Doctrine { conduct: :sing, sign: :cold }
 
@@ -32,22 +32,41 @@ test "a verse shows its place, its author, its words and its count" {
   ]
 }
 
-// The proofs are about a verse's sign and its tally, so the words mustn't add to either.
-test "no wording of a verse has a number, or speaks of any sign but its own" {
-  doctrine = Doctrine { conduct: each(Conduct.all), sign: each(Sign.all) }
+// Every kind of verse on the doctrine, in each of its wordings.
+fn every_verse(doctrine: Doctrine, name: Name) -> List<Verse> {
   evidence = Tally { doctrine, from: 0, to: 3, trials: 2, hits: 2, other_hits: 0 }
+  citation = Citation { chapter: 1, number: 1 }
+  var verses = List<Verse>()
   for kind in Kind.all {
     for turn in 0..7 {  // There are seven heresies, and seven manners of keeping a ritual.
       draft = Draft { kind, region: :rind, evidence, schism: nth_schism(turn) }
-      verse = Verse {
-        citation: Citation { chapter: 1, number: 1 },
-        sage: "Ulm",
-        phrasing: turn,
-        name: Name.the_hand(),
-        draft,
-      }
-
-      for words in wordings(verse) + [rubric_of(verse)] { expect_only(doctrine.sign, words) }
+      verses.push(Verse { citation, sage: "Ulm", phrasing: turn, name, draft })
     }
+  }
+
+  expect verses.all(verse => wordings(verse).size <= 7)
+  verses
+}
+
+// The proofs are about a verse's sign and its tally, so the words mustn't add to either.
+test "no wording of a verse has a number, or speaks of any sign but its own" {
+  doctrine = Doctrine { conduct: each(Conduct.all), sign: each(Sign.all) }
+  for verse in every_verse(doctrine, Name.the_hand()) {
+    for words in wordings(verse) + [rubric_of(verse)] { expect_only(doctrine.sign, words) }
+  }
+}
+
+// It's proved that a note is on a verse of its own doctrine, so this covers every note.
+test "whatever a verse quotes is printed in every verse on its doctrine" {
+  doctrine = Doctrine { conduct: each(Conduct.all), sign: each(Sign.all) }
+  gerald = Name.from_words(["Gerald"]) else panic("not a name")
+  printed = [Name.the_hand(), gerald].flat_map(name => every_verse(doctrine, name)).map(verse => {
+    var page = Page()
+    show_verse(edit page, verse)
+    page.lines.join(" ").words().list().join(" ")
+  })
+
+  for quoted in Set.of(printed.flat_map(text => quotations(text))) {
+    for text in printed { expect text.contains(quoted) }
   }
 }

@@ -1,4 +1,4 @@
-// A helper for the tests of what worms say.
+// Helpers for the tests of what worms say.
 import ./kitchen { Sign }
 
 // A sign shows in its name, and in the names of its rituals.
@@ -22,4 +22,10 @@ pub fn expect_only(known: Sign?, words: Str) {
       expect not words.contains(name) and not words.contains(ritual)
     }
   }
+}
+
+// Each part of the text that's in quotation marks.
+pub fn quotations(text: Str) -> List<Text> {
+  parts = text.split('"').list()
+  List.filled_by(parts.size / 2, index => "{parts[2 * index + 1]}")
 }
