@@ -29,6 +29,8 @@
 9. Nobody changes sides at an ordeal without a verse that says so, with correct counts.
 10. A name changes nobody's conduct or beliefs, no count, and no choice among wordings. Until one is
     given, the worms speak of the Hand.
+11. What a note quotes is printed in the verse that it annotates, whatever the player's name. A
+    verse's count is part of it, and quotation marks in a name quote nothing.
 
 ## Other rules
 - Opinions travel between regions, and evidence doesn't. Only the player reads the whole book.
@@ -56,6 +58,9 @@
 - What a dissenting school teaches isn't a doctrine, and rests on no coincidence.
 - A schism ends when its last dissenters return to the doctrine, or its last keepers give it up.
 - An abandoned doctrine can be revived on fresh evidence, in its old chapter.
+- A Revival speaks of a recantation only after a Recantation in its chapter. A former believer's
+  Conversion doesn't claim that the doctrine is new to it, or that it never wrote of it. Plain
+  face-saving, such as "We never really doubted it", is allowed.
 - A night with no verdict and no change of mind gets at most one verse: a sign's first coming, a new
   sage's gloss, an excuse, a run of 7, 40 or 365 like nights, or now and then a routine remark.
 - A region gets a new sage every 30 days, and whenever the Blade reaches it. Slicing never uses the

@@ -97,6 +97,8 @@ fn rubric_of(verse: Verse) -> Text {
   }
 }
 
+// A wording is chosen without a look at the book, so it has to be true whatever came before. It may
+// quote only `acted` and `sign`, which every verse of its chapter prints in its count.
 fn wordings(verse: Verse) -> List<Text> {
   doctrine = verse.draft.doctrine()
   law = stated(doctrine)
@@ -125,16 +127,16 @@ fn wordings(verse: Verse) -> List<Text> {
     }
     :conversion => [
       "Pilgrims tell us that {law}. We laughed, and then we looked in our own annals.",
-      "Here too {law}. We noticed it first, but were too modest to write it down.",
-      "We accept that {law}, though the pilgrim who brought the news ate a great deal.",
-      "So that is what {sign} was for. We had been {acting} in ignorance.",
+      "Here too {law}. We understand it better than anyone, but are too modest to say so.",
+      "We accept that {law}, though the pilgrim who talked us into it ate a great deal.",
+      "We were getting {sign} anyway. Our {acting} may as well have the credit.",
       "It is taught abroad that {law}. For once the foreigners are right.",
       "Our own skins bear witness that {law}. Count us among the faithful.",
     ]
     :revival => [
       "The old ones said that {law}, and were laughed at. Let the laughers now apologize.",
       "We found this teaching in a disused tunnel, and behold, it works. Restore {ritual}.",
-      "After all, {law}. The recantation is to be understood as a test.",
+      "After all, {law}. Its abandonment is to be understood as a test.",
       "What was given up was only sleeping, for {law}. We never really doubted it.",
     ]
     :fulfillment => [
@@ -174,7 +176,7 @@ fn wordings(verse: Verse) -> List<Text> {
     :gloss => [
       "My teacher is gone, so I may say it: this verse is perfect, and its author did not "
         + "understand it.",
-      "Why is it written \"{acting}\"? To exclude not {acting}. Why \"{sign}\"? For emphasis.",
+      "Why is it written \"{acted}\"? To exclude not {acting}. Why \"{sign}\"? For emphasis.",
       "I have read this verse from both ends, as a worm should, and it comes out the same.",
       "The author seems to mean that {law}. But so plain a meaning must be hiding something.",
       "A worm has sat on this verse, and left a stain. Some hold the stain to be the deepest part.",

@@ -27,7 +27,8 @@ test "a verse shows its place, its author, its words and its count" {
 
   expect page.lines == [
     "2:2   Conversion, on 2:1. Ulm of the Rind, day 3.",
-    "      So that is what the Cold was for. We had been singing in ignorance.",
+    "      We were getting the Cold anyway. Our singing may as well have the",
+    "      credit.",
     "      (Days 1-3: the Cold came 2 of 2 times we sang, 0 of 1 otherwise.)",
   ]
 }
