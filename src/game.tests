@@ -504,3 +504,18 @@ test "a former believer doesn't deny having written of the doctrine" {
   expect conversion.starts_with("Conversion, ") and conversion.contains(" of the Foot, day ")
   expect not conversion.contains("too modest to write")
 }
+
+test "a name with a control character is refused, however long it is" {
+  var game = played(5, "call me Marge")
+  name = each("Ger\u{1b}[Dald", "\u{1}", "Ger\u{7f}ald", "Ger\u{9b}ald", "{"x".repeat(30)}\u{1b}")
+  expect game.answer("call me {name}").lines
+    == ["A name can't hold control characters, such as an arrow key's. Type it again."]
+  expect game == played(5, "call me Marge") and game.say("chill").contains("some Marge did it")
+}
+
+test "a name may have white space, accents and joined emoji" {
+  var game = Game(5)
+  space = each("\t", "\u{b}", "\u{c}", "\r", "\u{85}")
+  name = each("Marge", "Zoë", "👩\u{200d}🍳", "\u{200f}Marge")
+  expect game.answer("call me Aunt{space}{name}").lines == ["The worms will call you Aunt {name}."]
+}
