@@ -1,3 +1,4 @@
+import unicode
 import ./annals { Conduct, Doctrine }
 
 // The answer, with its line breaks and indentation taken out.
@@ -518,4 +519,16 @@ test "a name may have white space, accents and joined emoji" {
   space = each("\t", "\u{b}", "\u{c}", "\r", "\u{85}")
   name = each("Marge", "Zoë", "👩\u{200d}🍳", "\u{200f}Marge")
   expect game.answer("call me Aunt{space}{name}").lines == ["The worms will call you Aunt {name}."]
+}
+
+// The keys are U+0000 to U+00FF, which take in every control character.
+test "nothing that's typed makes the game print a control character" (keys: List<u8>) {
+  typed = keys.first_items(20).map(key => "{Char(key)}").join("")
+  for start in ["", "call ", "call me ", "read ", "ignore ", "slice ", "annals "] {
+    var game = Game(5)
+    for line in ["{start}{typed}", "chill", "listen", "book", "read all", "eat"] {
+      printed = game.answer(line).lines.join("")
+      expect printed.chars.all(character => unicode.category(character) != :control)
+    }
+  }
 }

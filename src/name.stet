@@ -4,7 +4,10 @@ import ./page { capitalized }
 
 const max_characters = 20
 
-pub type Name { given: Text? }
+// A verse keeps its name for good, and sends it to the terminal at every reading.
+type Printable = Text where not has_control_character(it)
+
+pub type Name { given: Printable? }
 
 pub fn Name.the_hand() -> Name { Name { given: none } }
 
@@ -20,4 +23,8 @@ pub fn Name.from_words(words: [Str]) -> Name? {
 pub fn Name.put_in(self, take wording: Text) -> Text {
   given = @given else return wording
   wording.replace("The Hand", "Hand").replace("the Hand", "Hand").replace("Hand", given)
+}
+
+fn has_control_character(text: Str) -> Bool {
+  text.chars.any(character => character is '\u{0}'..='\u{1f}' | '\u{7f}'..='\u{9f}')
 }
