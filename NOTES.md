@@ -1,9 +1,7 @@
 # Notes
 
 ## Open questions about the spec
-- Should a new name also show in verses that were written before it? The ticket on names has it
-  stand in wherever scripture is printed, but SPEC.md says that old scripture is never rewritten
-  (rule 4). The rule wins for now, so each verse keeps the name that it was written with.
+None.
 
 ## Rules that must always hold
 1. Worms believe a doctrine only if its coincidence really happened to them.
@@ -31,6 +29,7 @@
     given, the worms speak of the Hand.
 11. What a note quotes is printed in the verse that it annotates, whatever the player's name. A
     verse's count is part of it, and quotation marks in a name quote nothing.
+12. Nothing that's typed makes the game print a control character, other than the end of a line.
 
 ## Other rules
 - Opinions travel between regions, and evidence doesn't. Only the player reads the whole book.
@@ -106,6 +105,9 @@
   inside. It's printed as typed, except that a first letter from a to z becomes a capital.
 - A name has 1 to 20 characters, as a reader counts them, so "ë" is one however it's encoded. A
   missing, blank or longer name, or `call` without `me`, gets advice and changes nothing.
+- A name with a control character (U+0000 to U+001F, or U+007F to U+009F) gets advice of its own,
+  even if it's also too long, and changes nothing. Those that are white space, such as a tab, count
+  as spaces.
 - The name replaces "The Hand" and "the Hand", and otherwise the word "Hand". A "Hand" in the name
   itself stays. Lines wrap by the columns that they take on the screen.
 - Prayers, last words and the teachings that `book` lists use the present name. A verse uses the

@@ -26,6 +26,7 @@ pub table Mistake | advice: Str {
   bad_chapter     | "Name a chapter, as in \"read 2\". \"book\" lists them."
   bad_nights      | "Say how many nights, from 1 to 100000, as in \"ignore 7\"."
   bad_name        | "Give a name of up to 20 characters, as in \"call me Gerald\"."
+  garbled_name    | "A name can't hold control characters, such as an arrow key's. Type it again."
 }
 
 // These are dropped, so that "turn the cheese over" and "ignore it for 3 days" work.
@@ -39,9 +40,7 @@ pub fn parse(line: Str) -> Command? {
 
   // A name keeps its case and its filler.
   typed = unicode.words(line)
-  if typed[0].equals_no_case_ascii("call") {
-    return :call(parse_name(typed[1..]) else fail Mistake.bad_name)
-  }
+  if typed[0].equals_no_case_ascii("call") { return :call(parse_name(typed[1..])) }
 
   lowered = line.lower_ascii()
   match without_filler(lowered) {
@@ -80,9 +79,9 @@ fn without_filler(line: Str) -> List<Str> {
 fn parse_region(word: Str) -> Region { Region.from_name(word) else fail Mistake.bad_region }
 fn parse_nights(word: Str) -> Nights? { Nights.of(try word.to_int()) }
 
-fn parse_name(words: [Str]) -> Name? {
-  me = try words.first()
-  if me.equals_no_case_ascii("me") { Name.from_words(words[1..]) } else { none }
+fn parse_name(words: [Str]) -> Name {
+  if words.is_empty() or not words[0].equals_no_case_ascii("me") { fail Mistake.bad_name }
+  Name.from_words(words[1..])
 }
 
 test "commands may be written as plain sentences" {

@@ -1,5 +1,6 @@
 // What the worms call the player. Their wordings are all written for the Hand.
 import unicode
+import ./command { Mistake }
 import ./page { capitalized }
 
 const max_characters = 20
@@ -11,12 +12,12 @@ pub type Name { given: Printable? }
 
 pub fn Name.the_hand() -> Name { Name { given: none } }
 
-// Returns none if the words are blank, or too long for a name.
-pub fn Name.from_words(words: [Str]) -> Name? {
+pub fn Name.from_words(words: [Str]) -> Name {
   typed = words.join(" ")
-  if typed.is_blank() or unicode.grapheme_count(typed) > max_characters { return none }
+  given = Printable.of(capitalized(typed)) else fail Mistake.garbled_name
+  if typed.is_blank() or unicode.grapheme_count(typed) > max_characters { fail Mistake.bad_name }
   if typed.equals_no_case_ascii("the Hand") { return Name.the_hand() }
-  Name { given: capitalized(typed) }
+  Name { given }
 }
 
 // The name goes in last, so that a "Hand" of its own is left alone.

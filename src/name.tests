@@ -1,4 +1,4 @@
-fn named(typed: Str) -> Name { Name.from_words([typed]) else panic("not a name") }
+fn named(typed: Str) -> Name { Name.from_words([typed]) }
 
 const wording = "The Hand is the Hand, O Hand, or some Hand."
 
@@ -20,5 +20,16 @@ test "only a first letter from a to z becomes a capital" {
 test "a name has 1 to 20 characters, however they are encoded" {
   character = each("x", "ë", "e\u{308}", "虫", "🧀")
   count = each(0, 1, 20, 21)
-  expect (Name.from_words([character.repeat(count)]) is not none) == (1 <= count <= 20)
+  typed = character.repeat(count)
+  if 1 <= count <= 20 { expect named(typed) succeeds } else { expect named(typed) fails :bad_name }
+}
+
+test "just the control characters are refused" {
+  code = each(0..=255)
+  typed = "A{Char(u8(code))}b"
+  if code <= 0x1f or 0x7f <= code <= 0x9f {
+    expect named(typed) fails :garbled_name
+  } else {
+    expect named(typed).put_in("Hand") == typed
+  }
 }

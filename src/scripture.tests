@@ -60,7 +60,7 @@ test "no wording of a verse has a number, or speaks of any sign but its own" {
 // It's proved that a note is on a verse of its own doctrine, so this covers every note.
 test "whatever a verse quotes is printed in every verse on its doctrine" {
   doctrine = Doctrine { conduct: each(Conduct.all), sign: each(Sign.all) }
-  gerald = Name.from_words(["Gerald"]) else panic("not a name")
+  gerald = Name.from_words(["Gerald"])
   printed = [Name.the_hand(), gerald].flat_map(name => every_verse(doctrine, name)).map(verse => {
     var page = Page()
     show_verse(edit page, verse)
