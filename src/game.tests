@@ -532,3 +532,23 @@ test "nothing that's typed makes the game print a control character" (keys: List
     }
   }
 }
+
+// The regions in which the narrator says that the command answers a prayer.
+fn Game.answered_by(edit self, line: Str) -> Text {
+  @say(line).cut_text("A prayer is answered in ").1?.cut('.').0 else ""
+}
+
+test "a night without the Brine answers a prayer to leave it off" {
+  var game = played(28, "wash, wash, wash")
+  expect game.say("listen").contains("Try leaving off the Brine for a night.")
+  (line, answered) =
+    each(("slice point", "the Crown"), ("ignore", "the Crown"), ("wash", ""), ("ignore 1", ""))
+  expect game.answered_by(line) == answered
+}
+
+test "an act that reaches a region answers its prayer to speak up, heard or not" {
+  var game = Game(0)
+  if each(true, false) { expect game.say("listen").contains("let it speak up") }
+  (line, answered) = each(("slice point", "the Point"), ("wash", ""), ("ignore", ""))
+  expect game.answered_by(line) == answered
+}
