@@ -28,6 +28,21 @@ const surprises: List<Text> = [
 // Ways of saying that a doctrine is new to the speakers, or that they never wrote of it.
 const novelties: List<Text> = ["ignoran", "So that is what", " new", "first", "never", "to write"]
 
+// How to tell, by its words, a prayer that asks for its sign.
+const requests: List<Text> = [
+  "Send us", ", please", "this night our", ", remember", "in all night", "ask again", "we are owed",
+  "Where is", "asking questions", "our last prayer", "plenty of it", "rather be right", "Tonight,",
+  "embarrass us", "a good time", "If so, send", "on purpose", "a theory", "once more",
+  "draw conclusions",
+]
+
+// The same for one that asks to be spared it.
+const pleas: List<Text> = [
+  "Spare us", "pass from us", "be quick", "Look away", "ceremonial", "Forgive us", "Hold back",
+  "Do not send", "Must we all", "We repent", "On no account", "away tonight", "Anything but",
+  "withhold", "making a point", "leaving off",
+]
+
 table Move    | line: Str     | sign: Str {
   ignore      | "ignore"      | "Stillness"
   chill       | "chill"       | "Cold"
@@ -72,6 +87,7 @@ type Auditor {
   game: Game,
   diaries: Map<Text, List<Entry>> = Map.of(regions, region => (region, List<Entry>())),
   doing: Map<Text, Text> = Map(),
+  prayers: Map<Text, Text> = Map(),
   believed: Set<(Text, Entry)> = Set(),
   denied: Set<(Text, Entry)> = Set(),
   schools: Map<Entry, Set<Text>> = Map(),  // the two names, while a schism lasts
@@ -103,6 +119,7 @@ fn Auditor.play(edit self, move: Move) {
     @diaries.get_or_insert(region, []).push(Entry { conduct: @doing[region], sign })
   }
 
+  @check_answers(lines)
   @hold_ordeals(summoned)
   @check_outcomes(lines, due, summoned)
   before = copy @believed
@@ -137,6 +154,25 @@ fn Auditor.neglect(edit self, nights: Int) {
     == if shown.size < written.size { some("{written.size}") } else { none }
   expect flowed(said).ends_with(flowed(@game.answer("look").lines))
   @game = skipped
+}
+
+// The narrator lists just the regions that have got what this morning's words asked for.
+fn Auditor.check_answers(self, lines: [Text]) {
+  told = flowed(lines).cut_text("A prayer is answered in ").1?.cut('.').0 else ""
+  expect regions_named(told) == regions.filter(region => @is_answered(region))
+}
+
+fn Auditor.is_answered(self, region: Text) -> Bool {
+  prayer = @prayers[region]
+  tonight = @diaries[region].last() else panic("no night has passed")
+
+  // Those who repent don't name the sign that they dread.
+  has_come = prayer.contains(tonight.sign)
+    or (prayer.contains("We repent") and @believed.has((region, tonight)))
+
+  if requests.any(words => prayer.contains(words)) { return has_come }
+  if pleas.any(words => prayer.contains(words)) { return not has_come }
+  prayer.contains("speak up") and tonight.sign != "Stillness"
 }
 
 // A plain version of the night's ordeals, from NOTES.md. It changes all the beliefs at once, and
@@ -227,6 +263,7 @@ fn Auditor.hear(edit self, lines: [Text]) {
     words = passage.words().list()
     if regions.has(words[0]) and words.size > 1 and words[1].contains("ing") {
       @doing[words[0]] = past_tense(words[1].trim_suffix(","))
+      if quotations(passage) is [prayer] { @prayers[words[0]] = prayer }
       _ = @check_speech(words[0], passage)
     } else if is_verse(passage) {
       @check_verse(passage, said.get(index + 1) else "")
