@@ -65,6 +65,10 @@ None.
 - A region gets a new sage every 30 days, and whenever the Blade reaches it. Slicing never uses the
   cheese up.
 - A plea to be spared a sign is answered by any night without it, though that weakens the doctrine.
+- "Try leaving off the Brine for a night" is answered by any night on which the region doesn't feel
+  that sign, and "let it speak up" by any act that reaches it. No other prayer of those two kinds is.
+- The narrator lists each region whose prayer an act answers, whether or not the morning quoted it.
+  `ignore N` and `eat` say nothing of answered prayers.
 - After `ignore N` for several nights, the latest four new verses are shown. The rest are in the
   book. N is at most 100,000, and a larger one is refused.
 - Commands ignore case and, apart from `call me`, words such as "the" and "cheese". A blank line

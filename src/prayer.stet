@@ -77,20 +77,33 @@ pub table loudness(prayer: Prayer) -> Int {
   :longing or :unbelief     => 0
 }
 
-pub fn Prayer.is_granted_by(self, felt: Sign) -> Bool {
+// These two wordings can be answered, unlike the others of their kinds.
+const speak_up: Text = "If there is anything beyond the Cheese, let it speak up."
+
+fn leave_off(sign: Sign) -> Text {
+  "Try leaving off {sign.named()} for a night. We would like to compare."
+}
+
+pub fn Prayer.is_granted_by(self, felt: Sign, phrasing: Size) -> Bool {
   match self {
     :petition(doctrine) | :reminder(doctrine) | :wager(doctrine) => felt == doctrine.sign
     :plea(doctrine) | :confession(doctrine) | :defiance(doctrine) => felt != doctrine.sign
     :hunch(tally) => felt == tally.doctrine.sign
-    :protest(_) | :thanks(_) | :lament(_) | :habit(_) | :longing | :unbelief => false
+    :habit(sign) => felt != sign and @wording(phrasing) == leave_off(sign)
+    :unbelief => felt != :stillness and @wording(phrasing) == speak_up
+    :protest(_) | :thanks(_) | :lament(_) | :longing => false
   }
 }
 
-// Each prayer has at least five wordings, so five phrasings in a row never sound the same.
 pub fn Prayer.spoken(self, phrasing: Size) -> Text {
-  choices = wordings(self)
-  words = "\"{choices[phrasing % choices.size]}\""
+  words = "\"{@wording(phrasing)}\""
   if self is :hunch(tally) { "{words} ({cited(tally)})" } else { words }
+}
+
+// Each prayer has at least five wordings, so five phrasings in a row never sound the same.
+fn Prayer.wording(self, phrasing: Size) -> Text {
+  choices = wordings(self)
+  choices[phrasing % choices.size]
 }
 
 fn wordings(prayer: Prayer) -> List<Text> {
@@ -169,7 +182,7 @@ fn wordings(prayer: Prayer) -> List<Text> {
       "If {sign.named()} comes whatever we do, how shall we learn anything?",
       "Couldst thou send {sign.named()} only when we have earned it?",
       "{capitalized(sign.named())} again. We begin to fear that it is just weather.",
-      "Try leaving off {sign.named()} for a night. We would like to compare.",
+      leave_off(sign),
       "We get {sign.named()} every night now. Art thou even watching?",
     ]
     :longing => [
@@ -184,7 +197,7 @@ fn wordings(prayer: Prayer) -> List<Text> {
     :unbelief => [
       "To whom it may concern, if anyone.",
       "There is cheese in every direction. We see no need for an outside.",
-      "If there is anything beyond the Cheese, let it speak up.",
+      speak_up,
       "Nothing has ever happened, and we are grateful, we think.",
       "We are not praying. We are just talking to the ceiling.",
       "The Cheese made itself, and we are its purpose. Amen.",

@@ -47,8 +47,9 @@ test "believers ask to be spared a dreaded sign" {
 
 test "a petition is granted by its sign, and a plea by any other" {
   felt = each(Sign.all)
-  expect Prayer.petition(song_brings_glow).is_granted_by(felt) == (felt == :glow)
-  expect Prayer.plea(song_brings_cold).is_granted_by(felt) == (felt != :cold)
+  phrasing = each(0..5)
+  expect Prayer.petition(song_brings_glow).is_granted_by(felt, phrasing) == (felt == :glow)
+  expect Prayer.plea(song_brings_cold).is_granted_by(felt, phrasing) == (felt != :cold)
 }
 
 test "at an ordeal keepers pray for the sign, even a dreaded one, and dissenters against it" {
@@ -59,8 +60,9 @@ test "at an ordeal keepers pray for the sign, even a dreaded one, and dissenters
   expect keeper == :wager(doctrine) and dissenter == :defiance(doctrine)
 
   felt = each(Sign.all)
-  expect keeper.is_granted_by(felt) == (felt == doctrine.sign)
-  expect dissenter.is_granted_by(felt) == (felt != doctrine.sign)
+  phrasing = each(0..5)
+  expect keeper.is_granted_by(felt, phrasing) == (felt == doctrine.sign)
+  expect dissenter.is_granted_by(felt, phrasing) == (felt != doctrine.sign)
 }
 
 // The proofs are about a prayer's sign and its tally, so the words mustn't add to either.

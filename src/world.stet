@@ -66,9 +66,14 @@ pub fn World.prayer_in(self, region: Region) -> Prayer {
   prayer.compose(@church.chronicle.annals_of(region), held, @plan_in(region))
 }
 
+// Chooses among the wordings of the region's prayer.
+pub fn World.phrasing_in(self, region: Region) -> Size { @today + Int(region) }
+
 // The regions whose prayers this act would answer.
 pub fn World.granted_by(self, act: Act) -> List<Region> {
-  Region.all.filter(region => @prayer_in(region).is_granted_by(@cheese.felt_in(region, act)))
+  Region.all.filter(
+    region => @prayer_in(region).is_granted_by(@cheese.felt_in(region, act), @phrasing_in(region))
+  )
 }
 
 fn World.day_in(self, region: Region, act: Act) -> Day {
