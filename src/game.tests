@@ -552,3 +552,16 @@ test "an act that reaches a region answers its prayer to speak up, heard or not"
   (line, answered) = each(("slice point", "the Point"), ("wash", ""), ("ignore", ""))
   expect game.answered_by(line) == answered
 }
+
+test "a new school doesn't take the name of a running schism's" {
+  round = "turn, knock, turn, slice, knock, knock, turn, "
+  var game = played(23729, "{round.repeat(4)}turn, knock, turn")
+  book = game.say("book")
+  schools = book.split_text(" by the ")[1..].map(rest => "{rest.cut(',').0}")
+  expect schools.size == 10 and Set.of(schools).size == 10
+  expect book.contains("Kept by the Strict Singers, in the Rind.")
+  expect book.contains("Kept by the Literal Singers, in the Crown.")
+
+  schism = game.verse_at(2, 10)
+  expect schism.starts_with("Schism, ") and schism.contains("Literal Singers")
+}
