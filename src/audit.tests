@@ -330,8 +330,12 @@ fn Auditor.check_verse(edit self, verse: Str, next: Str) {
     else => {}
   }
 
-  // The schools keep their names for as long as their schism lasts.
-  if heading == "Schism" { @schools[count.about] = school_names(verse) }
+  // New schools take names that are free, and keep them for as long as their schism lasts.
+  if heading == "Schism" {
+    expect @schools.all((_, names) => not names.has_any(school_names(verse)))
+    @schools[count.about] = school_names(verse)
+  }
+
   if heading is "Anathema" | "Challenge" | "Defection" | "Homecoming" | "Surrender" {
     expect @schools[count.about].has_all(school_names(verse))
   }

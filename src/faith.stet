@@ -3,7 +3,7 @@
 import ./annals { Doctrine }
 import ./kitchen { Region }
 import ./ordeal { Challenge }
-import ./schools { Schism }
+import ./schools { Schism, clash }
 import ./verse { Citation, Draft, Verse }
 
 // A believer holds the verse in which it professed the doctrine.
@@ -64,6 +64,14 @@ pub type Faith {
 
   // There are schools just while somebody dissents.
   claim every creed in @creeds { (creed.schism is not none) == creed.stances.has(:dissents) }
+
+  // No two running schisms have a school of the same name.
+  claim every creed in @creeds { are_names_free(@creeds, creed.doctrine, creed.schism) }
+
+// No schism over another doctrine has a school with either of this one's names.
+pub spec fn are_names_free(creeds: [Creed], doctrine: Doctrine, schism: Schism?) -> Bool {
+  every other in creeds { not clash(schism, doctrine, other.schism, other.doctrine) }
+}
 
 pub spec fn Faith.stance(self, region: Region, doctrine: Doctrine) -> Stance {
   index = @creeds.find_where(creed => creed.doctrine == doctrine) else return :unmoved

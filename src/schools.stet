@@ -37,6 +37,14 @@ pub fn Schism.dissenters(self, doctrine: Doctrine) -> Text {
   "{@heresy.title} {practitioners(doctrine.conduct)}"
 }
 
+// Whether they're schisms over different doctrines, and have a school of the same name.
+pub spec fn clash(one: Schism?, over: Doctrine, other: Schism?, other_over: Doctrine) -> Bool {
+  (some(ours), some(theirs)) = (one, other) else return false
+  over != other_over
+    and over.conduct == other_over.conduct
+    and (ours.orthodoxy == theirs.orthodoxy or ours.heresy == theirs.heresy)
+}
+
 table practitioners(conduct: Conduct) -> Str {
   :tunnel  => "Tunnelers"
   :sing    => "Singers"
