@@ -54,6 +54,9 @@ None.
   holds nowhere.
 - A schism needs a region that already believes the doctrine where it holds. If its last believers
   give it up on the night that another region takes it up, that's a recantation and a revival.
+- A new schism's schools take names that no school of a running schism has. Names take turns, and a
+  school whose name is in use takes the next that's free, with its teaching if it's a dissenting
+  one. Schools keep their names while their schism lasts, and then the names are free again.
 - What a dissenting school teaches isn't a doctrine, and rests on no coincidence.
 - A schism ends when its last dissenters return to the doctrine, or its last keepers give it up.
 - An abandoned doctrine can be revived on fresh evidence, in its old chapter.
@@ -63,10 +66,10 @@ None.
 - A night with no verdict and no change of mind gets at most one verse: a sign's first coming, a new
   sage's gloss, an excuse, a run of 7, 40 or 365 like nights, or now and then a routine remark.
 - A region gets a new sage every 30 days, and whenever the Blade reaches it. Slicing never uses the
-  cheese up.
+  cheese up. A sage's name may come round again.
 - A plea to be spared a sign is answered by any night without it, though that weakens the doctrine.
 - "Try leaving off the Brine for a night" is answered by any night on which the region doesn't feel
-  that sign, and "let it speak up" by any act that reaches it. No other prayer of those two kinds is.
+  that sign, and "let it speak up" by any act that reaches it. Other wordings of those two aren't.
 - The narrator lists each region whose prayer an act answers, whether or not the morning quoted it.
   `ignore N` and `eat` say nothing of answered prayers.
 - After `ignore N` for several nights, the latest four new verses are shown. The rest are in the

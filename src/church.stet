@@ -10,7 +10,7 @@ import ./belief_rules {
 }
 import ./chronicle { Chronicle, has_verse, is_anchored, is_grounded, profession_in }
 import ./commentary
-import ./faith { Creed, Faith }
+import ./faith { Creed, Faith, are_names_free, takes_no_other_names }
 import ./fate { Fate }
 import ./kitchen { Region }
 import ./lineage { Lineage }
@@ -21,7 +21,7 @@ import ./ordeal_rules {
   only_returners_leave, schisms_are_challenged, verdicts_are_heeded, verdicts_are_written,
 }
 import ./sages
-import ./schools { nth_schism }
+import ./schools { clash }
 import ./verse { Draft, Kind, Verse, is_teaching_of }
 
 // How an ordeal came out. `before` is its creed that morning, and `after` is the same once all of
@@ -239,7 +239,12 @@ fn Church.review_doctrine(edit self, fate: Fate, region: Region, doctrine: Doctr
     == every other: Region { other == region or not @faith.believes(other, doctrine) }
   if evidence.trials < sages.patience(witness is not none) { return }
   kind = renunciation(creed.believers() == [region], creed.schism is not none, witness is not none)
-  schism = if kind == :schism { some(nth_schism(@turn(fate, :schism))) } else { creed.schism }
+  schism = if kind == :schism {
+    some(@faith.name_schools(doctrine, @turn(fate, :schism)))
+  } else {
+    creed.schism
+  }
+
   verse = @publish(fate, Draft { kind, region, evidence, on: creed.profession(region), schism })
   if kind == :schism and witness is some(keeper) {
     anathema = @condemn(fate, keeper, verse)
@@ -259,6 +264,8 @@ fn Church.condemn(edit self, fate: Fate, region: Region, heresy: Verse) -> Verse
   proved require @chronicle.verses.has(heresy) and heresy.draft.kind == :schism
   proved require @faith.believes(region, heresy.draft.doctrine())
   proved require @faith.is_split(heresy.draft.doctrine()) and heresy.draft.schism is not none
+  proved require @has_own_names(heresy.draft)
+  claim @has_own_names(result.draft)
   claim @chronicle.verses.has(result) and result.draft.kind == :anathema
   claim result.draft.doctrine() == heresy.draft.doctrine()
     and result.draft.schism == heresy.draft.schism
@@ -280,6 +287,7 @@ fn Church.challenge(edit self, fate: Fate, region: Region, anathema: Verse, firs
   proved require @chronicle.verses.has(anathema) and anathema.draft.kind == :anathema
   proved require @faith.dissents(region, anathema.draft.doctrine())
     and anathema.draft.schism is not none
+  proved require @has_own_names(anathema.draft)
   claim every other: Region {
     every doctrine: Doctrine {
       @faith.stance(other, doctrine) == (old @faith).stance(other, doctrine)
@@ -328,14 +336,19 @@ fn Church.seek_doctrine(edit self, fate: Fate, region: Region) {
   })
 }
 
+spec fn Church.has_own_names(self, draft: Draft) -> Bool {
+  are_names_free(@faith.creeds, draft.evidence.doctrine, draft.schism)
+}
+
 fn Church.publish(edit self, fate: Fate, draft: Draft) -> Verse {
   proved require may_cite(draft.evidence, @days_in(draft.region))
   proved require is_grounded(draft) and @faith.admits(draft)
-  proved require is_anchored(draft, @chronicle.verses)
+  proved require is_anchored(draft, @chronicle.verses) and @has_own_names(draft)
   proved require if draft.kind.is_verdict() {
     is_due_verdict(draft, @faith, @days_in(draft.region))
   }
 
+  claim takes_no_other_names(draft, (old @faith).creeds, @faith.creeds)
   claim draft.ordeal is not none or @faith.challenges == (old @faith).challenges
   claim every doctrine: Doctrine {
     @faith.challenge(doctrine) == (old @faith).challenge_after(result, doctrine)

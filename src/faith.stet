@@ -3,7 +3,7 @@
 import ./annals { Doctrine }
 import ./kitchen { Region }
 import ./ordeal { Challenge }
-import ./schools { Schism, clash }
+import ./schools { Schism, clash, nth_schism }
 import ./verse { Citation, Draft, Verse }
 
 // A believer holds the verse in which it professed the doctrine.
@@ -71,6 +71,15 @@ pub type Faith {
 // No schism over another doctrine has a school with either of this one's names.
 pub spec fn are_names_free(creeds: [Creed], doctrine: Doctrine, schism: Schism?) -> Bool {
   every other in creeds { not clash(schism, doctrine, other.schism, other.doctrine) }
+}
+
+// Each schism has the names that it had before, or else those in the draft.
+pub spec fn takes_no_other_names(draft: Draft, before: [Creed], after: [Creed]) -> Bool {
+  every creed in after {
+    creed.schism is none
+      or (creed.doctrine == draft.evidence.doctrine and creed.schism == draft.schism)
+      or before.has(creed)
+  }
 }
 
 pub spec fn Faith.stance(self, region: Region, doctrine: Doctrine) -> Stance {
@@ -222,6 +231,14 @@ pub fn Faith.living_doctrines(self) -> List<Doctrine> {
   @creeds.filter(creed => creed.is_alive()).map(creed => creed.doctrine)
 }
 
+// Names the schools of a new schism over the doctrine.
+pub fn Faith.name_schools(self, doctrine: Doctrine, turn: Size) -> Schism {
+  claim are_names_free(@creeds, doctrine, result)
+
+  alike = @creeds.filter(creed => creed.doctrine.conduct == doctrine.conduct)
+  nth_schism(turn, alike.filter_map(creed => creed.schism))
+}
+
 // The creeds that have an ordeal today, in the order of their Challenges.
 pub fn Faith.creeds_on_trial(self, today: Size) -> List<Creed> {
   @challenges
@@ -269,6 +286,8 @@ pub fn Faith.close_challenges(edit self) {
 
 pub fn Faith.heed(edit self, verse: Verse) {
   proved require @admits(verse.draft)
+  proved require are_names_free(@creeds, verse.draft.evidence.doctrine, verse.draft.schism)
+  claim takes_no_other_names(verse.draft, old @creeds, @creeds)
   claim every region: Region {
     every doctrine: Doctrine {
       @stance(region, doctrine) == (old self).stance_after(verse, region, doctrine)

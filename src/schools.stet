@@ -21,12 +21,25 @@ pub table Heresy | title: Str {
 
 pub data Schism { orthodoxy: Orthodoxy, heresy: Heresy }
 
-// The lists' sizes have no common factor, so 35 turns in a row give 35 different schisms.
-pub fn nth_schism(turn: Size) -> Schism {
+// The lists' sizes have no common factor, so 35 turns in a row give 35 different schisms. `running`
+// has the other schisms over the same conduct, whose titles are passed over.
+pub fn nth_schism(turn: Size, running: [Schism]) -> Schism {
   Schism {
-    orthodoxy: Orthodoxy.all[turn % Orthodoxy.all.size],
-    heresy: Heresy.all[turn % Heresy.all.size],
+    orthodoxy: next_free(Orthodoxy.all, turn, running.map(schism => schism.orthodoxy)),
+    heresy: next_free(Heresy.all, turn, running.map(schism => schism.heresy)),
   }
+}
+
+fn next_free<T: Equal + Copy>(titles: [T], turn: Size, taken: [T]) -> T {
+  claim not taken.has(result)
+
+  for skipped in 0..titles.size {
+    title = titles[(turn + skipped) % titles.size]
+    if not taken.has(title) { return title }
+  }
+
+  // Each schism has a keeper, and no region keeps two doctrines about one conduct.
+  panic("a conduct has no more schisms than there are regions")
 }
 
 pub fn Schism.keepers(self, doctrine: Doctrine) -> Text {

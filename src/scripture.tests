@@ -40,7 +40,7 @@ fn every_verse(doctrine: Doctrine, name: Name) -> List<Verse> {
   var verses = List<Verse>()
   for kind in Kind.all {
     for turn in 0..7 {  // There are seven heresies, and seven manners of keeping a ritual.
-      draft = Draft { kind, region: :rind, evidence, schism: nth_schism(turn) }
+      draft = Draft { kind, region: :rind, evidence, schism: nth_schism(turn, []) }
       verses.push(Verse { citation, sage: "Ulm", phrasing: turn, name, draft })
     }
   }

@@ -27,6 +27,26 @@ spec fn is_one_each(verdicts: [Draft]) -> Bool {
   }
 }
 
+// A schism whose sides change places gives up its names for a moment, and no other may take them.
+spec fn are_names_reserved(verdicts: [Draft], creeds: [Creed]) -> Bool {
+  every one in verdicts {
+    are_names_free(creeds, one.evidence.doctrine, one.schism) and every other in verdicts {
+      not clash(one.schism, one.evidence.doctrine, other.schism, other.evidence.doctrine)
+    }
+  }
+}
+
+spec fn names_its_schism(verdict: Draft, creeds: [Creed]) -> Bool {
+  any creed in creeds {
+    creed.doctrine == verdict.evidence.doctrine and creed.schism == verdict.schism
+  }
+}
+
+proof fn verdicts_reserve_names(verdicts: [Draft], faith: Faith) {
+  require every verdict in verdicts { names_its_schism(verdict, faith.creeds) }
+  claim are_names_reserved(verdicts, faith.creeds)
+}
+
 spec fn Church.has_published(self, draft: Draft) -> Bool {
   any verse in @chronicle.verses { verse.draft == draft }
 }
@@ -44,6 +64,7 @@ fn Church.hold_ordeals(edit self, fate: Fate) -> List<Draft> {
   }
 
   verdicts = @draft_verdicts(fate.day)
+  proof verdicts_reserve_names(verdicts, @faith)
   @publish_all_but_defeats(fate, verdicts)
   spec returned = @faith
   @publish_defeats(fate, verdicts)
@@ -65,6 +86,7 @@ fn Church.hold_ordeals(edit self, fate: Fate) -> List<Draft> {
 fn Church.draft_verdicts(self, today: Size) -> List<Draft> {
   proved require @is_ready_to_judge(today)
   claim is_one_each(result)
+  claim every verdict in result { names_its_schism(verdict, @faith.creeds) }
   claim every verdict in result { @may_deliver(verdict) }
   claim are_owed(result, @faith, @chronicle.annals, today)
 
@@ -72,14 +94,17 @@ fn Church.draft_verdicts(self, today: Size) -> List<Draft> {
 }
 
 fn Church.publish_all_but_defeats(edit self, fate: Fate, verdicts: [Draft]) {
+  proved require are_names_reserved(verdicts, @faith.creeds)
   proved require is_one_each(verdicts) and every verdict in verdicts { @may_deliver(verdict) }
   claim @faith.challenges == (old @faith).challenges
+  claim are_names_reserved(verdicts, @faith.creeds)
   claim have_returned(old @faith, @faith, verdicts)
   claim every verdict in verdicts {
     if verdict.kind == :defeat { @may_deliver(verdict) } else { @has_published(verdict) }
   }
 
   for at, verdict in verdicts {
+    invariant are_names_reserved(verdicts, @faith.creeds)
     invariant @faith.challenges == (old @faith).challenges
     invariant have_returned(old @faith, @faith, verdicts[..at])
     invariant every i, other in verdicts {
@@ -91,6 +116,7 @@ fn Church.publish_all_but_defeats(edit self, fate: Fate, verdicts: [Draft]) {
 }
 
 fn Church.publish_defeats(edit self, fate: Fate, verdicts: [Draft]) {
+  proved require are_names_reserved(verdicts, @faith.creeds)
   proved require is_one_each(verdicts) and every verdict in verdicts {
     if verdict.kind == :defeat { @may_deliver(verdict) } else { @has_published(verdict) }
   }
@@ -100,6 +126,7 @@ fn Church.publish_defeats(edit self, fate: Fate, verdicts: [Draft]) {
   claim every verdict in verdicts { @has_published(verdict) }
 
   for at, verdict in verdicts {
+    invariant are_names_reserved(verdicts, @faith.creeds)
     invariant @faith.challenges == (old @faith).challenges
     invariant are_defeated(old @faith, @faith, verdicts[..at])
     invariant every i, other in verdicts {
@@ -126,6 +153,7 @@ fn Church.verdict_in(self, region: Region, today: Size) -> Draft? {
   claim if result is some(verdict) {
     verdict.region == region
       and @may_deliver(verdict)
+      and names_its_schism(verdict, @faith.creeds)
       and attends(@faith, region, verdict.evidence.doctrine, today)
   }
 
