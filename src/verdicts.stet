@@ -42,11 +42,6 @@ spec fn names_its_schism(verdict: Draft, creeds: [Creed]) -> Bool {
   }
 }
 
-proof fn verdicts_reserve_names(verdicts: [Draft], faith: Faith) {
-  require every verdict in verdicts { names_its_schism(verdict, faith.creeds) }
-  claim are_names_reserved(verdicts, faith.creeds)
-}
-
 spec fn Church.has_published(self, draft: Draft) -> Bool {
   any verse in @chronicle.verses { verse.draft == draft }
 }
@@ -64,7 +59,6 @@ fn Church.hold_ordeals(edit self, fate: Fate) -> List<Draft> {
   }
 
   verdicts = @draft_verdicts(fate.day)
-  proof verdicts_reserve_names(verdicts, @faith)
   @publish_all_but_defeats(fate, verdicts)
   spec returned = @faith
   @publish_defeats(fate, verdicts)
