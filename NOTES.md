@@ -69,7 +69,8 @@ None.
   cheese up. A sage's name may come round again.
 - A plea to be spared a sign is answered by any night without it, though that weakens the doctrine.
 - "Try leaving off the Brine for a night" is answered by any night on which the region doesn't feel
-  that sign, and "let it speak up" by any act that reaches it. Other wordings of those two aren't.
+  that sign, and "let it speak up" by any act that reaches it. The other prayers about a sign that
+  comes every night, or by a region that has felt nothing, are never called answered.
 - The narrator lists each region whose prayer an act answers, whether or not the morning quoted it.
   `ignore N` and `eat` say nothing of answered prayers.
 - After `ignore N` for several nights, the latest four new verses are shown. The rest are in the
