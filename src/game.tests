@@ -565,3 +565,82 @@ test "a new school doesn't take the name of a running schism's" {
   schism = game.verse_at(2, 10)
   expect schism.starts_with("Schism, ") and schism.contains("Literal Singers")
 }
+
+test "the morning says who is sinning, abstaining or protesting" {
+  var game = played(29, "turn, turn, warm, slice foot")
+  sixth = game.say("turn")
+  expect sixth.contains("Day 6 Crown quarreling, though it is forbidden")
+  expect sixth.contains("Foot feasting, so as not to quarrel")
+  expect game.say("warm").contains("Day 7 Crown singing, in protest at the Dizzy Disputation")
+}
+
+test "a schism can go on with new sides" {
+  var game =
+    played(149, "slice foot{", warm".repeat(5)}, turn, warm, slice foot, warm, warm, slice foot")
+
+  night = game.say("warm")
+  expect night.contains(
+    "The ordeal of day 13 asks whether singing brings the Glow: it does in the Point but not in "
+      + "the Crown and Heart, and the schism goes on with new sides."
+  )
+
+  expect night.contains(
+    "Ordeal on day 19: whether singing brings the Glow. The Literal Singers keep it in the Point, "
+      + "and the Patient Singers deny it in the Crown and Heart."
+  )
+}
+
+test "a slice takes the sages that it reaches, and a new one writes that night" {
+  var game = Game(227)
+  night = game.say("slice heart")
+  expect night.contains(
+    "You eat it, and Nerith the Lesser, Gouda the Moist and Taleg the Well-Fed with it. Sages are "
+      + "easily replaced."
+  )
+
+  expect night.contains("1:1 Wonder. Mim the Obscure of the Crown, day 1.")
+}
+
+test "sniffing the Heart reaches nobody, and still takes a night" {
+  var game = Game(5)
+  night = game.say("sniff heart")
+  expect night.starts_with(
+    "You sniff, but the Heart lies too deep for any nose. Nobody feels a thing."
+  )
+  expect night.contains(" Day 2 ")
+  expect game.say("annals heart").ends_with("Day 1: we sang. Then the Stillness.")
+}
+
+test "one night's wait answers a prayer aloud only if it has no count" {
+  var plain = played(28, "wash, wash, wash"), counted = played(28, "wash, wash, wash")
+  (night, counted_night) = (plain.say("wait"), counted.say("wait 1"))
+  morning = plain.say("look")
+  expect morning.starts_with("Day 5 ") and plain == counted
+  expect night
+    == "You have other things to do. Nobody feels a thing. "
+      + "A prayer is answered in the Crown. {morning}"
+  expect counted_night == "You forget about the cheese for 1 night. {morning}"
+}
+
+test "a wrong part, chapter or count gets just its advice, and changes nothing" {
+  on_parts = "Name one part of the cheese: crown, foot, point, rind or heart."
+  on_chapters = "Name a chapter, as in \"read 2\". \"book\" lists them."
+  (line, advice) = each(
+    ("annals", on_parts),
+    ("annals moon", on_parts),
+    ("slice chapter", on_parts),
+    ("read two", on_chapters),
+    ("book all", on_chapters),
+    ("ignore chapter", "Say how many nights, from 1 to 100000, as in \"ignore 7\"."),
+  )
+
+  var game = Game(5)
+  expect game.answer(line).lines == [advice] and game == Game(5)
+}
+
+test "the list of chapters and the help can be asked for in other words" {
+  var game = played(5, "chill, ignore, chill")
+  (line, usual) = each(("read", "book"), ("read the book", "book"), ("?", "help"))
+  answer = game.answer(line).lines
+  expect answer == game.answer(usual).lines
+}
