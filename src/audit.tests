@@ -2,7 +2,7 @@
 // own diary of each region, and calls none of the game's logic.
 import random
 import ./game { Game }
-import ./words { quotations }
+import ./printed { answered_in, felt_in, flowed, passages, quotations }
 
 const regions: List<Text> = ["Crown", "Foot", "Point", "Rind", "Heart"]
 
@@ -113,7 +113,7 @@ fn Auditor.play(edit self, move: Move) {
   due = @due_today()
   summoned = @summoned()
   lines = @game.answer(move.line).lines
-  reach = flowed(lines).cut_text("It is felt in ").1?.cut('.').0 else ""
+  reach = felt_in(lines)
   for region in regions {
     sign = if reach.contains(region) { move.sign } else { "Stillness" }
     @diaries.get_or_insert(region, []).push(Entry { conduct: @doing[region], sign })
@@ -158,8 +158,7 @@ fn Auditor.neglect(edit self, nights: Int) {
 
 // The narrator lists just the regions that have got what this morning's words asked for.
 fn Auditor.check_answers(self, lines: [Text]) {
-  told = flowed(lines).cut_text("A prayer is answered in ").1?.cut('.').0 else ""
-  expect regions_named(told) == regions.filter(region => @is_answered(region))
+  expect regions_named(answered_in(lines)) == regions.filter(region => @is_answered(region))
 }
 
 fn Auditor.is_answered(self, region: Text) -> Bool {
@@ -614,20 +613,6 @@ fn school_names(text: Str) -> Set<Text> {
   }
 
   names
-}
-
-fn flowed(lines: [Text]) -> Text { lines.join(" ").words().list().join(" ") }
-
-// Joins each line with the deeply indented lines that continue it.
-fn passages(lines: [Text]) -> List<Text> {
-  var groups = List<List<Text>>()
-  for line in lines.filter(line => not line.is_blank()) {
-    expect line.size <= 80
-    if not line.starts_with("      ") { groups.push([]) }
-    groups[groups.size - 1].push(line)
-  }
-
-  groups.map(group => flowed(group))
 }
 
 fn is_verse(passage: Str) -> Bool { passage[0].is_digit() and passage.cut(' ').0.contains(":") }

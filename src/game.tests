@@ -1,8 +1,9 @@
 import unicode
 import ./annals { Conduct, Doctrine }
+import ./printed { answered_in, flowed }
 
 // The answer, with its line breaks and indentation taken out.
-fn Game.say(edit self, line: Str) -> Text { @answer(line).lines.join(" ").words().list().join(" ") }
+fn Game.say(edit self, line: Str) -> Text { flowed(@answer(line).lines) }
 
 // Gives the command whenever the region has that conduct, until an answer has the awaited words.
 fn Game.train(edit self, region: Region, conduct: Conduct, line: Str, awaited: Str) -> Text {
@@ -461,8 +462,9 @@ test "a chapter can be read or be a name, and other filler is dropped from any c
 // A verse as its chapter prints it, from its heading to the end of its count.
 fn Game.verse_at(edit self, chapter: Int, number: Int) -> Text {
   lines = @answer("read {chapter}").lines
-  first = lines.find_where(line => line.starts_with("{chapter}:{number} ")) else panic("no verse")
-  "{lines[first..].join(" ").cut(')').0.words().list()[1..].join(" ")})"
+  lead = "{chapter}:{number} "
+  first = lines.find_where(line => line.starts_with(lead)) else panic("no verse")
+  "{flowed(lines[first..]).trim_prefix(lead).cut(')').0})"
 }
 
 test "a Gloss quotes only words that its verse has, whatever the player's name" {
@@ -533,24 +535,19 @@ test "nothing that's typed makes the game print a control character" (keys: List
   }
 }
 
-// The regions in which the narrator says that the command answers a prayer.
-fn Game.answered_by(edit self, line: Str) -> Text {
-  @say(line).cut_text("A prayer is answered in ").1?.cut('.').0 else ""
-}
-
 test "a night without the Brine answers a prayer to leave it off" {
   var game = played(28, "wash, wash, wash")
   expect game.say("listen").contains("Try leaving off the Brine for a night.")
   (line, answered) =
     each(("slice point", "the Crown"), ("ignore", "the Crown"), ("wash", ""), ("ignore 1", ""))
-  expect game.answered_by(line) == answered
+  expect answered_in(game.answer(line).lines) == answered
 }
 
 test "an act that reaches a region answers its prayer to speak up, heard or not" {
   var game = Game(0)
   if each(true, false) { expect game.say("listen").contains("let it speak up") }
   (line, answered) = each(("slice point", "the Point"), ("wash", ""), ("ignore", ""))
-  expect game.answered_by(line) == answered
+  expect answered_in(game.answer(line).lines) == answered
 }
 
 test "a new school doesn't take the name of a running schism's" {

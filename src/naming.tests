@@ -2,6 +2,7 @@
 // gives names. Everything that the two are shown has to match, apart from the Hand.
 import random
 import ./game { Game }
+import ./printed { passages }
 
 table Alias | name: Str {
   hand      | "the Hand"
@@ -64,18 +65,6 @@ fn reworded(passage: Str, name: Str) -> Text {
   }
 
   out.join(" ")
-}
-
-// Joins each line with the deeply indented lines that continue it.
-fn passages(lines: [Text]) -> List<Text> {
-  var joined = List<Text>()
-  for line in lines.filter(line => not line.is_blank()) {
-    expect line.char_count() <= 78
-    if not line.starts_with("      ") { joined.push("") }
-    joined[joined.size - 1].add(" {line}")
-  }
-
-  joined.map(passage => passage.words().list().join(" "))
 }
 
 test "names change only what the Hand is called, and never an old verse" {

@@ -1,7 +1,8 @@
 import ./name { Name }
+import ./printed { flowed, quotations }
 import ./schools { nth_schism }
 import ./verse { Citation, Draft, Kind }
-import ./words { expect_only, quotations }
+import ./words { expect_only }
 
 const song_brings_cold = Doctrine { conduct: :sing, sign: :cold }
 
@@ -64,7 +65,7 @@ test "whatever a verse quotes is printed in every verse on its doctrine" {
   printed = [Name.the_hand(), gerald].flat_map(name => every_verse(doctrine, name)).map(verse => {
     var page = Page()
     show_verse(edit page, verse)
-    page.lines.join(" ").words().list().join(" ")
+    flowed(page.lines)
   })
 
   for quoted in Set.of(printed.flat_map(text => quotations(text))) {

@@ -23,9 +23,3 @@ pub fn expect_only(known: Sign?, words: Str) {
     }
   }
 }
-
-// Each part of the text that's in quotation marks.
-pub fn quotations(text: Str) -> List<Text> {
-  parts = text.split('"').list()
-  List.filled_by(parts.size / 2, index => "{parts[2 * index + 1]}")
-}
