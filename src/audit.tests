@@ -2,6 +2,7 @@
 // own diary of each region, and calls none of the game's logic.
 import random
 import ./game { Game }
+import ./player { Move, habits }
 import ./printed { answered_in, felt_in, flowed, passages, quotations }
 
 const regions: List<Text> = ["Crown", "Foot", "Point", "Rind", "Heart"]
@@ -42,19 +43,6 @@ const pleas: List<Text> = [
   "Do not send", "Must we all", "We repent", "On no account", "away tonight", "Anything but",
   "withhold", "making a point", "leaving off",
 ]
-
-table Move    | line: Str     | sign: Str {
-  ignore      | "ignore"      | "Stillness"
-  chill       | "chill"       | "Cold"
-  warm        | "warm"        | "Glow"
-  turn        | "turn"        | "Overturning"
-  wash        | "wash"        | "Brine"
-  knock       | "knock"       | "Thunder"
-  slice       | "slice"       | "Blade"
-  slice_heart | "slice heart" | "Blade"
-  sniff       | "sniff"       | "Breath"
-  sniff_crown | "sniff crown" | "Breath"
-}
 
 table past_tense(gerund: Str) -> Str {
   "tunneling"  => "tunneled"
@@ -661,15 +649,13 @@ test "ignoring the cheese for many nights keeps the rules" (
   auditor.eat()
 }
 
-// A player with a few favorite moves makes coincidences often, and changes them now and then.
 test "long games keep the rules, and reach every kind of verse" {
   set_time_limit(120s)
   var headings = Set<Text>()
   for seed in 0..8 {
     var auditor = Auditor(u64(seed)), dice = random.new(seed)
     for _ in 0..6 {
-      favorites = dice.sample(Move.all, 3)
-      for _ in 0..30 { auditor.play(favorites[dice.below(3)]) }
+      for move in habits(edit dice, Move.all, 30) { auditor.play(move) }
       auditor.check_records()
     }
 

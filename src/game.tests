@@ -1,5 +1,6 @@
 import unicode
 import ./annals { Conduct, Doctrine }
+import ./player { Move }
 import ./printed { answered_in, flowed }
 
 // The answer, with its line breaks and indentation taken out.
@@ -51,19 +52,12 @@ table Idle | line: Str {
   blank    | ""
 }
 
-table Deed | line: Str {
-  chill    | "chill"
-  warm     | "warm"
-  turn     | "turn"
-  slice    | "slice"
-  ignore   | "ignore 2"
-}
-
-test "looking, reading and mistyping change nothing" (seed: u64, turns: List<(Idle, Deed)>) {
+test "looking, reading and mistyping change nothing" (seed: u64, turns: List<(Idle, Move?)>) {
   var curious = Game(seed), brisk = Game(seed)
-  for (idle, deed) in turns {
+  for (idle, move) in turns {
+    act = move?.line else "ignore 2"
     _ = curious.say(idle.line)
-    expect curious.say(deed.line) == brisk.say(deed.line)
+    expect curious.say(act) == brisk.say(act)
   }
 
   expect curious == brisk

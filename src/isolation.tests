@@ -5,6 +5,7 @@ import random { Rng }
 import ./annals { Annals, Day, Doctrine, Tally }
 import ./faith { Creed }
 import ./kitchen { Act, Region }
+import ./player { habits }
 import ./prayer { Prayer }
 import ./routine { Plan }
 import ./verse { Role }
@@ -124,16 +125,10 @@ fn compare_futures(past: World, region: Region, future: [Act], edit dice: Rng) -
   telling_nights
 }
 
-// A player with a few favorite acts makes coincidences often.
-fn habits(edit dice: Rng, nights: Size) -> List<Act> {
-  favorites = dice.sample(acts, 3)
-  List.filled_by(nights, _ => favorites[dice.below(3)])
-}
-
 fn compare_along_a_game(seed: u64, rounds: Int) -> Int {
   var world = World(seed), dice = random.new(seed), telling_nights = 0
   for _ in 0..rounds {
-    future = habits(edit dice, 15)
+    future = habits(edit dice, acts, 15)
     for region in Region.all {
       telling_nights += compare_futures(world, region, future, edit dice)
     }

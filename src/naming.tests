@@ -2,6 +2,7 @@
 // gives names. Everything that the two are shown has to match, apart from the Hand.
 import random
 import ./game { Game }
+import ./player { Move, habits }
 import ./printed { passages }
 
 table Alias | name: Str {
@@ -12,10 +13,6 @@ table Alias | name: Str {
   sign      | "Cold"
   longest   | "ËëëëëëëëëëëëëëëëëëëË"
 }
-
-const acts: List<Text> = [
-  "chill", "warm", "turn", "wash", "knock", "slice", "slice heart", "sniff", "ignore", "ignore 3",
-]
 
 type Twins {
   named: Game,
@@ -69,14 +66,14 @@ fn reworded(passage: Str, name: Str) -> Text {
 
 test "names change only what the Hand is called, and never an old verse" {
   set_time_limit(120s)
+  acts = Move.all.map(move => "{move.line}") + ["ignore 3"]
   var changed = Set<Text>()
   for seed in 0..12 {
     var twins = Twins { named: Game(u64(seed)), nameless: Game(u64(seed)) }, dice = random.new(seed)
     for _ in 0..6 {
-      favorites = dice.sample(acts, 3)
-      for _ in 0..30 {
+      for act in habits(edit dice, acts, 30) {
         if dice.below(4) == 0 { twins.call(Alias.all[dice.below(Alias.all.size)].name) }
-        twins.play(favorites[dice.below(3)])
+        twins.play(act)
       }
 
       twins.compare("read all")
