@@ -1,43 +1,33 @@
 import unicode
 import ./annals { Conduct, Doctrine }
-import ./player { Move }
-import ./printed { answered_in, flowed }
+import ./player { Move, blade_schism, played, say, train, two_schisms, verse_at }
+import ./printed { answered_in }
 
-// The answer, with its line breaks and indentation taken out.
-fn Game.say(edit self, line: Str) -> Text { flowed(@answer(line).lines) }
-
-// Gives the command whenever the region has that conduct, until an answer has the awaited words.
-fn Game.train(edit self, region: Region, conduct: Conduct, line: Str, awaited: Str) -> Text {
-  for _ in 0..60 {
-    answer = @say(if @world.plan_in(region).conduct == conduct { line } else { "ignore" })
-    if answer.contains(awaited) { return answer }
-  }
-
-  panic("the awaited words never came")
-}
+// Lets the tests in other files look behind the printed lines.
+pub fn world_of(game: Game) -> read World { game.world }
 
 test "a player can teach a doctrine, and then read it" {
   var game = Game(u64(each(0..5)))
-  expect game.say("book").contains("still blank")
-  _ = game.train(:rind, :sing, "sniff rind", "Revelation")
+  expect say(edit game, "book").contains("still blank")
+  train(edit game, :rind, :sing, "sniff rind", "Revelation")
 
-  expect game.say("look").contains("Rind singing, to keep the Fragrant Hymn")
-  expect game.say("book").contains("Singing brings the Breath")
-  expect game.say("book").contains("Believed in the Rind.")
-  expect game.say("read all").contains("SINGING BRINGS THE BREATH")
-  expect game.say("sniff rind").contains("A prayer is answered in the Rind.")
+  expect say(edit game, "look").contains("Rind singing, to keep the Fragrant Hymn")
+  expect say(edit game, "book").contains("Singing brings the Breath")
+  expect say(edit game, "book").contains("Believed in the Rind.")
+  expect say(edit game, "read all").contains("SINGING BRINGS THE BREATH")
+  expect say(edit game, "sniff rind").contains("A prayer is answered in the Rind.")
 }
 
 test "a chapter that isn't there is refused" {
   var game = Game(1)
   number = each(0, 1, -1, Int.min_value(), Int.max_value())
-  expect game.say("read {number}") == "There is no chapter {number} yet. \"book\" lists them."
+  expect say(edit game, "read {number}") == "There is no chapter {number} yet. \"book\" lists them."
 }
 
 test "an annotated verse points to its commentary" {
   var game = Game(1)
-  _ = game.train(:crown, :feast, "turn", "Conversion")
-  expect game.say("read all").contains("[Annotated in ")
+  train(edit game, :crown, :feast, "turn", "Conversion")
+  expect say(edit game, "read all").contains("[Annotated in ")
 }
 
 table Idle | line: Str {
@@ -56,21 +46,21 @@ test "looking, reading and mistyping change nothing" (seed: u64, turns: List<(Id
   var curious = Game(seed), brisk = Game(seed)
   for (idle, move) in turns {
     act = move?.line else "ignore 2"
-    _ = curious.say(idle.line)
-    expect curious.say(act) == brisk.say(act)
+    _ = say(edit curious, idle.line)
+    expect say(edit curious, act) == say(edit brisk, act)
   }
 
   expect curious == brisk
 }
 
 // Cuts through the Crown and the Foot whenever they both feast, until they agree on why.
-fn Game.teach_both_faces(edit self) -> Doctrine {
+fn teach_both_faces(edit game: Game) -> Doctrine {
   for _ in 0..200 {
-    faith = @world.church.faith
+    faith = world_of(game).church.faith
     shared = faith.doctrines_in(:crown).filter(doctrine => faith.doctrines_in(:foot).has(doctrine))
     if shared.first_where(doctrine => doctrine.sign == :blade) is some(doctrine) { return doctrine }
-    is_agreed = [Region.crown, :foot].all(face => @world.plan_in(face).conduct == :feast)
-    _ = @say(if is_agreed { "slice heart" } else { "ignore" })
+    is_agreed = [Region.crown, :foot].all(face => world_of(game).plan_in(face).conduct == :feast)
+    _ = say(edit game, if is_agreed { "slice heart" } else { "ignore" })
   }
 
   panic("the two faces never agreed")
@@ -78,22 +68,22 @@ fn Game.teach_both_faces(edit self) -> Doctrine {
 
 test "a player can start a schism by favoring one region" {
   var game = Game(u64(each(0..5)))
-  doctrine = game.teach_both_faces()
+  doctrine = teach_both_faces(edit game)
 
   // The Heart may share the doctrine too, and break away before the Foot or after it.
   while [Region.foot, :heart].any(
-    other => game.world.church.faith.doctrines_in(other).has(doctrine)
+    other => world_of(game).church.faith.doctrines_in(other).has(doctrine)
   ) {
-    _ = game.train(:crown, doctrine.conduct, "slice crown", "Day")
+    train(edit game, :crown, doctrine.conduct, "slice crown", "Day")
   }
 
-  expect game.say("book").contains("Feasters, in the Crown. Denied by the ")
+  expect say(edit game, "book").contains("Feasters, in the Crown. Denied by the ")
 }
 
 test "two prayers are overheard each morning, and all five by listening" {
   var game = Game(1)
-  expect game.say("look").count("\"") == 2 * 2
-  expect game.say("listen").count("\"") == 2 * 5
+  expect say(edit game, "look").count("\"") == 2 * 2
+  expect say(edit game, "listen").count("\"") == 2 * 5
 }
 
 test "every morning says which face is on top" {
@@ -106,10 +96,10 @@ test "every morning says which face is on top" {
 
 test "after long neglect, the latest verses are shown and the rest are counted" {
   var game = Game(1)
-  _ = game.train(:rind, :sing, "sniff rind", "Revelation")
-  before = game.world.church.chronicle.verses.size
-  answer = game.say("ignore 400")
-  verses = game.world.church.chronicle.verses
+  train(edit game, :rind, :sing, "sniff rind", "Revelation")
+  before = world_of(game).church.chronicle.verses.size
+  answer = say(edit game, "ignore 400")
+  verses = world_of(game).church.chronicle.verses
   expect answer.contains("They write {verses.size - before} verses meanwhile.")
   expect answer.count(", day ") == 4 and answer.contains(" {verses[verses.size - 1].citation} ")
 }
@@ -117,31 +107,20 @@ test "after long neglect, the latest verses are shown and the rest are counted" 
 test "an endless neglect is refused, and the game goes on" {
   var game = Game(1)
   nights = each(100_001, 9_999_999_999, Int.max_value())
-  expect game.say("ignore {nights}").starts_with("Say how many nights") and game == Game(1)
+  expect say(edit game, "ignore {nights}").starts_with("Say how many nights") and game == Game(1)
 }
 
 test "eating the cheese ends the game, with last words from every region" {
   var game = Game(1)
-  _ = game.say("turn")
-  answer = game.say("eat the cheese")
+  _ = say(edit game, "turn")
+  answer = say(edit game, "eat the cheese")
   expect game.is_over and answer.count("\"") == 2 * 5 and answer.contains("1 verse of theology")
   expect answer.contains("Heart \"Oh. There is an outside.\"")
 }
 
-// A game of that cheese, after commands that are separated by commas.
-fn played(seed: u64, commands: Str) -> Game {
-  var game = Game(seed)
-  for line in commands.split(',') { _ = game.say(line) }
-  game
-}
-
-// In cheese 227, these split the Foot from the Crown on day 7, over whether singing brings the
-// Blade.
-const blade_schism = "slice heart, ignore, ignore, ignore, slice heart, slice crown, ignore"
-
 test "a schism's founders answer the anathema with a Challenge" {
   var game = played(227, blade_schism)
-  chapter = game.say("read 2")
+  chapter = say(edit game, "read 2")
   expect chapter.contains("2:4 Schism, on 2:1. Edda the Doubled of the Foot, day 7.")
   expect chapter.contains("2:5 Anathema, on 2:4.")
   expect chapter.contains("2:6 Challenge, on 2:5. Edda the Doubled of the Foot, day 7.")
@@ -154,30 +133,31 @@ test "each morning gives notice of the next ordeal" {
   stakes = "whether singing brings the Blade. The Old Singers keep it in the Crown, and the "
     + "Backward Singers deny it in the Foot."
 
-  expect game.say("look").ends_with("The Crown is on top. Ordeal on day 9: {stakes}")
-  expect game.say("ignore").ends_with("The Crown is on top. Ordeal on day 9 (tonight): {stakes}")
+  expect say(edit game, "look").ends_with("The Crown is on top. Ordeal on day 9: {stakes}")
+  expect say(edit game, "ignore")
+    .ends_with("The Crown is on top. Ordeal on day 9 (tonight): {stakes}")
 }
 
 test "a schism that ends before its ordeal has none" {
   var game = played(612, "knock, knock, knock, wash, wash, sniff rind, sniff rind, knock")
-  expect game.say("wash").contains("Ordeal on day 12: whether singing brings the Brine.")
-  expect game.say("wash").contains("Ordeal on day 12: whether singing brings the Brine.")
+  expect say(edit game, "wash").contains("Ordeal on day 12: whether singing brings the Brine.")
+  expect say(edit game, "wash").contains("Ordeal on day 12: whether singing brings the Brine.")
 
-  morning = game.say("wash")
+  morning = say(edit game, "wash")
   expect morning.contains("Homecoming") and not morning.lower_ascii().contains("ordeal")
   expect morning.contains("Crown feasting, to keep the Rumbling Supper")
   expect morning.contains("Foot feasting, to keep the Rumbling Supper")
-  night = game.say("wash")
+  night = say(edit game, "wash")
   expect not night.contains("on 2:6") and not night.contains("ordeal of day 12")
 }
 
 test "both schools attend the ordeal, and pray against each other" {
   var game = played(227, "{blade_schism}, ignore")
   blade = Doctrine { conduct: :sing, sign: :blade }
-  expect game.world.prayer_in(:crown) == :wager(blade)
-  expect game.world.prayer_in(:foot) == :defiance(blade)
+  expect world_of(game).prayer_in(:crown) == :wager(blade)
+  expect world_of(game).prayer_in(:foot) == :defiance(blade)
 
-  morning = game.say("look")
+  morning = say(edit game, "look")
   expect morning.contains("Crown singing, for the ordeal of the Thin Hymn \"")
   expect morning.contains("Foot singing, for the ordeal of the Thin Hymn \"")
 }
@@ -185,16 +165,12 @@ test "both schools attend the ordeal, and pray against each other" {
 test "an ordeal's prayers can be answered" {
   var game = played(227, "{blade_schism}, ignore")
   (line, answered) = each(("slice crown", "Crown and Foot"), ("ignore", "Foot"))
-  expect game.say(line).contains("A prayer is answered in the {answered}.")
+  expect say(edit game, line).contains("A prayer is answered in the {answered}.")
 }
-
-// In cheese 190, these lead to two ordeals on day 16, and the Crown and the Foot are party to both.
-const two_schisms = "sniff rind, turn, turn, sniff rind, sniff rind, turn, turn, turn, ignore, "
-  + "ignore, turn, ignore, ignore, turn, ignore"
 
 test "a region with two ordeals attends the one whose Challenge was written first" {
   var game = played(190, two_schisms)
-  morning = game.say("look")
+  morning = say(edit game, "look")
   for region in ["Crown", "Foot", "Point"] {
     expect morning.contains("{region} feasting, for the ordeal of the Dizzy Supper")
   }
@@ -204,66 +180,67 @@ test "a region with two ordeals attends the one whose Challenge was written firs
 }
 
 // Last night's verses, by their headings, their regions and what they annotate.
-fn Game.last_night(self) -> List<Text> {
-  @world.church.chronicle.verses
+fn last_night(game: Game) -> List<Text> {
+  world_of(game).church.chronicle.verses
     .map(verse => verse.draft)
-    .filter(draft => draft.evidence.to == @world.today)
+    .filter(draft => draft.evidence.to == world_of(game).today)
     .filter_map(draft => draft.on.map(on => "{draft.kind.heading}, {draft.region.title}, on {on}"))
 }
 
 test "dissenters who feel the sign return, and the schism is healed" {
   var game = played(227, "{blade_schism}, ignore")
-  night = game.say("slice heart")
+  night = say(edit game, "slice heart")
   expect night.contains("A prayer is answered in the Crown.")
-  expect game.last_night() == ["Vindication, Crown, on 2:6", "Return, Foot, on 2:6"]
-  expect game.say("book").contains("Blade (8 verses) Believed in the Crown and Foot.")
+  expect last_night(game) == ["Vindication, Crown, on 2:6", "Return, Foot, on 2:6"]
+  expect say(edit game, "book").contains("Blade (8 verses) Believed in the Crown and Foot.")
   expect night.contains("Day 10") and not night.contains("Ordeal on")
 }
 
 test "both schools can win an ordeal" {
   var game = played(227, "{blade_schism}, ignore")
-  expect game.say("slice crown").ends_with(
+  expect say(edit game, "slice crown").ends_with(
     "Ordeal on day 15: whether singing brings the Blade. The Old Singers keep it in the Crown, and "
       + "the Backward Singers deny it in the Foot."
   )
 
-  expect game.last_night() == ["Vindication, Crown, on 2:6", "Refutation, Foot, on 2:6"]
+  expect last_night(game) == ["Vindication, Crown, on 2:6", "Refutation, Foot, on 2:6"]
 }
 
 test "both schools can lose an ordeal, and change places" {
   var game = played(227, "{blade_schism}, ignore")
-  expect game.say("slice foot").ends_with(
+  expect say(edit game, "slice foot").ends_with(
     "Ordeal on day 15: whether singing brings the Blade. The Old Singers keep it in the Foot, and "
       + "the Backward Singers deny it in the Crown."
   )
 
-  expect game.last_night() == ["Return, Foot, on 2:6", "Defeat, Crown, on 2:6"]
+  expect last_night(game) == ["Return, Foot, on 2:6", "Defeat, Crown, on 2:6"]
 }
 
 test "a doctrine whose last keepers lose is abandoned" {
   last_two = each("ignore, ignore", "ignore, slice point", "ignore, wash", "ignore 2")
   var game = played(227, "{blade_schism}, {last_two}")
-  expect game.last_night().first_items(2) == ["Refutation, Foot, on 2:6", "Defeat, Crown, on 2:6"]
-  expect game.say("book").contains("Singing brings the Blade (8 verses) Abandoned.")
-  expect not game.say("look").contains("Ordeal")
+  expect last_night(game).first_items(2) == ["Refutation, Foot, on 2:6", "Defeat, Crown, on 2:6"]
+  expect say(edit game, "book").contains("Singing brings the Blade (8 verses) Abandoned.")
+  expect not say(edit game, "look").contains("Ordeal")
 }
 
 test "a returning region gives up a doctrine of the same sign" {
   var game = played(1732, "knock, turn, knock, knock, turn, warm, knock, turn, knock, knock, knock")
-  expect game.last_night().has("Farewell, Foot, on 3:1")
-  book = game.say("book")
+  expect last_night(game).has("Farewell, Foot, on 3:1")
+  book = say(edit game, "book")
   expect book.contains("Thunder (11 verses) Believed in the Crown, Foot and Heart.")
   expect book.contains("Feasting brings the Thunder (2 verses) Abandoned.")
 }
 
 test "a doctrine that's set aside makes no dissenter, and keeps its ordeal days" {
   var game = played(190, two_schisms)
-  expect game.say("turn").ends_with(
+  expect say(edit game, "turn").ends_with(
     "is on top. Ordeal on day 22: whether singing brings the Overturning. The Old Singers keep it "
       + "in the Rind, and the Free Singers deny it in the Crown."
   )
 
-  expect game.say("book").contains("Overturning (11 verses) Believed in the Crown, Foot and Point.")
+  expect say(edit game, "book")
+    .contains("Overturning (11 verses) Believed in the Crown, Foot and Point.")
 }
 
 test "the narrator says how the ordeal came out" {
@@ -278,13 +255,13 @@ test "the narrator says how the ordeal came out" {
     ("ignore 30", "it doesn't in the Crown and Foot, and the doctrine is abandoned"),
   )
 
-  expect game.say(line)
+  expect say(edit game, line)
     .contains("The ordeal of day 9 asks whether singing brings the Blade: {told}.")
 }
 
 test "help explains ordeals" {
   var game = Game(1)
-  expect game.say("help").contains("A schism leads to an ordeal")
+  expect say(edit game, "help").contains("A schism leads to an ordeal")
 }
 
 test "a returning region gives up both of a doctrine's rivals" {
@@ -294,8 +271,8 @@ test "a returning region gives up both of a doctrine's rivals" {
       + "slice, slice crown, slice crown, slice, slice, slice, slice crown",
   )
 
-  expect game.last_night()[2..] == ["Farewell, Crown, on 3:1", "Farewell, Crown, on 4:1"]
-  expect game.world.church.faith.doctrines_in(:crown)
+  expect last_night(game)[2..] == ["Farewell, Crown, on 3:1", "Farewell, Crown, on 4:1"]
+  expect world_of(game).church.faith.doctrines_in(:crown)
     == [Doctrine { conduct: :feast, sign: :blade }]
 }
 
@@ -306,9 +283,9 @@ test "a schism ends if its last keepers set the doctrine aside" {
       + "chill, chill, slice heart",
   )
 
-  expect game.say("look").contains("whether tunneling brings the Overturning")
-  expect not game.say("chill").contains("whether tunneling brings the Overturning")
-  expect game.say("book").contains("Tunneling brings the Overturning (7 verses) Abandoned.")
+  expect say(edit game, "look").contains("whether tunneling brings the Overturning")
+  expect not say(edit game, "chill").contains("whether tunneling brings the Overturning")
+  expect say(edit game, "book").contains("Tunneling brings the Overturning (7 verses) Abandoned.")
 }
 
 test "a doctrine survives if one region returns to it as its last keepers set it aside" {
@@ -319,9 +296,10 @@ test "a doctrine survives if one region returns to it as its last keepers set it
       + "slice foot, wash, wash",
   )
 
-  expect game.say("book").contains("Singers, in the Heart. Denied by the Allegorical Singers")
-  expect game.say("slice heart").count("the schism is healed") == 2
-  expect game.say("book").contains("Singing brings the Blade (7 verses) Believed in the Crown.")
+  expect say(edit game, "book").contains("Singers, in the Heart. Denied by the Allegorical Singers")
+  expect say(edit game, "slice heart").count("the schism is healed") == 2
+  expect say(edit game, "book")
+    .contains("Singing brings the Blade (7 verses) Believed in the Crown.")
 }
 
 test "an ordeal that nobody can attend changes nothing" {
@@ -330,7 +308,7 @@ test "an ordeal that nobody can attend changes nothing" {
     "wash, wash, knock, knock, wash, sniff, wash, knock, knock, knock, sniff, " + "wash, knock",
   )
 
-  night = game.say("sniff")
+  night = say(edit game, "sniff")
   expect night.contains("the Brine: everyone is away at another ordeal, and the schism goes on.")
   expect night.contains("Ordeal on day 20: whether quarreling brings the Brine.")
 }
@@ -340,7 +318,7 @@ test "giving a name prints one line, and takes no time" {
   morning = game.answer("look").lines
   expect game.answer("call me gerald").lines == ["The worms will call you Gerald."]
   expect game.answer("look").lines == morning and morning[0] == "Day 1"
-  expect game.say("book").contains("still blank")
+  expect say(edit game, "book").contains("still blank")
 }
 
 test "a name is the rest of the line, with no word dropped" {
@@ -375,60 +353,61 @@ test "a missing or long name gets advice, and the name stays" {
 
 test "help lists naming among the commands that take no time" {
   var game = Game(1)
-  expect game.say("help").cut_text("These take no time:").1?.contains("call me NAME") == true
+  expect say(edit game, "help").cut_text("These take no time:").1?.contains("call me NAME") == true
 }
 
 test "prayers take up each new name at once" {
   var game = played(5, "chill, ignore, chill, call me Aunt Marge")
-  morning = game.say("look")
+  morning = say(edit game, "look")
   expect morning.starts_with("Day 4 ") and morning.contains("Why the Cold, O Aunt Marge?")
-  _ = game.say("call me Zoë")
-  expect game.say("listen").contains("Why the Cold, O Zoë?")
-  expect game.say("call me THE HAND") == "The worms will call you the Hand."
-  expect game.say("look").contains("Why the Cold, O Hand?")
+  _ = say(edit game, "call me Zoë")
+  expect say(edit game, "listen").contains("Why the Cold, O Zoë?")
+  expect say(edit game, "call me THE HAND") == "The worms will call you the Hand."
+  expect say(edit game, "look").contains("Why the Cold, O Hand?")
 }
 
 test "last words use the name" {
   var game = played(5, "call me Gerald, chill, ignore, chill")
-  expect game.say("eat")
+  expect say(edit game, "eat")
     .contains("Crown \"We are being taken into Gerald itself. We must have done very well.\"")
 }
 
 test "the list of chapters gives a school's teaching with the present name" {
   var game = played(190, each("call me Gerald, {two_schisms}", "{two_schisms}, call me Gerald"))
-  expect game.say("book")
+  expect say(edit game, "book")
     .contains("teach that Gerald has excused us from the Overturning, as we are now perfect")
 }
 
 test "new scripture uses the name" {
   var game = played(5, "call me Gerald")
-  expect game.say("chill").contains("This was the Cold, and some Gerald did it.")
-  _ = game.say("ignore")
+  expect say(edit game, "chill").contains("This was the Cold, and some Gerald did it.")
+  _ = say(edit game, "ignore")
 
   revelation = "Gerald thinks of nothing but us, and it is disappointed."
-  night = game.say("chill")
-  expect night.contains("Cold. {revelation}") and game.say("read 2").contains("Cold. {revelation}")
+  night = say(edit game, "chill")
+  expect night.contains("Cold. {revelation}")
+    and say(edit game, "read 2").contains("Cold. {revelation}")
   expect night.contains("\"Why the Cold, O Gerald? Was it something we ate?\"")
 }
 
 test "a verse quotes a school's teaching with the name that it was written with" {
   var game = played(190, "call me Gerald, {two_schisms.trim_suffix(", turn, ignore")}")
   teaching = "who know that Gerald has excused us from the Overturning"
-  night = game.say("turn")
+  night = say(edit game, "turn")
   expect night.contains("of the Crown, day 14.") and night.contains(teaching)
-  expect game.say("book").contains("teach that Gerald has excused us")
+  expect say(edit game, "book").contains("teach that Gerald has excused us")
 
-  _ = game.say("call me Zoë")
-  expect game.say("read all").contains(teaching)
-  expect game.say("book").contains("teach that Zoë has excused us")
+  _ = say(edit game, "call me Zoë")
+  expect say(edit game, "read all").contains(teaching)
+  expect say(edit game, "book").contains("teach that Zoë has excused us")
 }
 
 test "a new name doesn't rewrite old scripture" {
   var game = played(5, "chill, call me Gerald, ignore, chill")
-  book = game.say("read all")
+  book = say(edit game, "read all")
   expect book.contains("some Hand did it") and book.contains("Gerald thinks of nothing but us")
-  _ = game.say(each("call me Zoë", "call me the Hand"))
-  expect game.say("read all") == book
+  _ = say(edit game, each("call me Zoë", "call me the Hand"))
+  expect say(edit game, "read all") == book
 }
 
 test "a name that's taken back before it's used leaves no trace" {
@@ -443,34 +422,26 @@ test "closing a chapter doesn't end the game or pass a night" {
   var game = played(5, commands)
   line = each("exit chapter", "quit the chapter", "ignore chapter 2", "turn the chapter")
   expect game.answer(line).lines == ["The kitchen offers no such thing. Try \"help\"."]
-  expect game == played(5, commands) and game.say("look").starts_with("Day 4 ")
+  expect game == played(5, commands) and say(edit game, "look").starts_with("Day 4 ")
 }
 
 test "a chapter can be read or be a name, and other filler is dropped from any command" {
   var game = played(5, "chill, ignore, chill")
-  expect game.say(each("read chapter 2", "book chapter 2")).starts_with("CHAPTER 2: ")
-  expect game.say("call me chapter") == "The worms will call you Chapter."
-  expect game.say("quit for the night") == "" and game.is_over
-}
-
-// A verse as its chapter prints it, from its heading to the end of its count.
-fn Game.verse_at(edit self, chapter: Int, number: Int) -> Text {
-  lines = @answer("read {chapter}").lines
-  lead = "{chapter}:{number} "
-  first = lines.find_where(line => line.starts_with(lead)) else panic("no verse")
-  "{flowed(lines[first..]).trim_prefix(lead).cut(')').0})"
+  expect say(edit game, each("read chapter 2", "book chapter 2")).starts_with("CHAPTER 2: ")
+  expect say(edit game, "call me chapter") == "The worms will call you Chapter."
+  expect say(edit game, "quit for the night") == "" and game.is_over
 }
 
 test "a Gloss quotes only words that its verse has, whatever the player's name" {
   commands = "sniff crown{", slice crown".repeat(4)}"
   var game = played(104, commands), named = played(104, "call me singing, {commands}")
-  gloss = game.verse_at(2, 2)
+  gloss = verse_at(edit game, 2, 2)
   expect gloss.starts_with("Gloss, on 2:1. Sbrinz the Moist of the Crown, day 5. Why is it written")
   expect gloss.ends_with("(Days 1-5: the Blade came 3 of 3 times we sang, 1 of 2 otherwise.)")
-  expect named.verse_at(2, 2) == gloss
+  expect verse_at(edit named, 2, 2) == gloss
 
   [_, first, _, second, _] = gloss.split('"').list() else panic("expected two quotations")
-  expect game.verse_at(2, 1).contains(each(first, second))
+  expect verse_at(edit game, 2, 1).contains(each(first, second))
 }
 
 test "a doctrine that fell at an ordeal is revived with no talk of a recantation" {
@@ -479,14 +450,14 @@ test "a doctrine that fell at an ordeal is revived with no talk of a recantation
     "warm, warm, knock, knock, warm, warm, knock, warm, knock, knock, warm, knock, knock",
   )
 
-  revival = game.verse_at(2, 9)
+  revival = verse_at(edit game, 2, 9)
   expect revival.starts_with("Revival, ") and revival.contains(" of the Heart, day ")
-  expect not game.say("read 2").lower_ascii().contains("recant")
+  expect not say(edit game, "read 2").lower_ascii().contains("recant")
 }
 
 test "a former believer doesn't convert from ignorance" {
   var game = played(2789, "wash, turn, turn, wash, wash, turn, wash, turn, turn, turn, wash")
-  conversion = game.verse_at(2, 8)
+  conversion = verse_at(edit game, 2, 8)
   expect conversion.starts_with("Conversion, ") and conversion.contains(" of the Rind, day ")
   expect not conversion.contains("ignorance")
 }
@@ -497,7 +468,7 @@ test "a former believer doesn't deny having written of the doctrine" {
     "turn, ignore, turn, ignore, turn, ignore, ignore, turn, turn, ignore, turn, ignore",
   )
 
-  conversion = game.verse_at(2, 7)
+  conversion = verse_at(edit game, 2, 7)
   expect conversion.starts_with("Conversion, ") and conversion.contains(" of the Foot, day ")
   expect not conversion.contains("too modest to write")
 }
@@ -507,7 +478,8 @@ test "a name with a control character is refused, however long it is" {
   name = each("Ger\u{1b}[Dald", "\u{1}", "Ger\u{7f}ald", "Ger\u{9b}ald", "{"x".repeat(30)}\u{1b}")
   expect game.answer("call me {name}").lines
     == ["A name can't hold control characters, such as an arrow key's. Type it again."]
-  expect game == played(5, "call me Marge") and game.say("chill").contains("some Marge did it")
+  expect game == played(5, "call me Marge")
+    and say(edit game, "chill").contains("some Marge did it")
 }
 
 test "a name may have white space, accents and joined emoji" {
@@ -531,7 +503,7 @@ test "nothing that's typed makes the game print a control character" (keys: List
 
 test "a night without the Brine answers a prayer to leave it off" {
   var game = played(28, "wash, wash, wash")
-  expect game.say("listen").contains("Try leaving off the Brine for a night.")
+  expect say(edit game, "listen").contains("Try leaving off the Brine for a night.")
   (line, answered) =
     each(("slice point", "the Crown"), ("ignore", "the Crown"), ("wash", ""), ("ignore 1", ""))
   expect answered_in(game.answer(line).lines) == answered
@@ -539,7 +511,7 @@ test "a night without the Brine answers a prayer to leave it off" {
 
 test "an act that reaches a region answers its prayer to speak up, heard or not" {
   var game = Game(0)
-  if each(true, false) { expect game.say("listen").contains("let it speak up") }
+  if each(true, false) { expect say(edit game, "listen").contains("let it speak up") }
   (line, answered) = each(("slice point", "the Point"), ("wash", ""), ("ignore", ""))
   expect answered_in(game.answer(line).lines) == answered
 }
@@ -547,29 +519,29 @@ test "an act that reaches a region answers its prayer to speak up, heard or not"
 test "a new school doesn't take the name of a running schism's" {
   round = "turn, knock, turn, slice, knock, knock, turn, "
   var game = played(23729, "{round.repeat(4)}turn, knock, turn")
-  book = game.say("book")
+  book = say(edit game, "book")
   schools = book.split_text(" by the ")[1..].map(rest => "{rest.cut(',').0}")
   expect schools.size == 10 and Set.of(schools).size == 10
   expect book.contains("Kept by the Strict Singers, in the Rind.")
   expect book.contains("Kept by the Literal Singers, in the Crown.")
 
-  schism = game.verse_at(2, 10)
+  schism = verse_at(edit game, 2, 10)
   expect schism.starts_with("Schism, ") and schism.contains("Literal Singers")
 }
 
 test "the morning says who is sinning, abstaining or protesting" {
   var game = played(29, "turn, turn, warm, slice foot")
-  sixth = game.say("turn")
+  sixth = say(edit game, "turn")
   expect sixth.contains("Day 6 Crown quarreling, though it is forbidden")
   expect sixth.contains("Foot feasting, so as not to quarrel")
-  expect game.say("warm").contains("Day 7 Crown singing, in protest at the Dizzy Disputation")
+  expect say(edit game, "warm").contains("Day 7 Crown singing, in protest at the Dizzy Disputation")
 }
 
 test "a schism can go on with new sides" {
   var game =
     played(149, "slice foot{", warm".repeat(5)}, turn, warm, slice foot, warm, warm, slice foot")
 
-  night = game.say("warm")
+  night = say(edit game, "warm")
   expect night.contains(
     "The ordeal of day 13 asks whether singing brings the Glow: it does in the Point but not in "
       + "the Crown and Heart, and the schism goes on with new sides."
@@ -583,7 +555,7 @@ test "a schism can go on with new sides" {
 
 test "a slice takes the sages that it reaches, and a new one writes that night" {
   var game = Game(227)
-  night = game.say("slice heart")
+  night = say(edit game, "slice heart")
   expect night.contains(
     "You eat it, and Nerith the Lesser, Gouda the Moist and Taleg the Well-Fed with it. Sages are "
       + "easily replaced."
@@ -594,18 +566,18 @@ test "a slice takes the sages that it reaches, and a new one writes that night" 
 
 test "sniffing the Heart reaches nobody, and still takes a night" {
   var game = Game(5)
-  night = game.say("sniff heart")
+  night = say(edit game, "sniff heart")
   expect night.starts_with(
     "You sniff, but the Heart lies too deep for any nose. Nobody feels a thing."
   )
   expect night.contains(" Day 2 ")
-  expect game.say("annals heart").ends_with("Day 1: we sang. Then the Stillness.")
+  expect say(edit game, "annals heart").ends_with("Day 1: we sang. Then the Stillness.")
 }
 
 test "one night's wait answers a prayer aloud only if it has no count" {
   var plain = played(28, "wash, wash, wash"), counted = played(28, "wash, wash, wash")
-  (night, counted_night) = (plain.say("wait"), counted.say("wait 1"))
-  morning = plain.say("look")
+  (night, counted_night) = (say(edit plain, "wait"), say(edit counted, "wait 1"))
+  morning = say(edit plain, "look")
   expect morning.starts_with("Day 5 ") and plain == counted
   expect night
     == "You have other things to do. Nobody feels a thing. "
