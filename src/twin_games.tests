@@ -47,7 +47,8 @@ fn Twins.name_for(self, passage: Str) -> Text {
   @names_by_day[day - 1]
 }
 
-// A plain version of the ticket's rule, which goes word by word.
+// The name replaces "The Hand" and "the Hand", and otherwise the word "Hand". This goes word by
+// word, and doesn't call `Name.put_in`, so that one slip can't change both.
 fn reworded(passage: Str, name: Str) -> Text {
   if name == "the Hand" { return passage }
   var out = List<Text>()
