@@ -3,15 +3,12 @@
 import random
 import ./game { Game }
 import ./player { Move, habits }
-import ./printed { answered_in, felt_in, flowed, passages, quotations }
+import ./printed {
+  Entry, PrintedVerse, answered_in, felt_in, flowed, gerunds, is_verse, outcomes_in, passages,
+  past_tense, quotations, read_count, read_region_line, read_verse, regions, regions_named,
+  school_names, signs,
+}
 
-const regions: List<Text> = ["Crown", "Foot", "Point", "Rind", "Heart"]
-
-const signs: List<Text> = [
-  "Stillness", "Cold", "Glow", "Overturning", "Brine", "Thunder", "Blade", "Breath",
-]
-
-const gerunds: List<Text> = ["tunneling", "singing", "quarreling", "feasting"]
 const blank_book: Text = "The book is still blank. Give them something to write about."
 
 const remarks: List<Text> = [
@@ -44,25 +41,12 @@ const pleas: List<Text> = [
   "withhold", "making a point", "leaving off",
 ]
 
-table past_tense(gerund: Str) -> Str {
-  "tunneling"  => "tunneled"
-  "singing"    => "sang"
-  "quarreling" => "quarreled"
-  "feasting"   => "feasted"
-  else         => panic("no such conduct")
-}
-
-data Entry { conduct: Text, sign: Text }
-
-// What a printed count says, with `first` and `last` numbered from 1.
-data Count { first: Int, last: Int, about: Entry, hits: Int, trials: Int, others: (Int, Int) }
-
 data Chapter { about: Entry?, title: Text, citations: List<Text> = [] }
 
 data Challenge { about: Entry, citation: Text, first_day: Int }
 
 // A verdict or a Farewell, and the verse that it has to annotate.
-data Owed { heading: Text, region: Text, about: Entry, on: Text }
+data Owed { heading: Text, region: Text, about: Entry, on: Text? }
 
 table verdict_heading(is_keeper: Bool, is_felt: Bool) -> Str {
   true  | true  => "Vindication"
@@ -86,8 +70,8 @@ type Auditor {
   professed: Map<(Text, Entry), (Int, Text)> = Map(),  // on which day, and in which verse
   outcomes: List<Text> = [],  // as the narrator told them
   chapters: List<Chapter> = [],
-  notes: Map<Text, List<Text>> = Map(),  // the verses that annotate each one
-  verses: Map<Text, Text> = Map(),       // as first printed, by citation
+  notes: Map<Text, List<Text>> = Map(),     // the verses that annotate each one
+  verses: Map<Text, PrintedVerse> = Map(),  // as first printed, by citation
   headings: Set<Text> = Set(),
 }
 
@@ -114,8 +98,8 @@ fn Auditor.play(edit self, move: Move) {
   @hear(lines)
   expect @owed.is_empty()
   if not summoned.is_empty() {
-    for passage in passages(lines).filter(passage => is_verse(passage)) {
-      expect not remarks.has(heading_of(passage))
+    for verse in passages(lines).filter_map(passage => read_verse(passage)) {
+      expect not remarks.has(verse.heading)
     }
   }
 
@@ -135,7 +119,7 @@ fn Auditor.neglect(edit self, nights: Int) {
   for _ in 0..nights { @play(:ignore) }
 
   expect outcomes_in(said) == @outcomes[told..]
-  written = copy @verses.values()[known..]
+  written = @verses.values()[known..].map(verse => verse.text)
   shown = if nights == 1 { written[..] } else { written.last_items(4) }
   expect said.filter(passage => is_verse(passage)) == shown
   expect flowed(said).cut_text("They write ").1?.cut(' ').0
@@ -222,23 +206,18 @@ fn Auditor.check_outcomes(
   @outcomes += told
 }
 
-fn outcomes_in(lines: [Text]) -> List<Text> {
-  sentences = flowed(lines).split_text("The ordeal of day ")
-  sentences[1..].map(rest => "{rest.cut('.').0}")
-}
-
 // The verses of the ordeals come before any other, and are just those that are owed.
-fn Auditor.check_owed(edit self, verse: Str, count: Count) {
-  heading = heading_of(verse)
-  on = verse.words().list()[3].trim_suffix(".")
-  at = @owed.find(Owed { heading, region: author_of(verse), about: count.about, on })
+fn Auditor.check_owed(edit self, verse: PrintedVerse) {
+  PrintedVerse { heading, region, count, .. } = verse
+  at = @owed.find(Owed { heading, region, about: count.about, on: verse.on })
     else panic("a verse that no ordeal called for")
 
   _ = @owed.remove(at)
   if heading == "Return" { expect count.hits >= 2 }
   if heading == "Defeat" { expect count.hits == 0 and count.trials >= 1 }
   if heading != "Farewell" {
-    expect not school_names(verse).is_empty() and @schools[count.about].has_all(school_names(verse))
+    names = school_names(verse.text)
+    expect not names.is_empty() and @schools[count.about].has_all(names)
   }
 
   if @owed.is_empty() { @forget_ended_schisms() }
@@ -247,49 +226,45 @@ fn Auditor.check_owed(edit self, verse: Str, count: Count) {
 fn Auditor.hear(edit self, lines: [Text]) {
   said = passages(lines)
   for index, passage in said {
-    words = passage.words().list()
-    if regions.has(words[0]) and words.size > 1 and words[1].contains("ing") {
-      @doing[words[0]] = past_tense(words[1].trim_suffix(","))
-      if quotations(passage) is [prayer] { @prayers[words[0]] = prayer }
-      _ = @check_speech(words[0], passage)
-    } else if is_verse(passage) {
-      @check_verse(passage, said.get(index + 1) else "")
+    if read_region_line(passage) is some(line) {
+      @check_speech(line.region, passage)
+      @doing[line.region] = line.conduct
+      if line.prayer is some(prayer) { @prayers[line.region] = prayer }
+    } else if read_verse(passage) is some(verse) {
+      @check_speech(verse.region, passage)
+      @check_verse(verse, read_verse(said[index + 1]))
     }
   }
 }
 
 // Nobody names a sign that they haven't felt, or cites a count that differs from the diary.
-fn Auditor.check_speech(self, region: Str, passage: Str) -> Count? {
+fn Auditor.check_speech(self, region: Str, passage: Str) {
   diary = @diaries[region]
   for sign in signs {
     if passage.contains(sign) { expect diary.any(entry => entry.sign == sign) }
   }
 
-  count = try read_count(passage)
+  count = read_count(passage) else return
   expect count.last == diary.size
   span = diary[count.first - 1..count.last]
   ours = span.filter(entry => entry.conduct == count.about.conduct)
   others = span.filter(entry => entry.conduct != count.about.conduct)
   expect (count.hits, count.trials) == (ours.count(entry => entry == count.about), ours.size)
   expect count.others == (others.count(entry => entry.sign == count.about.sign), others.size)
-  count
 }
 
-fn Auditor.check_verse(edit self, verse: Str, next: Str) {
-  region = author_of(verse)
-  count = @check_speech(region, verse) else panic("every verse cites a count")
-  words = verse.words().list()
-  heading = heading_of(verse)
+fn Auditor.check_verse(edit self, verse: PrintedVerse, next: PrintedVerse?) {
+  PrintedVerse { heading, region, count, .. } = verse
   @file_verse(verse, if heading is "Wonder" | "Chronicle" { none } else { count.about })
   @headings.add(heading)
 
   belief = ("{region}", count.about)
   @check_report(verse, count.about)
   if heading is "Revelation" | "Conversion" | "Revival" | "Homecoming" | "Return" {
-    @professed[belief] = (count.last, words[0])
+    @professed[belief] = (count.last, verse.citation)
   }
 
-  if not @owed.is_empty() { return @check_owed(verse, count) }
+  if not @owed.is_empty() { return @check_owed(verse) }
   expect heading is not "Vindication" | "Defeat" | "Return" | "Refutation" | "Farewell"
   was_split = not @dissenters(count.about).is_empty()
   match heading {
@@ -313,42 +288,44 @@ fn Auditor.check_verse(edit self, verse: Str, next: Str) {
     "Anathema" | "Fulfillment" | "Explanation" | "Difficulty" | "Gloss" =>
       expect @believed.has(belief)
     "Retrospect" => expect not @believed.has(belief)
-    "Challenge" => @check_challenge(verse, count)
+    "Challenge" => @check_challenge(verse)
     else => {}
   }
 
   // New schools take names that are free, and keep them for as long as their schism lasts.
   if heading == "Schism" {
-    expect @schools.all((_, names) => not names.has_any(school_names(verse)))
-    @schools[count.about] = school_names(verse)
+    expect @schools.all((_, names) => not names.has_any(school_names(verse.text)))
+    @schools[count.about] = school_names(verse.text)
   }
 
   if heading is "Anathema" | "Challenge" | "Defection" | "Homecoming" | "Surrender" {
-    expect @schools[count.about].has_all(school_names(verse))
+    expect @schools[count.about].has_all(school_names(verse.text))
   }
 
   @forget_ended_schisms()
   if heading == "Revelation" { @revealed[count.about] = count.last }
-  if heading == "Anathema" { expect next.contains(" Challenge, on {words[0]}. ") }
+  if heading == "Anathema" {
+    expect next is some(reply) and reply.heading == "Challenge" and reply.on == verse.citation
+  }
 
   if heading == "Schism" {
-    keeper = author_of(next)
-    expect next.contains("Anathema") and @believed.has(("{keeper}", count.about))
+    keeper = next?.region else panic("nobody answers the Schism")
+    expect next?.heading == "Anathema" and @believed.has((keeper, count.about))
     expect @diaries[keeper].last_where(entry => entry.conduct == count.about.conduct) == count.about
   }
 }
 
 // What a verse says of the earlier verses is so.
-fn Auditor.check_report(self, verse: Str, about: Entry) {
-  [_, _, "on", on, ..] = verse.words().list() else return
-  for quoted in quotations(verse) { expect @verses[on.trim_suffix(".")].contains(quoted) }
-  if verse.contains("recant") {
+fn Auditor.check_report(self, verse: PrintedVerse, about: Entry) {
+  on = verse.on else return
+  for quoted in quotations(verse.text) { expect @verses[on].text.contains(quoted) }
+  if verse.text.contains("recant") {
     chapter = @chapters.first_where(chapter => chapter.about == about) else panic("no chapter")
-    expect chapter.citations.any(citation => heading_of(@verses[citation]) == "Recantation")
+    expect chapter.citations.any(citation => @verses[citation].heading == "Recantation")
   }
 
-  if heading_of(verse) == "Conversion" and @professed.has((author_of(verse), about)) {
-    for novelty in novelties { expect not verse.contains(novelty) }
+  if verse.heading == "Conversion" and @professed.has((verse.region, about)) {
+    for novelty in novelties { expect not verse.text.contains(novelty) }
   }
 }
 
@@ -359,13 +336,14 @@ fn Auditor.forget_ended_schisms(edit self) {
 }
 
 // A schism has one Challenge, by its founders, for the first ritual day at least two days later.
-fn Auditor.check_challenge(edit self, verse: Str, count: Count) {
-  expect @dissenters(count.about) == [author_of(verse)]
+fn Auditor.check_challenge(edit self, verse: PrintedVerse) {
+  count = verse.count
+  expect @dissenters(count.about) == [verse.region]
   expect @challenges.all(challenge => challenge.about != count.about)
   var first_day = @revealed[count.about] + 1
   while first_day < count.last + 2 { first_day += 3 }
-  expect verse.contains(" ordeal on day {first_day}, ")
-  @challenges.push(Challenge { about: count.about, citation: verse.cut(' ').0, first_day })
+  expect verse.text.contains(" ordeal on day {first_day}, ")
+  @challenges.push(Challenge { about: count.about, citation: verse.citation, first_day })
 }
 
 fn Auditor.today(self) -> Int { @diaries["Crown"].size + 1 }
@@ -415,16 +393,15 @@ fn Auditor.summoned(self) -> Map<Text, Challenge> {
 fn Auditor.check_attendance(self, lines: [Text]) {
   summoned = @summoned()
   var present = Set<(Entry, Bool)>(), quoted = Set<(Entry, Bool)>(), prayers = 0
-  for passage in passages(lines) {
-    [region, doing, ..] = passage.words().list() else continue
-    if not (regions.has(region) and gerunds.has(doing.trim_suffix(","))) { continue }
-    if passage.contains("\"") { prayers += 1 }
-    expect passage.contains(", for the ordeal of ") == summoned.has(region)
+  for line in passages(lines).filter_map(passage => read_region_line(passage)) {
+    region = line.region
+    if line.prayer is not none { prayers += 1 }
+    expect line.text.contains(", for the ordeal of ") == summoned.has(region)
     about = summoned.get(region)?.about else continue
     expect @doing[region] == about.conduct
     school = (about, @believed.has((region, about)))
     present.add(school)
-    if passage.contains("\"") { quoted.add(school) }
+    if line.prayer is not none { quoted.add(school) }
   }
 
   expect quoted == present and prayers == max(present.size, 2)
@@ -492,23 +469,21 @@ fn Auditor.check_nobody_missed_a_doctrine(self, before: Set<(Text, Entry)>) {
 }
 
 // A verse takes the next number in its subject's chapter, and a note is on an earlier verse there.
-fn Auditor.file_verse(edit self, verse: Str, about: Entry?) {
-  words = verse.words().list()
+fn Auditor.file_verse(edit self, verse: PrintedVerse, about: Entry?) {
   index = @chapters.find_where(chapter => chapter.about == about) else @chapters.size
-  expect (words[1] == "Revelation.") == (index == @chapters.size and about is not none)
+  expect (verse.heading == "Revelation") == (index == @chapters.size and about is not none)
   if index == @chapters.size { @chapters.push(Chapter { about, title: title_of(about) }) }
 
   edit citations = @chapters[index].citations
-  expect words[0] == "{index + 1}:{citations.size + 1}"
-  expect (words[2] == "on") == (about is not none and not citations.is_empty())
-  if words[2] == "on" {
-    earlier = words[3].trim_suffix(".")
+  expect verse.citation == "{index + 1}:{citations.size + 1}"
+  expect (verse.on is not none) == (about is not none and not citations.is_empty())
+  if verse.on is some(earlier) {
     expect citations.has(earlier)
-    @notes.get_or_insert(earlier, []).push(words[0])
+    @notes.get_or_insert(earlier, []).push(verse.citation)
   }
 
-  citations.push(words[0])
-  @verses[words[0]] = verse
+  citations.push(verse.citation)
+  @verses[verse.citation] = verse
 }
 
 fn title_of(about: Entry?) -> Text {
@@ -527,7 +502,7 @@ fn Auditor.check_book(edit self) {
     for citation in chapter.citations {
       notes = @notes.get(citation)
       margin = if notes is some(later) { " [Annotated in {later.join(", ")}.]" } else { "" }
-      expected.push("{@verses[citation]}{margin}")
+      expected.push("{@verses[citation].text}{margin}")
     }
   }
 
@@ -586,46 +561,6 @@ fn Auditor.is_believed(self, about: Entry) -> Bool {
 
 fn Auditor.dissenters(self, about: Entry) -> List<Text> {
   regions.filter(region => @denied.has((region, about)))
-}
-
-fn regions_named(text: Str) -> List<Text> { regions.filter(region => text.contains(region)) }
-
-// Finds names such as "Strict Singers".
-fn school_names(text: Str) -> Set<Text> {
-  words = text.split_in(ascii_set(" ,.:?"))
-  var names = Set<Text>()
-  for index, word in words {
-    if word is "Tunnelers" | "Singers" | "Quarrelers" | "Feasters" {
-      names.add("{words[index - 1]} {word}")
-    }
-  }
-
-  names
-}
-
-fn is_verse(passage: Str) -> Bool { passage[0].is_digit() and passage.cut(' ').0.contains(":") }
-
-fn heading_of(verse: Str) -> Text { verse.words().list()[1].trim_chars(ascii_set(",.")) }
-
-fn author_of(verse: Str) -> Text {
-  regions.first_where(region => verse.contains(" of the {region}, day ")) else panic("no author")
-}
-
-fn number(word: Str) -> Int { word.to_int() else panic("not a number") }
-
-// Reads "(Days 3-9: the Cold came 3 of 4 times we sang, 1 of 3 otherwise.)".
-fn read_count(passage: Str) -> Count? {
-  words = (try passage.cut_text("(Day").1).split_in(ascii_set(" :,.)")).filter(word => word != "")
-  told = if words[0] == "s" { words[1..] } else { words[..] }
-  (first, last) = told[0].cut('-')
-  Count {
-    first: number(first),
-    last: number(last else first),
-    about: Entry { conduct: told[9], sign: told[2] },
-    hits: number(told[4]),
-    trials: number(told[6]),
-    others: if told.size > 10 { (number(told[10]), number(told[12])) } else { (0, 0) },
-  }
 }
 
 test "any game keeps the rules" (seed: u64, moves: List<Move>) {
