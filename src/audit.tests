@@ -46,7 +46,15 @@ data Chapter { about: Entry?, title: Text, citations: List<Text> = [] }
 data Challenge { about: Entry, citation: Text, first_day: Int }
 
 // A verdict or a Farewell, and the verse that it has to annotate.
-data Owed { heading: Text, region: Text, about: Entry, on: Text? }
+data Owed { heading: Text, region: Text, about: Entry, on: Text }
+
+fn Owed.is_met_by(self, verse: PrintedVerse) -> Bool {
+  (@heading, @region, @about) == (verse.heading, verse.region, verse.count.about)
+    and verse.on == @on
+}
+
+// A region, and a doctrine that it believes or denies.
+type Side = (Text, Entry)
 
 table verdict_heading(is_keeper: Bool, is_felt: Bool) -> Str {
   true  | true  => "Vindication"
@@ -60,19 +68,18 @@ type Auditor {
   diaries: Map<Text, List<Entry>> = Map.of(regions, region => (region, List<Entry>())),
   doing: Map<Text, Text> = Map(),
   prayers: Map<Text, Text> = Map(),
-  believed: Set<(Text, Entry)> = Set(),
-  denied: Set<(Text, Entry)> = Set(),
-  schools: Map<Entry, Set<Text>> = Map(),  // the two names, while a schism lasts
-  revealed: Map<Entry, Int> = Map(),  // on which day
-  challenges: List<Challenge> = [],  // of the schisms that last, in the order written
-  owed: List<Owed> = [],  // the verses that tonight's ordeals have yet to write
-  returned: Set<Text> = Set(),  // tonight
-  professed: Map<(Text, Entry), (Int, Text)> = Map(),  // on which day, and in which verse
-  outcomes: List<Text> = [],  // as the narrator told them
+  believed: Set<Side> = Set(),
+  denied: Set<Side> = Set(),
+  schools: Map<Entry, Set<Text>> = Map(),     // the two names, while a schism lasts
+  revealed: Map<Entry, Int> = Map(),          // on which day
+  challenges: List<Challenge> = [],           // of the schisms that last, in the order written
+  owed: List<Owed> = [],                      // the verses that tonight's ordeals have yet to write
+  returned: Set<Text> = Set(),                // tonight
+  professed: Map<Side, (Int, Text)> = Map(),  // on which day, and in which verse
+  outcomes: List<Text> = [],                  // as the narrator told them
   chapters: List<Chapter> = [],
   notes: Map<Text, List<Text>> = Map(),     // the verses that annotate each one
   verses: Map<Text, PrintedVerse> = Map(),  // as first printed, by citation
-  headings: Set<Text> = Set(),
 }
 
 fn Auditor.new(seed: u64) -> Auditor {
@@ -168,16 +175,16 @@ fn Auditor.hold_ordeals(edit self, summoned: Map<Text, Challenge>) {
     }
   }
 
-  for verse in @owed {
+  for verse in copy @owed {
     side = (verse.region, verse.about)
-    _ = @believed.swap_remove(side)
-    _ = @denied.swap_remove(side)
-    if verse.heading is "Vindication" | "Return" { @believed.add(side) }
-    if verse.heading is "Defeat" | "Refutation" { @denied.add(side) }
+    match verse.heading {
+      "Vindication" | "Return" => @believe(side)
+      "Defeat" | "Refutation" => @deny(side)
+      else => @leave(side)
+    }
   }
 
-  alive = @believed.map(belief => belief.1)
-  @denied.retain(denial => alive.has(denial.1))
+  @forget_abandoned_doctrines()
 }
 
 // The narrator has a sentence for each ordeal that was due, on who felt its sign and what came of
@@ -206,23 +213,6 @@ fn Auditor.check_outcomes(
   @outcomes += told
 }
 
-// The verses of the ordeals come before any other, and are just those that are owed.
-fn Auditor.check_owed(edit self, verse: PrintedVerse) {
-  PrintedVerse { heading, region, count, .. } = verse
-  at = @owed.find(Owed { heading, region, about: count.about, on: verse.on })
-    else panic("a verse that no ordeal called for")
-
-  _ = @owed.remove(at)
-  if heading == "Return" { expect count.hits >= 2 }
-  if heading == "Defeat" { expect count.hits == 0 and count.trials >= 1 }
-  if heading != "Farewell" {
-    names = school_names(verse.text)
-    expect not names.is_empty() and @schools[count.about].has_all(names)
-  }
-
-  if @owed.is_empty() { @forget_ended_schisms() }
-}
-
 fn Auditor.hear(edit self, lines: [Text]) {
   said = passages(lines)
   for index, passage in said {
@@ -233,6 +223,7 @@ fn Auditor.hear(edit self, lines: [Text]) {
     } else if read_verse(passage) is some(verse) {
       @check_speech(verse.region, passage)
       @check_verse(verse, read_verse(said[index + 1]))
+      @heed(verse)
     }
   }
 }
@@ -253,75 +244,54 @@ fn Auditor.check_speech(self, region: Str, passage: Str) {
   expect count.others == (others.count(entry => entry.sign == count.about.sign), others.size)
 }
 
-fn Auditor.check_verse(edit self, verse: PrintedVerse, next: PrintedVerse?) {
-  PrintedVerse { heading, region, count, .. } = verse
-  @file_verse(verse, if heading is "Wonder" | "Chronicle" { none } else { count.about })
-  @headings.add(heading)
-
-  belief = ("{region}", count.about)
-  @check_report(verse, count.about)
-  if heading is "Revelation" | "Conversion" | "Revival" | "Homecoming" | "Return" {
-    @professed[belief] = (count.last, verse.citation)
-  }
-
+// Checks a verse against all that came before it. `next` is the one printed right after it.
+fn Auditor.check_verse(self, verse: PrintedVerse, next: PrintedVerse?) {
+  @check_place(verse)
+  @check_report(verse)
   if not @owed.is_empty() { return @check_owed(verse) }
-  expect heading is not "Vindication" | "Defeat" | "Return" | "Refutation" | "Farewell"
-  was_split = not @dissenters(count.about).is_empty()
-  match heading {
-    "Revelation" | "Conversion" | "Revival" | "Homecoming" => {
-      expect count.hits >= 2 and not @believed.has(belief)
-      open = @open_to(region, @believed)
-      expect open.get(count.about) is some(strength) and strength == open.values().max()
-      expect (heading == "Homecoming") == @denied.has(belief)
-      expect (heading is "Conversion" | "Homecoming") == @is_believed(count.about)
-      @believed.add(belief)
-      _ = @denied.swap_remove(belief)
+
+  belief = (verse.region, verse.count.about)
+  match verse.heading {
+    "Revelation" | "Conversion" | "Revival" => @check_profession(verse)
+    "Homecoming" => {
+      @check_profession(verse)
+      @check_school_names(verse)
     }
-    "Misgiving" | "Recantation" | "Schism" | "Defection" | "Surrender" => {
-      expect @believed.has(belief) and count.hits == 0 and count.trials >= 2
-      _ = @believed.swap_remove(belief)
-      expect (heading is "Defection" | "Surrender") == was_split
-      expect (heading is "Recantation" | "Surrender") == not @is_believed(count.about)
-      if heading is "Schism" | "Defection" { @denied.add(belief) }
-      if heading == "Surrender" { @denied.retain(denial => denial.1 != count.about) }
+    "Misgiving" | "Recantation" => @check_renunciation(verse)
+    "Defection" | "Surrender" => {
+      @check_renunciation(verse)
+      @check_school_names(verse)
     }
-    "Anathema" | "Fulfillment" | "Explanation" | "Difficulty" | "Gloss" =>
-      expect @believed.has(belief)
-    "Retrospect" => expect not @believed.has(belief)
+    "Schism" => {
+      @check_renunciation(verse)
+      @check_schism(verse, next)
+    }
+    "Anathema" => @check_anathema(verse, next)
     "Challenge" => @check_challenge(verse)
-    else => {}
-  }
-
-  // New schools take names that are free, and keep them for as long as their schism lasts.
-  if heading == "Schism" {
-    expect @schools.all((_, names) => not names.has_any(school_names(verse.text)))
-    @schools[count.about] = school_names(verse.text)
-  }
-
-  if heading is "Anathema" | "Challenge" | "Defection" | "Homecoming" | "Surrender" {
-    expect @schools[count.about].has_all(school_names(verse.text))
-  }
-
-  @forget_ended_schisms()
-  if heading == "Revelation" { @revealed[count.about] = count.last }
-  if heading == "Anathema" {
-    expect next is some(reply) and reply.heading == "Challenge" and reply.on == verse.citation
-  }
-
-  if heading == "Schism" {
-    keeper = next?.region else panic("nobody answers the Schism")
-    expect next?.heading == "Anathema" and @believed.has((keeper, count.about))
-    expect @diaries[keeper].last_where(entry => entry.conduct == count.about.conduct) == count.about
+    "Fulfillment" | "Explanation" | "Difficulty" | "Gloss" => expect @believed.has(belief)
+    "Retrospect" => expect not @believed.has(belief)
+    else => expect verse.heading is "Wonder" | "Chronicle"
   }
 }
 
+// A verse takes the next number in its subject's chapter, and a note is on an earlier verse there.
+fn Auditor.check_place(self, verse: PrintedVerse) {
+  about = subject_of(verse)
+  index = @chapter_index(about)
+  earlier = @citations_on(about)
+  expect verse.citation == "{index + 1}:{earlier.size + 1}"
+  expect (verse.heading == "Revelation") == (about is not none and earlier.is_empty())
+  expect (verse.on is not none) == (about is not none and not earlier.is_empty())
+  if verse.on is some(on) { expect earlier.has(on) }
+}
+
 // What a verse says of the earlier verses is so.
-fn Auditor.check_report(self, verse: PrintedVerse, about: Entry) {
+fn Auditor.check_report(self, verse: PrintedVerse) {
   on = verse.on else return
+  about = verse.count.about
   for quoted in quotations(verse.text) { expect @verses[on].text.contains(quoted) }
-  if verse.text.contains("recant") {
-    chapter = @chapters.first_where(chapter => chapter.about == about) else panic("no chapter")
-    expect chapter.citations.any(citation => @verses[citation].heading == "Recantation")
+  if verse.text.contains("recant") and verse.heading != "Recantation" {
+    expect @citations_on(about).any(citation => @verses[citation].heading == "Recantation")
   }
 
   if verse.heading == "Conversion" and @professed.has((verse.region, about)) {
@@ -329,21 +299,153 @@ fn Auditor.check_report(self, verse: PrintedVerse, about: Entry) {
   }
 }
 
+// The verses of the ordeals come before any other, and are just those that are owed.
+fn Auditor.check_owed(self, verse: PrintedVerse) {
+  PrintedVerse { heading, count, .. } = verse
+  expect @owed.any(owed => owed.is_met_by(verse))
+  if heading == "Return" { expect count.hits >= 2 }
+  if heading == "Defeat" { expect count.hits == 0 and count.trials >= 1 }
+  if heading != "Farewell" {
+    expect not school_names(verse.text).is_empty()
+    @check_school_names(verse)
+  }
+}
+
+// A region takes up the strongest doctrine that's open to it, under the heading that fits.
+fn Auditor.check_profession(self, verse: PrintedVerse) {
+  PrintedVerse { heading, region, count, .. } = verse
+  expect count.hits >= 2 and not @believed.has((region, count.about))
+  open = @open_to(region, @believed)
+  expect open.get(count.about) is some(strength) and strength == open.values().max()
+  expect (heading == "Homecoming") == @denied.has((region, count.about))
+  expect (heading is "Conversion" | "Homecoming") == @is_believed(count.about)
+}
+
+// A region gives up only what has failed it twice, under the heading that fits.
+fn Auditor.check_renunciation(self, verse: PrintedVerse) {
+  PrintedVerse { heading, region, count, .. } = verse
+  expect @believed.has((region, count.about)) and count.hits == 0 and count.trials >= 2
+  expect (heading is "Defection" | "Surrender") == not @dissenters(count.about).is_empty()
+  expect (heading is "Recantation" | "Surrender") == (@believers(count.about) == [region])
+}
+
+// New schools take names that are free, and a believer for whom the doctrine holds answers at once.
+fn Auditor.check_schism(self, verse: PrintedVerse, next: PrintedVerse?) {
+  about = verse.count.about
+  expect @schools.all((_, names) => not names.has_any(school_names(verse.text)))
+  reply = next else panic("nobody answers the Schism")
+  expect reply.heading == "Anathema"
+  expect reply.region != verse.region and @believed.has((reply.region, about))
+  expect @diaries[reply.region].last_where(entry => entry.conduct == about.conduct) == about
+}
+
+fn Auditor.check_anathema(self, verse: PrintedVerse, next: PrintedVerse?) {
+  expect @believed.has((verse.region, verse.count.about))
+  expect next is some(reply) and reply.heading == "Challenge" and reply.on == verse.citation
+  @check_school_names(verse)
+}
+
+// A schism has one Challenge, by its founders.
+fn Auditor.check_challenge(self, verse: PrintedVerse) {
+  expect @dissenters(verse.count.about) == [verse.region]
+  expect @challenges.all(challenge => challenge.about != verse.count.about)
+  expect verse.text.contains(" ordeal on day {@challenge_in(verse).first_day}, ")
+  @check_school_names(verse)
+}
+
+// Schools keep their names for as long as their schism lasts.
+fn Auditor.check_school_names(self, verse: PrintedVerse) {
+  expect @schools[verse.count.about].has_all(school_names(verse.text))
+}
+
+// Adds the verse to the book, and changes the beliefs and the schools as it says.
+fn Auditor.heed(edit self, verse: PrintedVerse) {
+  @file(verse)
+  about = verse.count.about
+  side = (verse.region, about)
+  match verse.heading {
+    "Revelation" => {
+      @revealed[about] = verse.count.last
+      @profess(verse)
+    }
+    "Conversion" | "Revival" | "Homecoming" | "Return" => @profess(verse)
+    "Misgiving" | "Recantation" | "Surrender" => @leave(side)
+    "Schism" => {
+      @schools[about] = school_names(verse.text)
+      @deny(side)
+    }
+    "Defection" => @deny(side)
+    "Challenge" => @challenges.push(@challenge_in(verse))
+    else => {}  // `hold_ordeals` has already put Defeats and Farewells into effect.
+  }
+
+  @owed.retain(owed => not owed.is_met_by(verse))
+  @forget_abandoned_doctrines()
+
+  // The verdicts that are still owed may name the schools of a schism that has just ended.
+  if @owed.is_empty() { @forget_ended_schisms() }
+}
+
+fn Auditor.profess(edit self, verse: PrintedVerse) {
+  side = (verse.region, verse.count.about)
+  @professed[side] = (verse.count.last, verse.citation)
+  @believe(side)
+}
+
+fn Auditor.believe(edit self, side: Side) {
+  @leave(side)
+  @believed.add(side)
+}
+
+fn Auditor.deny(edit self, side: Side) {
+  @leave(side)
+  @denied.add(side)
+}
+
+fn Auditor.leave(edit self, side: Side) {
+  _ = @believed.swap_remove(side)
+  _ = @denied.swap_remove(side)
+}
+
+// Nobody goes on denying what nobody believes.
+fn Auditor.forget_abandoned_doctrines(edit self) {
+  alive = @believed.map(belief => belief.1)
+  @denied.retain(denial => alive.has(denial.1))
+}
+
+// A Challenge is for the first ritual day at least two days later.
+fn Auditor.challenge_in(self, verse: PrintedVerse) -> Challenge {
+  var first_day = @revealed[verse.count.about] + 1
+  while first_day < verse.count.last + 2 { first_day += 3 }
+  Challenge { about: verse.count.about, citation: verse.citation, first_day }
+}
+
+fn Auditor.file(edit self, verse: PrintedVerse) {
+  about = subject_of(verse)
+  index = @chapter_index(about)
+  if index == @chapters.size { @chapters.push(Chapter { about, title: title_of(about) }) }
+  @chapters[index].citations.push(verse.citation)
+  if verse.on is some(earlier) { @notes.get_or_insert(earlier, []).push(verse.citation) }
+  @verses[verse.citation] = verse
+}
+
+// A new subject's chapter comes last.
+fn Auditor.chapter_index(self, about: Entry?) -> Size {
+  @chapters.find_where(chapter => chapter.about == about) else @chapters.size
+}
+
+fn Auditor.citations_on(self, about: Entry?) -> List<Text> {
+  @chapters.get(@chapter_index(about))?.citations else []
+}
+
+fn subject_of(verse: PrintedVerse) -> Entry? {
+  if verse.heading is "Wonder" | "Chronicle" { none } else { verse.count.about }
+}
+
 fn Auditor.forget_ended_schisms(edit self) {
   denied = @denied.map(denial => denial.1)
   @schools.retain((about, _) => denied.has(about))
   @challenges.retain(challenge => denied.has(challenge.about))
-}
-
-// A schism has one Challenge, by its founders, for the first ritual day at least two days later.
-fn Auditor.check_challenge(edit self, verse: PrintedVerse) {
-  count = verse.count
-  expect @dissenters(count.about) == [verse.region]
-  expect @challenges.all(challenge => challenge.about != count.about)
-  var first_day = @revealed[count.about] + 1
-  while first_day < count.last + 2 { first_day += 3 }
-  expect verse.text.contains(" ordeal on day {first_day}, ")
-  @challenges.push(Challenge { about: count.about, citation: verse.citation, first_day })
 }
 
 fn Auditor.today(self) -> Int { @diaries["Crown"].size + 1 }
@@ -364,7 +466,7 @@ fn Auditor.check_notices(self, lines: [Text]) {
     tonight = if day == @today() { " (tonight)" } else { "" }
     expect notices[index].starts_with("Ordeal on day {day}{tonight}: whether {title_of(about)}. ")
     (kept, some(denied)) = notices[index].cut_text(", and the ") else panic("expected two sides")
-    expect regions_named(kept) == regions.filter(region => @believed.has((region, about)))
+    expect regions_named(kept) == @believers(about)
     expect regions_named(denied) == @dissenters(about)
     expect school_names(notices[index]) == @schools[about]
   }
@@ -429,7 +531,7 @@ fn Auditor.check_annals(edit self) {
 // A plain version of how a sage weighs coincidences, from NOTES.md. It gives each doctrine that the
 // region may take up, with its hits beyond chance. All that it knows of the other regions is what
 // they preach.
-fn Auditor.open_to(self, region: Str, preached: Set<(Text, Entry)>) -> Map<Entry, Int> {
+fn Auditor.open_to(self, region: Str, preached: Set<Side>) -> Map<Entry, Int> {
   var open = Map<Entry, Int>()
   held = @believed.filter(belief => belief.0 == region).map(belief => belief.1)
   if held.size >= 2 or @returned.has(region) { return open }
@@ -460,30 +562,12 @@ fn Auditor.open_to(self, region: Str, preached: Set<(Text, Entry)>) -> Map<Entry
 
 // A region takes up one doctrine in a night, unless none is open to it. `before` is what was
 // believed after any ordeals. What others took up tonight may have come too late for it.
-fn Auditor.check_nobody_missed_a_doctrine(self, before: Set<(Text, Entry)>) {
+fn Auditor.check_nobody_missed_a_doctrine(self, before: Set<Side>) {
   for region in regions {
     taken_up = @believed.difference(before).count(belief => belief.0 == region)
     expect taken_up == 1
       or (taken_up == 0 and @open_to(region, @believed.intersection(before)).is_empty())
   }
-}
-
-// A verse takes the next number in its subject's chapter, and a note is on an earlier verse there.
-fn Auditor.file_verse(edit self, verse: PrintedVerse, about: Entry?) {
-  index = @chapters.find_where(chapter => chapter.about == about) else @chapters.size
-  expect (verse.heading == "Revelation") == (index == @chapters.size and about is not none)
-  if index == @chapters.size { @chapters.push(Chapter { about, title: title_of(about) }) }
-
-  edit citations = @chapters[index].citations
-  expect verse.citation == "{index + 1}:{citations.size + 1}"
-  expect (verse.on is not none) == (about is not none and not citations.is_empty())
-  if verse.on is some(earlier) {
-    expect citations.has(earlier)
-    @notes.get_or_insert(earlier, []).push(verse.citation)
-  }
-
-  citations.push(verse.citation)
-  @verses[verse.citation] = verse
 }
 
 fn title_of(about: Entry?) -> Text {
@@ -528,7 +612,7 @@ fn Auditor.check_believers(edit self) {
     about = chapter.about else continue
 
     (kept, denied) = standing.cut_text("Denied by")
-    expect regions_named(kept) == regions.filter(region => @believed.has((region, about)))
+    expect regions_named(kept) == @believers(about)
     expect regions_named(denied else "") == @dissenters(about)
     expect (standing == " Abandoned.") == not @is_believed(about)
     if @schools.get(about) is some(names) { expect school_names(standing) == names }
@@ -555,8 +639,10 @@ fn Auditor.eat(edit self) {
   expect flowed(said).contains(" and {@verses.size.with_noun("verse")} ")
 }
 
-fn Auditor.is_believed(self, about: Entry) -> Bool {
-  regions.any(region => @believed.has((region, about)))
+fn Auditor.is_believed(self, about: Entry) -> Bool { not @believers(about).is_empty() }
+
+fn Auditor.believers(self, about: Entry) -> List<Text> {
+  regions.filter(region => @believed.has((region, about)))
 }
 
 fn Auditor.dissenters(self, about: Entry) -> List<Text> {
@@ -598,7 +684,7 @@ test "long games keep the rules, and reach every kind of verse" {
     auditor.check_records()
     auditor.eat()
 
-    headings.add_all(auditor.headings)
+    for _, verse in auditor.verses { headings.add(verse.heading) }
   }
 
   expect headings.size == 23
