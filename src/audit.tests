@@ -1,7 +1,10 @@
 // Checks the spec's rules from the player's chair. The auditor sees only printed lines, keeps its
-// own diary of each region, and calls none of the game's logic.
+// own diary of each region, and calls none of the game's logic. printed.tests reads the lines,
+// audit_model.tests says what the rules make of them, and audit_verses.tests checks each verse.
+// This file plays the games, and checks the rest of what they print.
 import random
-import ./audit_model { Challenge, Model, Side, subject_of, title_of }
+import ./audit_model { Challenge, Model, Side, title_of }
+import ./audit_verses { check_speech, check_verse }
 import ./game { Game }
 import ./player { Move, habits }
 import ./printed {
@@ -23,9 +26,6 @@ const surprises: List<Text> = [
   "on the very day",
   "what an event is like",
 ]
-
-// Ways of saying that a doctrine is new to the speakers, or that they never wrote of it.
-const novelties: List<Text> = ["ignoran", "So that is what", " new", "first", "never", "to write"]
 
 // How to tell, by its words, a prayer that asks for its sign.
 const requests: List<Text> = [
@@ -152,146 +152,14 @@ fn Auditor.hear(edit self, lines: [Text]) {
   said = passages(lines)
   for index, passage in said {
     if read_region_line(passage) is some(line) {
-      @check_speech(line.region, passage)
+      check_speech(@model, line.region, passage)
       @doing[line.region] = line.conduct
       if line.prayer is some(prayer) { @prayers[line.region] = prayer }
     } else if read_verse(passage) is some(verse) {
-      @check_speech(verse.region, passage)
-      @check_verse(verse, read_verse(said[index + 1]))
+      check_verse(@model, verse, read_verse(said[index + 1]))
       @model.heed(verse)
     }
   }
-}
-
-// Nobody names a sign that they haven't felt, or cites a count that differs from the diary.
-fn Auditor.check_speech(self, region: Str, passage: Str) {
-  diary = @model.diaries[region]
-  for sign in signs {
-    if passage.contains(sign) { expect diary.any(entry => entry.sign == sign) }
-  }
-
-  count = read_count(passage) else return
-  expect count.last == diary.size
-  span = diary[count.first - 1..count.last]
-  ours = span.filter(entry => entry.conduct == count.about.conduct)
-  others = span.filter(entry => entry.conduct != count.about.conduct)
-  expect (count.hits, count.trials) == (ours.count(entry => entry == count.about), ours.size)
-  expect count.others == (others.count(entry => entry.sign == count.about.sign), others.size)
-}
-
-// Checks a verse against all that came before it. `next` is the one printed right after it.
-fn Auditor.check_verse(self, verse: PrintedVerse, next: PrintedVerse?) {
-  @check_place(verse)
-  @check_report(verse)
-  if not @model.owed.is_empty() { return @check_owed(verse) }
-
-  belief = (verse.region, verse.count.about)
-  match verse.heading {
-    "Revelation" | "Conversion" | "Revival" => @check_profession(verse)
-    "Homecoming" => {
-      @check_profession(verse)
-      @check_school_names(verse)
-    }
-    "Misgiving" | "Recantation" => @check_renunciation(verse)
-    "Defection" | "Surrender" => {
-      @check_renunciation(verse)
-      @check_school_names(verse)
-    }
-    "Schism" => {
-      @check_renunciation(verse)
-      @check_schism(verse, next)
-    }
-    "Anathema" => @check_anathema(verse, next)
-    "Challenge" => @check_challenge(verse)
-    "Fulfillment" | "Explanation" | "Difficulty" | "Gloss" => expect @model.believed.has(belief)
-    "Retrospect" => expect not @model.believed.has(belief)
-    else => expect verse.heading is "Wonder" | "Chronicle"
-  }
-}
-
-// A verse takes the next number in its subject's chapter, and a note is on an earlier verse there.
-fn Auditor.check_place(self, verse: PrintedVerse) {
-  about = subject_of(verse)
-  index = @model.chapter_index(about)
-  earlier = @model.citations_on(about)
-  expect verse.citation == "{index + 1}:{earlier.size + 1}"
-  expect (verse.heading == "Revelation") == (about is not none and earlier.is_empty())
-  expect (verse.on is not none) == (about is not none and not earlier.is_empty())
-  if verse.on is some(on) { expect earlier.has(on) }
-}
-
-// What a verse says of the earlier verses is so.
-fn Auditor.check_report(self, verse: PrintedVerse) {
-  on = verse.on else return
-  about = verse.count.about
-  for quoted in quotations(verse.text) { expect @model.verses[on].text.contains(quoted) }
-  if verse.text.contains("recant") and verse.heading != "Recantation" {
-    expect @model.citations_on(about)
-      .any(citation => @model.verses[citation].heading == "Recantation")
-  }
-
-  if verse.heading == "Conversion" and @model.professed.has((verse.region, about)) {
-    for novelty in novelties { expect not verse.text.contains(novelty) }
-  }
-}
-
-// The verses of the ordeals come before any other, and are just those that are owed.
-fn Auditor.check_owed(self, verse: PrintedVerse) {
-  PrintedVerse { heading, count, .. } = verse
-  expect @model.owed.any(owed => owed.is_met_by(verse))
-  if heading == "Return" { expect count.hits >= 2 }
-  if heading == "Defeat" { expect count.hits == 0 and count.trials >= 1 }
-  if heading != "Farewell" {
-    expect not school_names(verse.text).is_empty()
-    @check_school_names(verse)
-  }
-}
-
-// A region takes up the strongest doctrine that's open to it, under the heading that fits.
-fn Auditor.check_profession(self, verse: PrintedVerse) {
-  PrintedVerse { heading, region, count, .. } = verse
-  expect count.hits >= 2 and not @model.believed.has((region, count.about))
-  open = @model.open_to(region, @model.believed)
-  expect open.get(count.about) is some(strength) and strength == open.values().max()
-  expect (heading == "Homecoming") == @model.denied.has((region, count.about))
-  expect (heading is "Conversion" | "Homecoming") == @model.is_believed(count.about)
-}
-
-// A region gives up only what has failed it twice, under the heading that fits.
-fn Auditor.check_renunciation(self, verse: PrintedVerse) {
-  PrintedVerse { heading, region, count, .. } = verse
-  expect @model.believed.has((region, count.about)) and count.hits == 0 and count.trials >= 2
-  expect (heading is "Defection" | "Surrender") == not @model.dissenters(count.about).is_empty()
-  expect (heading is "Recantation" | "Surrender") == (@model.believers(count.about) == [region])
-}
-
-// New schools take names that are free, and a believer for whom the doctrine holds answers at once.
-fn Auditor.check_schism(self, verse: PrintedVerse, next: PrintedVerse?) {
-  about = verse.count.about
-  expect @model.schools.all((_, names) => not names.has_any(school_names(verse.text)))
-  reply = next else panic("nobody answers the Schism")
-  expect reply.heading == "Anathema"
-  expect reply.region != verse.region and @model.believed.has((reply.region, about))
-  expect @model.diaries[reply.region].last_where(entry => entry.conduct == about.conduct) == about
-}
-
-fn Auditor.check_anathema(self, verse: PrintedVerse, next: PrintedVerse?) {
-  expect @model.believed.has((verse.region, verse.count.about))
-  expect next is some(reply) and reply.heading == "Challenge" and reply.on == verse.citation
-  @check_school_names(verse)
-}
-
-// A schism has one Challenge, by its founders.
-fn Auditor.check_challenge(self, verse: PrintedVerse) {
-  expect @model.dissenters(verse.count.about) == [verse.region]
-  expect @model.challenges.all(challenge => challenge.about != verse.count.about)
-  expect verse.text.contains(" ordeal on day {@model.challenge_in(verse).first_day}, ")
-  @check_school_names(verse)
-}
-
-// Schools keep their names for as long as their schism lasts.
-fn Auditor.check_school_names(self, verse: PrintedVerse) {
-  expect @model.schools[verse.count.about].has_all(school_names(verse.text))
 }
 
 // The morning gives each schism's next ordeal, with its doctrine and its sides, and no other.
