@@ -4,16 +4,14 @@
 // This file plays the games, and checks the rest of what they print.
 import random
 import ./audit_model { Challenge, Model, Side, title_of }
+import ./audit_records
 import ./audit_verses { check_speech, check_verse }
 import ./game { Game }
 import ./player { Move, habits }
 import ./printed {
-  Entry, PrintedVerse, answered_in, felt_in, flowed, gerunds, is_verse, outcomes_in, passages,
-  past_tense, quotations, read_count, read_region_line, read_verse, regions, regions_named,
-  school_names, signs,
+  Entry, answered_in, felt_in, flowed, gerunds, is_verse, outcomes_in, passages, past_tense,
+  read_region_line, read_verse, read_wish, regions, regions_named, school_names, signs,
 }
-
-const blank_book: Text = "The book is still blank. Give them something to write about."
 
 const remarks: List<Text> = [
   "Fulfillment", "Explanation", "Difficulty", "Gloss", "Retrospect", "Wonder", "Chronicle",
@@ -25,21 +23,6 @@ const surprises: List<Text> = [
   "Nothing has ever happened",
   "on the very day",
   "what an event is like",
-]
-
-// How to tell, by its words, a prayer that asks for its sign.
-const requests: List<Text> = [
-  "Send us", ", please", "this night our", ", remember", "in all night", "ask again", "we are owed",
-  "Where is", "asking questions", "our last prayer", "plenty of it", "rather be right", "Tonight,",
-  "embarrass us", "a good time", "If so, send", "on purpose", "a theory", "once more",
-  "draw conclusions",
-]
-
-// The same for one that asks to be spared it.
-const pleas: List<Text> = [
-  "Spare us", "pass from us", "be quick", "Look away", "ceremonial", "Forgive us", "Hold back",
-  "Do not send", "Must we all", "We repent", "On no account", "away tonight", "Anything but",
-  "withhold", "making a point", "leaving off",
 ]
 
 type Auditor {
@@ -103,6 +86,21 @@ fn Auditor.neglect(edit self, nights: Int) {
   @game = skipped
 }
 
+// Checks each prayer and verse among the lines, and takes note of it.
+fn Auditor.hear(edit self, lines: [Text]) {
+  said = passages(lines)
+  for index, passage in said {
+    if read_region_line(passage) is some(line) {
+      check_speech(@model, line.region, passage)
+      @doing[line.region] = line.conduct
+      if line.prayer is some(prayer) { @prayers[line.region] = prayer }
+    } else if read_verse(passage) is some(verse) {
+      check_verse(@model, verse, read_verse(said[index + 1]))
+      @model.heed(verse)
+    }
+  }
+}
+
 // The narrator lists just the regions that have got what this morning's words asked for.
 fn Auditor.check_answers(self, lines: [Text]) {
   expect regions_named(answered_in(lines)) == regions.filter(region => @is_answered(region))
@@ -116,9 +114,12 @@ fn Auditor.is_answered(self, region: Text) -> Bool {
   has_come = prayer.contains(tonight.sign)
     or (prayer.contains("We repent") and @model.believed.has((region, tonight)))
 
-  if requests.any(words => prayer.contains(words)) { return has_come }
-  if pleas.any(words => prayer.contains(words)) { return not has_come }
-  prayer.contains("speak up") and tonight.sign != "Stillness"
+  match read_wish(prayer) {
+    some(:its_sign) => has_come
+    some(:not_its_sign) => not has_come
+    some(:any_act) => tonight.sign != "Stillness"
+    none => false
+  }
 }
 
 // The narrator has a sentence for each ordeal that was due, on who felt its sign and what came of
@@ -148,17 +149,13 @@ fn Auditor.check_outcomes(
   @outcomes += told
 }
 
-fn Auditor.hear(edit self, lines: [Text]) {
-  said = passages(lines)
-  for index, passage in said {
-    if read_region_line(passage) is some(line) {
-      check_speech(@model, line.region, passage)
-      @doing[line.region] = line.conduct
-      if line.prayer is some(prayer) { @prayers[line.region] = prayer }
-    } else if read_verse(passage) is some(verse) {
-      check_verse(@model, verse, read_verse(said[index + 1]))
-      @model.heed(verse)
-    }
+// A region takes up one doctrine in a night, unless none is open to it. `before` is what was
+// believed after any ordeals. What others took up tonight may have come too late for it.
+fn Auditor.check_nobody_missed_a_doctrine(self, before: Set<Side>) {
+  for region in regions {
+    taken_up = @model.believed.difference(before).count(belief => belief.0 == region)
+    expect taken_up == 1
+      or (taken_up == 0 and @model.open_to(region, @model.believed.intersection(before)).is_empty())
   }
 }
 
@@ -196,76 +193,7 @@ fn Auditor.check_attendance(self, lines: [Text]) {
   expect quoted == present and prayers == max(present.size, 2)
 }
 
-fn Auditor.check_records(edit self) {
-  @check_annals()
-  @check_book()
-  @check_believers()
-}
-
-// Each region's annals are its diary, line for line.
-fn Auditor.check_annals(edit self) {
-  for region, diary in @model.diaries {
-    var expected: List<Text> = ["THE ANNALS OF THE {region.upper_ascii()}"]
-    if diary.is_empty() { expected.push("  Nothing has happened yet.") }
-    for index, entry in diary {
-      expected.push("  Day {index + 1}: we {entry.conduct}. Then the {entry.sign}.")
-    }
-
-    expect @game.answer("annals {region}").lines == expected
-  }
-}
-
-// A region takes up one doctrine in a night, unless none is open to it. `before` is what was
-// believed after any ordeals. What others took up tonight may have come too late for it.
-fn Auditor.check_nobody_missed_a_doctrine(self, before: Set<Side>) {
-  for region in regions {
-    taken_up = @model.believed.difference(before).count(belief => belief.0 == region)
-    expect taken_up == 1
-      or (taken_up == 0 and @model.open_to(region, @model.believed.intersection(before)).is_empty())
-  }
-}
-
-// The book has every verse that was ever printed, word for word, and no other. Each is in its
-// chapter, in the order written, above a list of just the verses that annotate it.
-fn Auditor.check_book(edit self) {
-  var expected = List<Text>()
-  for index, chapter in @model.chapters {
-    expected.push("CHAPTER {index + 1}: {chapter.title.upper_ascii()}")
-    for citation in chapter.citations {
-      notes = @model.notes.get(citation)
-      margin = if notes is some(later) { " [Annotated in {later.join(", ")}.]" } else { "" }
-      expected.push("{@model.verses[citation].text}{margin}")
-    }
-  }
-
-  expect passages(@game.answer("read all").lines)
-    == if @model.chapters.is_empty() { [blank_book] } else { expected }
-}
-
-// The list of chapters names as believers just those who have professed and not renounced, and as
-// dissenters just those who have left for a school that still stands.
-fn Auditor.check_believers(edit self) {
-  listed = passages(@game.answer("book").lines)
-  if @model.chapters.is_empty() {
-    expect listed == [blank_book]
-    return
-  }
-
-  expect listed.size == @model.chapters.size + 1
-  for index, chapter in @model.chapters {
-    size = chapter.citations.size.with_noun("verse")
-    (title, some(standing)) =
-      listed[index + 1].cut_text(" ({size})") else panic("wrong verse count")
-    expect title.lower_ascii() == "{index + 1} {chapter.title.lower_ascii()}"
-    about = chapter.about else continue
-
-    (kept, denied) = standing.cut_text("Denied by")
-    expect regions_named(kept) == @model.believers(about)
-    expect regions_named(denied else "") == @model.dissenters(about)
-    expect (standing == " Abandoned.") == not @model.is_believed(about)
-    if @model.schools.get(about) is some(names) { expect school_names(standing) == names }
-  }
-}
+fn Auditor.check_records(edit self) { audit_records.check_records(edit @game, @model) }
 
 // Each region has its last words, which name no sign and no conduct but its own. Only those who've
 // never felt a thing are surprised that anything can happen.

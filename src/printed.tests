@@ -81,6 +81,30 @@ pub fn read_region_line(passage: Str) -> RegionLine? {
   RegionLine { text: passage, region, conduct: past_tense(doing.trim_suffix(",")), prayer }
 }
 
+// How to tell, by its words, a prayer that asks for its sign.
+const requests: List<Text> = [
+  "Send us", ", please", "this night our", ", remember", "in all night", "ask again", "we are owed",
+  "Where is", "asking questions", "our last prayer", "plenty of it", "rather be right", "Tonight,",
+  "embarrass us", "a good time", "If so, send", "on purpose", "a theory", "once more",
+  "draw conclusions",
+]
+
+// The same for one that asks to be spared it.
+const pleas: List<Text> = [
+  "Spare us", "pass from us", "be quick", "Look away", "ceremonial", "Forgive us", "Hold back",
+  "Do not send", "Must we all", "We repent", "On no account", "away tonight", "Anything but",
+  "withhold", "making a point", "leaving off",
+]
+
+pub type Wish = its_sign | not_its_sign | any_act
+
+// What a prayer's words ask of tonight, if anything.
+pub fn read_wish(prayer: Str) -> Wish? {
+  if requests.any(words => prayer.contains(words)) { return :its_sign }
+  if pleas.any(words => prayer.contains(words)) { return :not_its_sign }
+  if prayer.contains("speak up") { :any_act } else { none }
+}
+
 pub data PrintedVerse {
   text: Text,
   citation: Text,
