@@ -365,7 +365,7 @@ fn Church.publish(edit self, fate: Fate, draft: Draft) -> Verse {
 
   // If verdicts took turns, the wording of one would depend on how the other regions had fared.
   phrasing = if draft.kind.is_verdict() {
-    fate.day + Int(draft.region)
+    fate.phrasing_in(draft.region)
   } else {
     @turn(fate, draft.kind)
   }

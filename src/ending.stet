@@ -10,7 +10,7 @@ pub fn tell_eating(edit page: Page, world: World) {
   name = world.church.chronicle.name
   for region in Region.all {
     annals = world.church.chronicle.annals_of(region)
-    words = last_words(annals, world.plan_in(region).conduct, world.today + Int(region))
+    words = last_words(annals, world.plan_in(region).conduct, world.fate().phrasing_in(region))
     page.paragraph("\"{name.put_in(words)}\"", "  {region.title.pad_end(5)}  ")
   }
 

@@ -14,6 +14,10 @@ fn Fate.dice_at(self, seat: Int, purpose: Purpose) -> Rng {
   random.stream(@seed, (@day * (Region.all.size + 1) + seat) * Purpose.all.size + Int(purpose))
 }
 
+// Chooses a wording by the date and the region alone, so it owes nothing to what others say or
+// feel. Given five wordings or more, no two regions have the same one on a day.
+pub fn Fate.phrasing_in(self, region: Region) -> Size { @day + Int(region) }
+
 pub fn pick<T: Copy>(edit dice: Rng, choices: [T]) -> T {
   require not choices.is_empty()
 

@@ -77,34 +77,29 @@ pub table loudness(prayer: Prayer) -> Int {
   :longing or :unbelief     => 0
 }
 
-// These two wordings can be answered, unlike the others of their kinds.
-const speak_up: Text = "If there is anything beyond the Cheese, let it speak up."
+// A prayer in one of its wordings, so that what's answered is what was heard.
+pub type Utterance { prayer: Prayer, phrasing: Size }
 
-fn leave_off(sign: Sign) -> Text {
-  "Try leaving off {sign.named()} for a night. We would like to compare."
-}
+pub fn Prayer.worded(self, phrasing: Size) -> Utterance { Utterance { prayer: self, phrasing } }
 
-pub fn Prayer.is_granted_by(self, felt: Sign, phrasing: Size) -> Bool {
-  match self {
+pub fn Utterance.is_granted_by(self, felt: Sign) -> Bool {
+  match @prayer {
     :petition(doctrine) | :reminder(doctrine) | :wager(doctrine) => felt == doctrine.sign
     :plea(doctrine) | :confession(doctrine) | :defiance(doctrine) => felt != doctrine.sign
     :hunch(tally) => felt == tally.doctrine.sign
-    :habit(sign) => felt != sign and @wording(phrasing) == leave_off(sign)
-    :unbelief => felt != :stillness and @wording(phrasing) == speak_up
+    :habit(sign) => felt != sign and @chosen(habit_musings(sign)).asks_for_change
+    :unbelief => felt != :stillness and @chosen(unbelief_musings).asks_for_change
     :protest(_) | :thanks(_) | :lament(_) | :longing => false
   }
 }
 
-pub fn Prayer.spoken(self, phrasing: Size) -> Text {
-  words = "\"{@wording(phrasing)}\""
-  if self is :hunch(tally) { "{words} ({cited(tally)})" } else { words }
+pub fn Utterance.spoken(self) -> Text {
+  words = "\"{@chosen(wordings(@prayer))}\""
+  if @prayer is :hunch(tally) { "{words} ({cited(tally)})" } else { words }
 }
 
 // Each prayer has at least five wordings, so five phrasings in a row never sound the same.
-fn Prayer.wording(self, phrasing: Size) -> Text {
-  choices = wordings(self)
-  choices[phrasing % choices.size]
-}
+fn Utterance.chosen<T>(self, choices: [T]) -> read T { choices[@phrasing % choices.size] }
 
 fn wordings(prayer: Prayer) -> List<Text> {
   match prayer {
@@ -178,13 +173,7 @@ fn wordings(prayer: Prayer) -> List<Text> {
       "We would fall on our knees after {sign.named()}, had we any.",
       "If {sign.named()} was meant for someone else, it came here by mistake.",
     ]
-    :habit(sign) => [
-      "If {sign.named()} comes whatever we do, how shall we learn anything?",
-      "Couldst thou send {sign.named()} only when we have earned it?",
-      "{capitalized(sign.named())} again. We begin to fear that it is just weather.",
-      leave_off(sign),
-      "We get {sign.named()} every night now. Art thou even watching?",
-    ]
+    :habit(sign) => habit_musings(sign).map(musing => musing.words)
     :longing => [
       "Art thou still there? We are.",
       "We felt nothing last night. Was it something we said?",
@@ -194,14 +183,36 @@ fn wordings(prayer: Prayer) -> List<Text> {
       "As it is in the Cheese, so be it wherever thou art.",
       "Keep us moist, and make our neighbors less so.",
     ]
-    :unbelief => [
-      "To whom it may concern, if anyone.",
-      "There is cheese in every direction. We see no need for an outside.",
-      speak_up,
-      "Nothing has ever happened, and we are grateful, we think.",
-      "We are not praying. We are just talking to the ceiling.",
-      "The Cheese made itself, and we are its purpose. Amen.",
-      "Is this all there is? It is very good, but is it all?",
-    ]
+    :unbelief => unbelief_musings.map(musing => musing.words)
   }
 }
+
+// A wording for worms whose nights are all alike. Only one that asks for a change can be answered.
+data Musing { words: Text, asks_for_change: Bool = false }
+
+fn habit_musings(sign: Sign) -> [Musing; 5] {
+  named = sign.named()
+  [
+    Musing { words: "If {named} comes whatever we do, how shall we learn anything?" },
+    Musing { words: "Couldst thou send {named} only when we have earned it?" },
+    Musing { words: "{capitalized(named)} again. We begin to fear that it is just weather." },
+    Musing {
+      words: "Try leaving off {named} for a night. We would like to compare.",
+      asks_for_change: true,
+    },
+    Musing { words: "We get {named} every night now. Art thou even watching?" },
+  ]
+}
+
+const unbelief_musings: List<Musing> = [
+  Musing { words: "To whom it may concern, if anyone." },
+  Musing { words: "There is cheese in every direction. We see no need for an outside." },
+  Musing {
+    words: "If there is anything beyond the Cheese, let it speak up.",
+    asks_for_change: true,
+  },
+  Musing { words: "Nothing has ever happened, and we are grateful, we think." },
+  Musing { words: "We are not praying. We are just talking to the ceiling." },
+  Musing { words: "The Cheese made itself, and we are its purpose. Amen." },
+  Musing { words: "Is this all there is? It is very good, but is it all?" },
+]

@@ -48,8 +48,8 @@ test "believers ask to be spared a dreaded sign" {
 test "a petition is granted by its sign, and a plea by any other" {
   felt = each(Sign.all)
   phrasing = each(0..5)
-  expect Prayer.petition(song_brings_glow).is_granted_by(felt, phrasing) == (felt == :glow)
-  expect Prayer.plea(song_brings_cold).is_granted_by(felt, phrasing) == (felt != :cold)
+  expect Prayer.petition(song_brings_glow).worded(phrasing).is_granted_by(felt) == (felt == :glow)
+  expect Prayer.plea(song_brings_cold).worded(phrasing).is_granted_by(felt) == (felt != :cold)
 }
 
 test "at an ordeal keepers pray for the sign, even a dreaded one, and dissenters against it" {
@@ -61,8 +61,16 @@ test "at an ordeal keepers pray for the sign, even a dreaded one, and dissenters
 
   felt = each(Sign.all)
   phrasing = each(0..5)
-  expect keeper.is_granted_by(felt, phrasing) == (felt == doctrine.sign)
-  expect dissenter.is_granted_by(felt, phrasing) == (felt != doctrine.sign)
+  expect keeper.worded(phrasing).is_granted_by(felt) == (felt == doctrine.sign)
+  expect dissenter.worded(phrasing).is_granted_by(felt) == (felt != doctrine.sign)
+}
+
+test "where nights are all alike, a change answers just the words that ask for one" {
+  felt = each(Sign.all)
+  (prayer, usual, request) =
+    each((Prayer.habit(:brine), Sign.brine, "leaving off"), (:unbelief, :stillness, "speak up"))
+  said = prayer.worded(each(0..7))
+  expect said.is_granted_by(felt) == (felt != usual and said.spoken().contains(request))
 }
 
 // The proofs are about a prayer's sign and its tally, so the words mustn't add to either.

@@ -56,7 +56,7 @@ pub fn show_day(edit page: Page, world: World, overheard: [Region]) {
   for region in Region.all {
     page.line("  {region.title.pad_end(5)}  {described(world.plan_in(region))}")
     if overheard.has(region) {
-      words = world.prayer_in(region).spoken(world.phrasing_in(region))
+      words = world.utterance_in(region).spoken()
       page.paragraph(world.church.chronicle.name.put_in(words), "         ")
     }
   }

@@ -5,7 +5,7 @@ import ./fate { Fate }
 import ./kitchen { Act, Cheese, Region, promised_sign }
 import ./name { Name }
 import ./ordeal_rules { is_lawful_night, verdicts_are_written }
-import ./prayer { Prayer }
+import ./prayer { Prayer, Utterance }
 import ./routine { Plan, is_observant }
 
 pub type World {
@@ -66,14 +66,13 @@ pub fn World.prayer_in(self, region: Region) -> Prayer {
   prayer.compose(@church.chronicle.annals_of(region), held, @plan_in(region))
 }
 
-// Chooses among the wordings of the region's prayer.
-pub fn World.phrasing_in(self, region: Region) -> Size { @today + Int(region) }
+pub fn World.utterance_in(self, region: Region) -> Utterance {
+  @prayer_in(region).worded(@fate().phrasing_in(region))
+}
 
 // The regions whose prayers this act would answer.
 pub fn World.granted_by(self, act: Act) -> List<Region> {
-  Region.all.filter(
-    region => @prayer_in(region).is_granted_by(@cheese.felt_in(region, act), @phrasing_in(region))
-  )
+  Region.all.filter(region => @utterance_in(region).is_granted_by(@cheese.felt_in(region, act)))
 }
 
 fn World.day_in(self, region: Region, act: Act) -> Day {
