@@ -20,9 +20,10 @@ import ./ordeal_rules {
   are_defeated, are_owed, attends, have_returned, is_due_verdict, is_lawful_night, is_setting_aside,
   only_returners_leave, schisms_are_challenged, verdicts_are_heeded, verdicts_are_written,
 }
+import ./rotation { Rotation }
 import ./sages
 import ./schools { clash }
-import ./verse { Draft, Kind, Verse, is_teaching_of }
+import ./verse { Draft, Kind, Verse, may_study }
 
 // How an ordeal came out. `before` is its creed that morning, and `after` is the same once all of
 // the night's verdicts have taken effect.
@@ -32,8 +33,8 @@ pub type Church {
   pub readonly chronicle: Chronicle = Chronicle(),
   pub readonly faith: Faith = Faith(),
   pub readonly lineage: Lineage,
-  next_phrasing: Map<Kind, Size> = Map(),  // Wordings take turns, so that none comes twice running.
-  teachings: Map<Region, List<Size>> = Map(),  // the verses that later sages study, by index
+  rotation: Rotation = Rotation(),
+  reading_lists: Map<Region, List<Size>> = Map(),  // the verses that new sages study, by index
 }
   // Nobody believes or denies a doctrine unless its coincidence has happened to them twice.
   claim every region: Region {
@@ -69,9 +70,9 @@ pub type Church {
   }
 
   // A sage studies only the region's own verses, so learns of no sign from abroad.
-  claim every region, indexes in @teachings {
+  claim every region, indexes in @reading_lists {
     every index in indexes {
-      index < @chronicle.verses.size and is_teaching_of(region, @chronicle.verses[index])
+      index < @chronicle.verses.size and may_study(region, @chronicle.verses[index])
     }
   }
 
@@ -192,12 +193,10 @@ fn Church.remark_in(self, fate: Fate, region: Region, is_bereaved: Bool) -> Draf
 }
 
 fn Church.text_to_study(self, fate: Fate, region: Region) -> Verse? {
-  claim if result is some(verse) {
-    @chronicle.verses.has(verse) and is_teaching_of(region, verse)
-  }
+  claim if result is some(verse) { @chronicle.verses.has(verse) and may_study(region, verse) }
 
   var dice = fate.dice(region, :study)
-  @chronicle.verses[try dice.choice(try @teachings.get(region))]
+  @chronicle.verses[try dice.choice(try @reading_lists.get(region))]
 }
 
 fn Church.review_doctrines(edit self, fate: Fate, region: Region) {
@@ -240,7 +239,8 @@ fn Church.review_doctrine(edit self, fate: Fate, region: Region, doctrine: Doctr
   if evidence.trials < sages.patience(witness is not none) { return }
   kind = renunciation(creed.believers() == [region], creed.schism is not none, witness is not none)
   schism = if kind == :schism {
-    some(@faith.name_schools(doctrine, @turn(fate, :schism)))
+    // Schools' titles take turns too, in step with the wordings of the Schisms that found them.
+    some(@faith.name_schools(doctrine, @rotation.next_turn(fate, :schism)))
   } else {
     creed.schism
   }
@@ -340,6 +340,7 @@ spec fn Church.has_own_names(self, draft: Draft) -> Bool {
   are_names_free(@faith.creeds, draft.evidence.doctrine, draft.schism)
 }
 
+// Writes the draft into the book, and puts it into effect. Every verse comes through here.
 fn Church.publish(edit self, fate: Fate, draft: Draft) -> Verse {
   proved require may_cite(draft.evidence, @days_in(draft.region))
   proved require is_grounded(draft) and @faith.admits(draft)
@@ -363,24 +364,19 @@ fn Church.publish(edit self, fate: Fate, draft: Draft) -> Verse {
 
   proof hits_are_coincidences(draft.evidence, @days_in(draft.region))
 
-  // If verdicts took turns, the wording of one would depend on how the other regions had fared.
-  phrasing = if draft.kind.is_verdict() {
-    fate.phrasing_in(draft.region)
-  } else {
-    @turn(fate, draft.kind)
-  }
+  phrasing = @rotation.take_phrasing(fate, draft.kind, draft.region)
 
   // allow(slow-guard): checking that the region has felt the sign looks at eight signs at most.
   verse = @chronicle.write(draft, @lineage.sage(draft.region), phrasing)
-  @next_phrasing[draft.kind] = phrasing + 1
   @faith.heed(verse)
-  if draft.kind.role == :profession or draft.kind is :gloss | :retrospect {
-    @teachings.get_or_insert(draft.region, []).push(@chronicle.verses.size - 1)
-  }
-
+  @list_for_study(@chronicle.verses.size - 1)
   verse
 }
 
-fn Church.turn(self, fate: Fate, kind: Kind) -> Size {
-  @next_phrasing.get(kind) else fate.shared_dice(:phrasing).below(1000)
+// New sages study their region's professions, and what the sages before them made of those.
+fn Church.list_for_study(edit self, index: Size) {
+  draft = @chronicle.verses[index].draft
+  if draft.kind.role == :profession or draft.kind is :gloss | :retrospect {
+    @reading_lists.get_or_insert(draft.region, []).push(index)
+  }
 }

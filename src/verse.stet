@@ -29,7 +29,7 @@ pub table Kind | heading: Str  | role: Role {
   fulfillment  | "Fulfillment" | :testimony     // the conduct brought the sign
   excuse       | "Explanation" | :discussion    // the conduct didn't bring the sign
   difficulty   | "Difficulty"  | :discussion    // the sign came without the conduct
-  gloss        | "Gloss"       | :discussion    // by a new sage, on a teaching still held
+  gloss        | "Gloss"       | :discussion    // by a new sage, on a doctrine still held
   retrospect   | "Retrospect"  | :discussion    // the same, on one given up
   wonder       | "Wonder"      | :discussion    // a sign that the region had never felt
   age          | "Chronicle"   | :discussion    // a long run of one sign
@@ -73,6 +73,7 @@ pub spec fn Draft.is_remark(self) -> Bool {
     and @kind is :fulfillment | :excuse | :difficulty | :gloss | :retrospect | :wonder | :age
 }
 
-pub spec fn is_teaching_of(region: Region, verse: Verse) -> Bool {
+// The verse is the region's own, and is in a doctrine's chapter.
+pub spec fn may_study(region: Region, verse: Verse) -> Bool {
   verse.draft.region == region and verse.draft.kind is not :wonder | :age
 }
