@@ -169,11 +169,7 @@ fn Church.deliberate(edit self, fate: Fate, bereaved: [Region], verdicts: [Draft
 
 fn Church.add_remark(edit self, fate: Fate, speakers: [Region], bereaved: [Region]) {
   claim @faith.challenges == (old @faith).challenges
-  claim every region: Region {
-    every doctrine: Doctrine {
-      @faith.stance(region, doctrine) == (old @faith).stance(region, doctrine)
-    }
-  }
+  claim @faith.has_same_stances(old @faith)
 
   remarks = speakers.filter_map(region => @remark_in(fate, region, bereaved.has(region)))
   draft = remarks.max_by(draft => commentary.urgency(draft.kind)) else return
@@ -270,11 +266,7 @@ fn Church.condemn(edit self, fate: Fate, region: Region, heresy: Verse) -> Verse
   claim result.draft.doctrine() == heresy.draft.doctrine()
     and result.draft.schism == heresy.draft.schism
   claim @faith.challenges == (old @faith).challenges
-  claim every other: Region {
-    every doctrine: Doctrine {
-      @faith.stance(other, doctrine) == (old @faith).stance(other, doctrine)
-    }
-  }
+  claim @faith.has_same_stances(old @faith)
 
   evidence = sages.vindication(@chronicle.annals_of(region), heresy.draft.doctrine())
     else panic("a schism has a witness")
@@ -288,12 +280,7 @@ fn Church.challenge(edit self, fate: Fate, region: Region, anathema: Verse, firs
   proved require @faith.dissents(region, anathema.draft.doctrine())
     and anathema.draft.schism is not none
   proved require @has_own_names(anathema.draft)
-  claim every other: Region {
-    every doctrine: Doctrine {
-      @faith.stance(other, doctrine) == (old @faith).stance(other, doctrine)
-    }
-  }
-
+  claim @faith.has_same_stances(old @faith)
   claim every doctrine: Doctrine {
     if doctrine == anathema.draft.doctrine() {
       @faith.challenge(doctrine)?.first_day == first_day

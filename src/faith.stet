@@ -87,6 +87,12 @@ pub spec fn Faith.stance(self, region: Region, doctrine: Doctrine) -> Stance {
   @creeds[index].stances[Int(region)]
 }
 
+pub spec fn Faith.has_same_stances(self, was: Faith) -> Bool {
+  every region: Region {
+    every doctrine: Doctrine { @stance(region, doctrine) == was.stance(region, doctrine) }
+  }
+}
+
 pub spec fn Faith.believes(self, region: Region, doctrine: Doctrine) -> Bool {
   @stance(region, doctrine) is :believes(_)
 }
@@ -239,11 +245,15 @@ pub fn Faith.name_schools(self, doctrine: Doctrine, turn: Size) -> Schism {
   nth_schism(turn, alike.filter_map(creed => creed.schism))
 }
 
+pub fn Faith.creed_at_stake(self, challenge: Challenge) -> Creed {
+  @creed(challenge.doctrine) else panic("a Challenge is over a creed")
+}
+
 // The creeds that have an ordeal today, in the order of their Challenges.
 pub fn Faith.creeds_on_trial(self, today: Size) -> List<Creed> {
   @challenges
     .filter(challenge => challenge.is_due(today))
-    .map(challenge => @creed(challenge.doctrine) else panic("a Challenge is over a creed"))
+    .map(challenge => @creed_at_stake(challenge))
 }
 
 // The ordeal that the region attends today. Of two, it's the one whose Challenge was written first.

@@ -42,7 +42,7 @@ fn loudest(world: World) -> List<Region> {
 
 fn notice(world: World, challenge: Challenge) -> Text {
   doctrine = challenge.doctrine
-  creed = world.church.faith.creed(doctrine) else panic("a Challenge is over a creed")
+  creed = world.church.faith.creed_at_stake(challenge)
   schism = creed.schism else panic("a Challenge has a schism")
   day = challenge.next_day(world.today)
   "on day {day + 1}{if day == world.today { " (tonight)" } else { "" }}: "

@@ -152,7 +152,7 @@ fn Church.verdict_in(self, region: Region, today: Size) -> Draft? {
   }
 
   challenge = try @faith.summons(region, today)
-  creed = @faith.creed(challenge.doctrine) else panic("a Challenge is over a creed")
+  creed = @faith.creed_at_stake(challenge)
   is_keeper = creed.stance(region) is :believes(_)
   (kind, evidence) = ordeal.verdict(@chronicle.annals_of(region), creed.doctrine, is_keeper)
   Draft { kind, region, evidence, on: challenge.verse, schism: creed.schism }
