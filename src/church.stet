@@ -226,7 +226,7 @@ fn Church.review_doctrine(edit self, fate: Fate, region: Region, doctrine: Doctr
   creed = @faith.creed(doctrine) else panic("a doctrine that's held has a creed")
   evidence = sages.doubts(@chronicle.annals_of(region), doctrine)
   witness = creed.believers()
-    .first_where(other => sages.vindication(@chronicle.annals_of(other), doctrine) is not none)
+    .first_where(other => sages.confirmation(@chronicle.annals_of(other), doctrine) is not none)
 
   prove (witness is not none) == is_upheld(@faith, @chronicle.annals, doctrine)
   proof what_holds_has_not_failed(doctrine, @days_in(region))
@@ -243,8 +243,8 @@ fn Church.review_doctrine(edit self, fate: Fate, region: Region, doctrine: Doctr
 
   verse = @publish(fate, Draft { kind, region, evidence, on: creed.profession(region), schism })
   if kind == :schism and witness is some(keeper) {
-    anathema = @condemn(fate, keeper, verse)
-    @challenge(fate, region, anathema, creed.first_ordeal(fate.day))
+    anathema = @publish_anathema(fate, keeper, verse)
+    @publish_challenge(fate, region, anathema, creed.first_ordeal(fate.day))
   }
 }
 
@@ -256,7 +256,7 @@ table renunciation(is_last: Bool, is_split: Bool, holds_elsewhere: Bool) -> Kind
   false | false | false => :lapse
 }
 
-fn Church.condemn(edit self, fate: Fate, region: Region, heresy: Verse) -> Verse {
+fn Church.publish_anathema(edit self, fate: Fate, region: Region, heresy: Verse) -> Verse {
   proved require @chronicle.verses.has(heresy) and heresy.draft.kind == :schism
   proved require @faith.believes(region, heresy.draft.doctrine())
   proved require @faith.is_split(heresy.draft.doctrine()) and heresy.draft.schism is not none
@@ -268,14 +268,20 @@ fn Church.condemn(edit self, fate: Fate, region: Region, heresy: Verse) -> Verse
   claim @faith.challenges == (old @faith).challenges
   claim @faith.has_same_stances(old @faith)
 
-  evidence = sages.vindication(@chronicle.annals_of(region), heresy.draft.doctrine())
+  evidence = sages.confirmation(@chronicle.annals_of(region), heresy.draft.doctrine())
     else panic("a schism has a witness")
 
   on = heresy.citation
   @publish(fate, Draft { kind: :anathema, region, evidence, on, schism: heresy.draft.schism })
 }
 
-fn Church.challenge(edit self, fate: Fate, region: Region, anathema: Verse, first_day: Size) {
+fn Church.publish_challenge(
+  edit self,
+  fate: Fate,
+  region: Region,
+  anathema: Verse,
+  first_day: Size,
+) {
   proved require @chronicle.verses.has(anathema) and anathema.draft.kind == :anathema
   proved require @faith.dissents(region, anathema.draft.doctrine())
     and anathema.draft.schism is not none

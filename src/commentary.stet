@@ -66,7 +66,7 @@ fn on_doctrine(region: Region, annals: Annals, held: [Creed], last_night: Day) -
     return Draft { kind: :difficulty, region, evidence: sages.recent_tally(annals, doctrine), on }
   }
 
-  evidence = sages.vindication(annals, doctrine)
+  evidence = sages.confirmation(annals, doctrine)
     else return Draft { kind: :excuse, region, evidence: sages.doubts(annals, doctrine), on }
 
   // A sign that comes every night confirms nothing.

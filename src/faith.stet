@@ -3,7 +3,7 @@
 import ./annals { Doctrine }
 import ./kitchen { Region }
 import ./ordeal { Challenge }
-import ./schools { Schism, clash, nth_schism }
+import ./schools { Schism, clash, choose_titles }
 import ./verse { Citation, Draft, Verse }
 
 // A believer holds the verse in which it professed the doctrine.
@@ -242,7 +242,7 @@ pub fn Faith.name_schools(self, doctrine: Doctrine, turn: Size) -> Schism {
   claim are_names_free(@creeds, doctrine, result)
 
   alike = @creeds.filter(creed => creed.doctrine.conduct == doctrine.conduct)
-  nth_schism(turn, alike.filter_map(creed => creed.schism))
+  choose_titles(turn, alike.filter_map(creed => creed.schism))
 }
 
 pub fn Faith.creed_at_stake(self, challenge: Challenge) -> Creed {

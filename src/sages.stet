@@ -127,7 +127,7 @@ pub fn patience(holds_elsewhere: Bool) -> Int {
 }
 
 // The evidence that the doctrine holds here: it came true when last tried, within living memory.
-pub fn vindication(annals: Annals, doctrine: Doctrine) -> Tally? {
+pub fn confirmation(annals: Annals, doctrine: Doctrine) -> Tally? {
   claim (result is not none) == holds(doctrine, annals.days)
 
   evidence = try latest_coincidence(annals, doctrine.conduct)

@@ -21,9 +21,10 @@ pub table Heresy | title: Str {
 
 pub data Schism { orthodoxy: Orthodoxy, heresy: Heresy }
 
-// The lists' sizes have no common factor, so 35 turns in a row give 35 different schisms. `running`
-// has the other schisms over the same conduct, whose titles are passed over.
-pub fn nth_schism(turn: Size, running: [Schism]) -> Schism {
+// Each school takes the title whose turn it is, or the next that none of `running` has. Those are
+// the other schisms over the same conduct. The lists' sizes have no common factor, so where no
+// title is taken, 35 turns in a row give 35 different pairs.
+pub fn choose_titles(turn: Size, running: [Schism]) -> Schism {
   Schism {
     orthodoxy: next_free(Orthodoxy.all, turn, running.map(schism => schism.orthodoxy)),
     heresy: next_free(Heresy.all, turn, running.map(schism => schism.heresy)),

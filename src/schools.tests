@@ -1,8 +1,8 @@
 test "a school passes over a title that's taken, and the other school keeps its turn" {
-  expect nth_schism(34, []) == Schism { orthodoxy: :unbudging, heresy: :chance }
-  expect nth_schism(34, [Schism { orthodoxy: :unbudging, heresy: :allegory }])
+  expect choose_titles(34, []) == Schism { orthodoxy: :unbudging, heresy: :chance }
+  expect choose_titles(34, [Schism { orthodoxy: :unbudging, heresy: :allegory }])
     == Schism { orthodoxy: :ancient, heresy: :chance }
-  expect nth_schism(34, [Schism { orthodoxy: :ancient, heresy: :chance }])
+  expect choose_titles(34, [Schism { orthodoxy: :ancient, heresy: :chance }])
     == Schism { orthodoxy: :unbudging, heresy: :allegory }
 }
 
@@ -12,7 +12,7 @@ test "there are names enough for each region to keep a schism over each conduct"
     doctrine = Doctrine { conduct, sign: :cold }
     var running = List<Schism>()
     for turn in turns {
-      schism = nth_schism(turn, running)
+      schism = choose_titles(turn, running)
       names.extend([schism.keepers(doctrine), schism.dissenters(doctrine)])
       running.push(schism)
     }

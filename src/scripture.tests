@@ -1,6 +1,6 @@
 import ./name { Name }
 import ./printed { flowed, quotations }
-import ./schools { nth_schism }
+import ./schools { choose_titles }
 import ./verse { Citation, Draft, Kind }
 import ./words { expect_only }
 
@@ -41,7 +41,7 @@ fn every_verse(doctrine: Doctrine, name: Name) -> List<Verse> {
   var verses = List<Verse>()
   for kind in Kind.all {
     for turn in 0..7 {  // There are seven heresies, and seven manners of keeping a ritual.
-      draft = Draft { kind, region: :rind, evidence, schism: nth_schism(turn, []) }
+      draft = Draft { kind, region: :rind, evidence, schism: choose_titles(turn, []) }
       verses.push(Verse { citation, sage: "Ulm", phrasing: turn, name, draft })
     }
   }
