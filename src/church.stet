@@ -4,11 +4,11 @@ part verdicts
 import ./annals {
   Day, Doctrine, coincidences, hits_are_coincidences, may_cite, what_holds_has_not_failed,
 }
+import ./archive { Archive, has_verse, is_anchored, is_grounded, profession_in }
 import ./belief_rules {
   believers_follow_evidence, converts_have_cause, is_review, is_reviewed, is_seeking, is_upheld,
   schisms_have_cause,
 }
-import ./chronicle { Chronicle, has_verse, is_anchored, is_grounded, profession_in }
 import ./commentary
 import ./faith { Creed, Faith, are_names_free, takes_no_other_names }
 import ./fate { Fate }
@@ -30,7 +30,7 @@ import ./verse { Draft, Kind, Verse, may_study }
 pub data Outcome { day: Size, verdicts: List<Draft>, before: Creed, after: Creed }
 
 pub type Church {
-  pub readonly chronicle: Chronicle = Chronicle(),
+  pub readonly archive: Archive = Archive(),
   pub readonly faith: Faith = Faith(),
   pub readonly lineage: Lineage,
   rotation: Rotation = Rotation(),
@@ -53,7 +53,7 @@ pub type Church {
   // A region believes just what it has professed in the book, and hasn't since renounced there.
   claim every region: Region {
     every doctrine: Doctrine {
-      match profession_in(@chronicle.verses, region, doctrine) {
+      match profession_in(@archive.verses, region, doctrine) {
         some(citation) => @faith.stance(region, doctrine) == :believes(citation)
         none => not @faith.believes(region, doctrine)
       }
@@ -61,32 +61,31 @@ pub type Church {
   }
 
   claim every creed in @faith.creeds {
-    has_verse(@chronicle.verses, creed.first_verse, creed.doctrine)
+    has_verse(@archive.verses, creed.first_verse, creed.doctrine)
   }
 
   // Ordeals go by what a Challenge in the book has announced.
   claim every challenge in @faith.challenges {
-    any verse in @chronicle.verses { challenge.is_made_in(verse) }
+    any verse in @archive.verses { challenge.is_made_in(verse) }
   }
 
   // A sage studies only the region's own verses, so learns of no sign from abroad.
   claim every region, indexes in @reading_lists {
     every index in indexes {
-      index < @chronicle.verses.size and may_study(region, @chronicle.verses[index])
+      index < @archive.verses.size and may_study(region, @archive.verses[index])
     }
   }
 
-  claim every method { @chronicle.verses.starts_with((old @chronicle).verses) }
+  claim every method { @archive.verses.starts_with((old @archive).verses) }
 
 // Claims read the annals by this, and not by the code's own `annals_of`.
-pub spec fn Church.days_in(self, region: Region) -> [Day] { @chronicle.annals[Int(region)].days }
+pub spec fn Church.days_in(self, region: Region) -> [Day] { @archive.annals[Int(region)].days }
 
 pub fn Church.new(seed: u64) -> Church { Church { lineage: Lineage(seed) } }
-pub fn Church.rename(edit self, take name: Name) { @chronicle.rename(name) }
+pub fn Church.rename(edit self, take name: Name) { @archive.rename(name) }
 
 pub spec fn Church.is_renamed(self, was: Church, name: Name) -> Bool {
-  @chronicle.is_renamed(was.chronicle, name)
-    and identical(self, Church { ..was, chronicle: @chronicle })
+  @archive.is_renamed(was.archive, name) and identical(self, Church { ..was, archive: @archive })
 }
 
 // `days` has what each region did today and felt tonight. Returns how any ordeals came out.
@@ -101,14 +100,14 @@ pub fn Church.pass_night(edit self, fate: Fate, days: [Day]) -> List<Outcome> {
   }
 
   claim every i in 0..5 {
-    @chronicle.annals[i].days == (old @chronicle).annals[i].days + [days[i]]
+    @archive.annals[i].days == (old @archive).annals[i].days + [days[i]]
   }
 
   claim @faith.is_in_order()
-  claim is_lawful_night(old @faith, @faith, @chronicle.annals, fate.day)
-  claim verdicts_are_written(old @faith, @chronicle, fate.day)
+  claim is_lawful_night(old @faith, @faith, @archive.annals, fate.day)
+  claim verdicts_are_written(old @faith, @archive, fate.day)
 
-  @chronicle.record(days)
+  @archive.record(days)
   var bereaved = List<Region>()
   for region in Region.all {
     if @lineage.pass_night(region, days[Int(region)].sign, fate.day + 1) { bereaved.push(region) }
@@ -132,26 +131,24 @@ pub fn Church.pass_night(edit self, fate: Fate, days: [Day]) -> List<Outcome> {
 
 fn Church.deliberate(edit self, fate: Fate, bereaved: [Region], verdicts: [Draft]) {
   claim schisms_are_challenged(old @faith, @faith, fate.day)
-  claim believers_follow_evidence(old @faith, @faith, @chronicle.annals)
-  claim converts_have_cause(old @faith, @faith, @chronicle.annals)
-  claim schisms_have_cause(old @faith, @faith, @chronicle.annals)
+  claim believers_follow_evidence(old @faith, @faith, @archive.annals)
+  claim converts_have_cause(old @faith, @faith, @archive.annals)
+  claim schisms_have_cause(old @faith, @faith, @archive.annals)
 
-  written_before = @chronicle.verses.size
+  written_before = @archive.verses.size
   var speakers = copy Region.all[..], dice = fate.shared_dice(:precedence)
   dice.shuffle(edit speakers)
   prove every region: Region { speakers.has(region) }
   for at, region in speakers {
     // So far doctrines have only been given up, and each region that has spoken is done with that.
-    invariant is_review(old @faith, @faith, @chronicle.annals)
+    invariant is_review(old @faith, @faith, @archive.annals)
     invariant every i in 0..at {
-      every doctrine: Doctrine {
-        is_reviewed(@faith, @chronicle.annals, speakers[i], doctrine)
-      }
+      every doctrine: Doctrine { is_reviewed(@faith, @archive.annals, speakers[i], doctrine) }
     }
 
     spec then = @faith
     @review_doctrines(fate, region)
-    proof ordeal_rules.challenges_add_up(old @faith, then, @faith, @chronicle.annals, fate.day)
+    proof ordeal_rules.challenges_add_up(old @faith, then, @faith, @archive.annals, fate.day)
   }
 
   spec reviewed = @faith
@@ -160,11 +157,11 @@ fn Church.deliberate(edit self, fate: Fate, bereaved: [Region], verdicts: [Draft
     if not has_returned { @seek_doctrine(fate, region) }
   }
 
-  if verdicts.is_empty() and @chronicle.verses.size == written_before {
+  if verdicts.is_empty() and @archive.verses.size == written_before {
     @add_remark(fate, speakers, bereaved)
   }
 
-  proof belief_rules.night_keeps_the_rules(old @faith, reviewed, @faith, @chronicle.annals)
+  proof belief_rules.night_keeps_the_rules(old @faith, reviewed, @faith, @archive.annals)
 }
 
 fn Church.add_remark(edit self, fate: Fate, speakers: [Region], bereaved: [Region]) {
@@ -180,55 +177,55 @@ fn Church.add_remark(edit self, fate: Fate, speakers: [Region], bereaved: [Regio
 }
 
 fn Church.remark_in(self, fate: Fate, region: Region, is_bereaved: Bool) -> Draft? {
-  claim if result is some(draft) { is_anchored(draft, @chronicle.verses) }
+  claim if result is some(draft) { is_anchored(draft, @archive.verses) }
   claim if result is some(draft) { may_cite(draft.evidence, @days_in(draft.region)) }
   claim if result is some(draft) { draft.is_remark() }
 
   studied = if is_bereaved { @text_to_study(fate, region) } else { none }
-  commentary.remark(region, @chronicle.annals_of(region), @faith.held_in(region), studied)
+  commentary.remark(region, @archive.annals_of(region), @faith.held_in(region), studied)
 }
 
 fn Church.text_to_study(self, fate: Fate, region: Region) -> Verse? {
-  claim if result is some(verse) { @chronicle.verses.has(verse) and may_study(region, verse) }
+  claim if result is some(verse) { @archive.verses.has(verse) and may_study(region, verse) }
 
   var dice = fate.dice(region, :study)
-  @chronicle.verses[try dice.choice(try @reading_lists.get(region))]
+  @archive.verses[try dice.choice(try @reading_lists.get(region))]
 }
 
 fn Church.review_doctrines(edit self, fate: Fate, region: Region) {
   claim schisms_are_challenged(old @faith, @faith, fate.day)
-  claim is_review(old @faith, @faith, @chronicle.annals)
-  claim every doctrine: Doctrine { is_reviewed(@faith, @chronicle.annals, region, doctrine) }
+  claim is_review(old @faith, @faith, @archive.annals)
+  claim every doctrine: Doctrine { is_reviewed(@faith, @archive.annals, region, doctrine) }
 
   held = @faith.doctrines_in(region)
   for at, doctrine in held {
     invariant every i in at..held.size { @faith.believes(region, held[i]) }
-    invariant every i in 0..at { is_reviewed(@faith, @chronicle.annals, region, held[i]) }
+    invariant every i in 0..at { is_reviewed(@faith, @archive.annals, region, held[i]) }
 
     spec then = @faith
     @review_doctrine(fate, region, doctrine)
-    proof ordeal_rules.challenges_add_up(old @faith, then, @faith, @chronicle.annals, fate.day)
+    proof ordeal_rules.challenges_add_up(old @faith, then, @faith, @archive.annals, fate.day)
 
     // One more review leaves the earlier ones standing.
-    proof belief_rules.reviews_add_up(old @faith, then, @faith, @chronicle.annals)
+    proof belief_rules.reviews_add_up(old @faith, then, @faith, @archive.annals)
   }
 }
 
 fn Church.review_doctrine(edit self, fate: Fate, region: Region, doctrine: Doctrine) {
   proved require @faith.believes(region, doctrine)
-  claim is_review(old @faith, @faith, @chronicle.annals)
-  claim is_reviewed(@faith, @chronicle.annals, region, doctrine)
+  claim is_review(old @faith, @faith, @archive.annals)
+  claim is_reviewed(@faith, @archive.annals, region, doctrine)
   claim schisms_are_challenged(old @faith, @faith, fate.day)
   claim every other: Doctrine {
     other == doctrine or @faith.stance(region, other) == (old @faith).stance(region, other)
   }
 
   creed = @faith.creed(doctrine) else panic("a doctrine that's held has a creed")
-  evidence = sages.doubts(@chronicle.annals_of(region), doctrine)
+  evidence = sages.doubts(@archive.annals_of(region), doctrine)
   witness = creed.believers()
-    .first_where(other => sages.confirmation(@chronicle.annals_of(other), doctrine) is not none)
+    .first_where(other => sages.confirmation(@archive.annals_of(other), doctrine) is not none)
 
-  prove (witness is not none) == is_upheld(@faith, @chronicle.annals, doctrine)
+  prove (witness is not none) == is_upheld(@faith, @archive.annals, doctrine)
   proof what_holds_has_not_failed(doctrine, @days_in(region))
   prove (creed.believers() == [region])
     == every other: Region { other == region or not @faith.believes(other, doctrine) }
@@ -257,18 +254,18 @@ table renunciation(is_last: Bool, is_split: Bool, holds_elsewhere: Bool) -> Kind
 }
 
 fn Church.publish_anathema(edit self, fate: Fate, region: Region, heresy: Verse) -> Verse {
-  proved require @chronicle.verses.has(heresy) and heresy.draft.kind == :schism
+  proved require @archive.verses.has(heresy) and heresy.draft.kind == :schism
   proved require @faith.believes(region, heresy.draft.doctrine())
   proved require @faith.is_split(heresy.draft.doctrine()) and heresy.draft.schism is not none
   proved require @has_own_names(heresy.draft)
   claim @has_own_names(result.draft)
-  claim @chronicle.verses.has(result) and result.draft.kind == :anathema
+  claim @archive.verses.has(result) and result.draft.kind == :anathema
   claim result.draft.doctrine() == heresy.draft.doctrine()
     and result.draft.schism == heresy.draft.schism
   claim @faith.challenges == (old @faith).challenges
   claim @faith.has_same_stances(old @faith)
 
-  evidence = sages.confirmation(@chronicle.annals_of(region), heresy.draft.doctrine())
+  evidence = sages.confirmation(@archive.annals_of(region), heresy.draft.doctrine())
     else panic("a schism has a witness")
 
   on = heresy.citation
@@ -282,7 +279,7 @@ fn Church.publish_challenge(
   anathema: Verse,
   first_day: Size,
 ) {
-  proved require @chronicle.verses.has(anathema) and anathema.draft.kind == :anathema
+  proved require @archive.verses.has(anathema) and anathema.draft.kind == :anathema
   proved require @faith.dissents(region, anathema.draft.doctrine())
     and anathema.draft.schism is not none
   proved require @has_own_names(anathema.draft)
@@ -298,7 +295,7 @@ fn Church.publish_challenge(
   _ = @publish(fate, Draft {
     kind: :challenge,
     region,
-    evidence: sages.recent_tally(@chronicle.annals_of(region), anathema.draft.doctrine()),
+    evidence: sages.recent_tally(@archive.annals_of(region), anathema.draft.doctrine()),
     on: anathema.citation,
     schism: anathema.draft.schism,
     ordeal: first_day,
@@ -306,12 +303,12 @@ fn Church.publish_challenge(
 }
 
 fn Church.seek_doctrine(edit self, fate: Fate, region: Region) {
-  claim is_seeking(old @faith, @faith, @chronicle.annals)
+  claim is_seeking(old @faith, @faith, @archive.annals)
   claim @faith.challenges == (old @faith).challenges
 
   held = @faith.doctrines_in(region)
   preached = @faith.living_doctrines()
-  evidence = sages.strongest(@chronicle.annals_of(region), held, preached) else return
+  evidence = sages.strongest(@archive.annals_of(region), held, preached) else return
 
   creed = @faith.creed(evidence.doctrine)
   kind: Kind = match creed {
@@ -337,7 +334,7 @@ spec fn Church.has_own_names(self, draft: Draft) -> Bool {
 fn Church.publish(edit self, fate: Fate, draft: Draft) -> Verse {
   proved require may_cite(draft.evidence, @days_in(draft.region))
   proved require is_grounded(draft) and @faith.admits(draft)
-  proved require is_anchored(draft, @chronicle.verses) and @has_own_names(draft)
+  proved require is_anchored(draft, @archive.verses) and @has_own_names(draft)
   proved require if draft.kind.is_verdict() {
     is_due_verdict(draft, @faith, @days_in(draft.region))
   }
@@ -348,7 +345,7 @@ fn Church.publish(edit self, fate: Fate, draft: Draft) -> Verse {
     @faith.challenge(doctrine) == (old @faith).challenge_after(result, doctrine)
   }
 
-  claim @chronicle.verses == (old @chronicle).verses + [result] and result.draft == draft
+  claim @archive.verses == (old @archive).verses + [result] and result.draft == draft
   claim every region: Region {
     every doctrine: Doctrine {
       @faith.stance(region, doctrine) == (old @faith).stance_after(result, region, doctrine)
@@ -360,15 +357,15 @@ fn Church.publish(edit self, fate: Fate, draft: Draft) -> Verse {
   phrasing = @rotation.take_phrasing(fate, draft.kind, draft.region)
 
   // allow(slow-guard): checking that the region has felt the sign looks at eight signs at most.
-  verse = @chronicle.write(draft, @lineage.sage(draft.region), phrasing)
+  verse = @archive.write(draft, @lineage.sage(draft.region), phrasing)
   @faith.heed(verse)
-  @list_for_study(@chronicle.verses.size - 1)
+  @list_for_study(@archive.verses.size - 1)
   verse
 }
 
 // New sages study their region's professions, and what the sages before them made of those.
 fn Church.list_for_study(edit self, index: Size) {
-  draft = @chronicle.verses[index].draft
+  draft = @archive.verses[index].draft
   if draft.kind.role == :profession or draft.kind is :gloss | :retrospect {
     @reading_lists.get_or_insert(draft.region, []).push(index)
   }

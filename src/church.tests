@@ -3,14 +3,14 @@ import ./kitchen { Sign }
 
 // Every region has this conduct, but only these feel the sign. Returns what is written that night.
 fn Church.live(edit self, conduct: Conduct, sign: Sign, reached: [Region]) -> List<Verse> {
-  written = @chronicle.verses.size
-  fate = Fate { seed: 1, day: @chronicle.annals_of(:crown).days.size }
+  written = @archive.verses.size
+  fate = Fate { seed: 1, day: @archive.annals_of(:crown).days.size }
   _ = @pass_night(fate, Region.all.map(region => Day {
     conduct,
     sign: if reached.has(region) { sign } else { :stillness },
   }))
 
-  copy @chronicle.verses[written..]
+  copy @archive.verses[written..]
 }
 
 fn kinds(verses: [Verse]) -> List<Kind> { verses.map(verse => verse.draft.kind) }
@@ -219,12 +219,12 @@ test "a sign's first coming is a wonder, in a chapter of its own" {
 test "a long silence is chronicled" {
   var church = Church(1)
   for _ in 0..400 { _ = church.live(:sing, :stillness, []) }
-  expect church.chronicle.verses.map(verse => verse.draft.evidence.hits) == [7, 40, 365]
+  expect church.archive.verses.map(verse => verse.draft.evidence.hits) == [7, 40, 365]
 }
 
 test "a new sage glosses what the region holds, and looks back on what it has given up" {
   var church = believing([:crown])
-  revelation = church.chronicle.verses.last() else panic("nothing has been revealed")
+  revelation = church.archive.verses.last() else panic("nothing has been revealed")
   _ = church.live(:feast, :blade, [:crown])
   [gloss] = church.live(:tunnel, :blade, [:crown]) else panic("expected one verse")
   expect gloss.draft.kind == :gloss and gloss.draft.on == revelation.citation

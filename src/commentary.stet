@@ -1,6 +1,6 @@
 // What a sage might remark on after a night that changed nobody's mind.
 import ./annals { Annals, Day, Doctrine, is_correct }
-import ./chronicle { is_grounded }
+import ./archive { is_grounded }
 import ./faith { Creed }
 import ./kitchen { Region }
 import ./sages

@@ -7,15 +7,15 @@ import ./world { World }
 pub fn tell_eating(edit page: Page, world: World) {
   page.paragraph("You are hungry, and there are crackers. It is felt everywhere.")
   page.gap()
-  name = world.church.chronicle.name
+  name = world.church.archive.name
   for region in Region.all {
-    annals = world.church.chronicle.annals_of(region)
+    annals = world.church.archive.annals_of(region)
     words = last_words(annals, world.plan_in(region).conduct, world.fate().phrasing_in(region))
     page.paragraph("\"{name.put_in(words)}\"", "  {region.title.pad_end(5)}  ")
   }
 
   page.gap()
-  verses = world.church.chronicle.verses.size.with_noun("verse")
+  verses = world.church.archive.verses.size.with_noun("verse")
   page.paragraph("It was a good cheese, with notes of hazelnut and {verses} of theology.")
 }
 

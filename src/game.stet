@@ -13,7 +13,7 @@ const verses_shown_after_neglect = 4
 pub type Game { world: World, pub readonly is_over: Bool = false }
   // No command changes or removes a verse.
   claim every method {
-    @world.church.chronicle.verses.starts_with((old @world).church.chronicle.verses)
+    @world.church.archive.verses.starts_with((old @world).church.archive.verses)
   }
 
 pub fn Game.new(seed: u64) -> Game { Game { world: World(seed) } }
@@ -42,7 +42,7 @@ spec fn is_obeyed(order: Command, was: Game, now: Game) -> Bool {
 // ignoring is done for more than one night at a time. No night changes the name.
 spec fn has_passed(was: World, now: World, act: Act, nights: Int) -> Bool {
   now.today == was.today + nights
-    and now.church.chronicle.name == was.church.chronicle.name
+    and now.church.archive.name == was.church.archive.name
     and (nights == 0 or now.cheese.previous_act == act)
     and every region: Region {
       every day in was.today..now.today {
@@ -109,7 +109,7 @@ fn Game.obey(edit self, edit page: Page, order: Command) {
 fn Game.pass_nights(edit self, edit page: Page, act: Act, nights: Nights) {
   claim has_passed(old @world, @world, act, nights)
 
-  verses_before = @world.church.chronicle.verses.size
+  verses_before = @world.church.archive.verses.size
   for night in 0..nights {
     invariant has_passed(old @world, @world, act, night)
     invariant night > 0 or identical(@world, old @world)
@@ -117,7 +117,7 @@ fn Game.pass_nights(edit self, edit page: Page, act: Act, nights: Nights) {
     for outcome in @world.pass_night(act) { narration.tell_ordeal(edit page, outcome) }
   }
 
-  most = if nights == 1 { @world.church.chronicle.verses.size } else { verses_shown_after_neglect }
+  most = if nights == 1 { @world.church.archive.verses.size } else { verses_shown_after_neglect }
   screens.show_new_verses(edit page, @world, verses_before, most)
   @greet_morning(edit page)
 }

@@ -39,7 +39,7 @@ data News {
   ordeal: (Size, Size)?,  // its first day, and its Challenge's place among those that were heard of
 }
 
-fn days_of(world: World, region: Region) -> [Day] { world.church.chronicle.annals_of(region).days }
+fn days_of(world: World, region: Region) -> [Day] { world.church.archive.annals_of(region).days }
 fn coincidence(doctrine: Doctrine) -> Day { Day { conduct: doctrine.conduct, sign: doctrine.sign } }
 
 fn opinion(world: World, region: Region, creed: Creed) -> Opinion {
@@ -65,7 +65,7 @@ fn news_for(world: World, region: Region, lived: [Day]) -> List<News> {
       Region.all.filter(other => other != region).map(other => opinion(world, other, creed))
 
     // A region's own revelation isn't news, or a leak that caused one would excuse itself.
-    is_own = world.church.chronicle.verses.any(
+    is_own = world.church.archive.verses.any(
       verse => verse.citation == creed.first_verse and verse.draft.region == region
     )
 
@@ -87,7 +87,7 @@ data Life {
 }
 
 fn life_in(world: World, region: Region) -> Life {
-  drafts = world.church.chronicle.verses
+  drafts = world.church.archive.verses
     .map(verse => verse.draft)
     .filter(draft => draft.region == region and draft.kind.role is :profession | :renunciation)
 

@@ -18,7 +18,7 @@ fn teach_both_faces(edit game: Game) -> Doctrine {
 
 // Last night's verses, by their headings, their regions and what they annotate.
 fn last_night(game: Game) -> List<Text> {
-  world_of(game).church.chronicle.verses
+  world_of(game).church.archive.verses
     .map(verse => verse.draft)
     .filter(draft => draft.evidence.to == world_of(game).today)
     .filter_map(draft => draft.on.map(on => "{draft.kind.heading}, {draft.region.title}, on {on}"))

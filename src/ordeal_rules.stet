@@ -1,10 +1,10 @@
 // What ordeals may do. These are terms for claims, and the game runs none of them. `annals` has
 // each region's, with tonight already in them.
 import ./annals { Annals, Day, Doctrine }
+import ./archive { Archive }
 import ./belief_rules {
   believers_follow_evidence, converts_have_cause, is_review, schisms_have_cause,
 }
-import ./chronicle { Chronicle }
 import ./faith { Faith }
 import ./kitchen { Region }
 import ./verse { Draft, Kind }
@@ -36,14 +36,14 @@ pub spec fn is_due_verdict(draft: Draft, faith: Faith, days: [Day]) -> Bool {
 }
 
 // Each region that attended an ordeal today has its verdict in the book.
-pub spec fn verdicts_are_written(was: Faith, chronicle: Chronicle, today: Size) -> Bool {
+pub spec fn verdicts_are_written(was: Faith, archive: Archive, today: Size) -> Bool {
   every region: Region {
     if was.summons(region, today) is some(challenge) {
-      any verse in chronicle.verses {
+      any verse in archive.verses {
         verse.draft.region == region
           and verse.draft.evidence.doctrine == challenge.doctrine
           and verse.draft.evidence.to == today + 1
-          and is_due_verdict(verse.draft, was, chronicle.annals[Int(region)].days)
+          and is_due_verdict(verse.draft, was, archive.annals[Int(region)].days)
       }
     }
   }
@@ -242,13 +242,13 @@ pub proof fn verdicts_add_up(
 pub proof fn owed_verdicts_are_written(
   was: Faith,
   verdicts: [Draft],
-  chronicle: Chronicle,
+  archive: Archive,
   today: Size,
 ) {
-  require are_owed(verdicts, was, chronicle.annals, today)
+  require are_owed(verdicts, was, archive.annals, today)
   require every verdict in verdicts {
-    any verse in chronicle.verses { verse.draft == verdict }
+    any verse in archive.verses { verse.draft == verdict }
   }
 
-  claim verdicts_are_written(was, chronicle, today)
+  claim verdicts_are_written(was, archive, today)
 }

@@ -1,5 +1,5 @@
 // The book as the player reads it.
-import ./chronicle { Chapter }
+import ./archive { Chapter }
 import ./church { Church }
 import ./faith { Creed }
 import ./name { Name }
@@ -11,32 +11,32 @@ import ./verse { Citation, Verse }
 const blank_book = "The book is still blank. Give them something to write about."
 
 pub fn show_contents(edit page: Page, church: Church) {
-  if church.chronicle.chapters.is_empty() { return page.line(blank_book) }
+  if church.archive.chapters.is_empty() { return page.line(blank_book) }
   page.line("THE BOOK OF THE CHEESE")
-  for index, chapter in church.chronicle.chapters {
+  for index, chapter in church.archive.chapters {
     lead = "{"{index + 1}".pad_start(3)}  "
     page.paragraph("{title(chapter)} ({chapter.size.with_noun("verse")})", lead)
     if chapter.subject is some(doctrine) and church.faith.creed(doctrine) is some(creed) {
-      page.paragraph(standing(creed, church.chronicle.name), " ".repeat(lead.size + 2))
+      page.paragraph(standing(creed, church.archive.name), " ".repeat(lead.size + 2))
     }
   }
 }
 
 pub fn show_book(edit page: Page, church: Church) {
-  if church.chronicle.chapters.is_empty() { return page.line(blank_book) }
-  for number in 1..=church.chronicle.chapters.size {
+  if church.archive.chapters.is_empty() { return page.line(blank_book) }
+  for number in 1..=church.archive.chapters.size {
     if number > 1 { page.gap() }
     show_chapter(edit page, church, number)
   }
 }
 
 pub fn show_chapter(edit page: Page, church: Church, number: Int) {
-  if not (1 <= number <= church.chronicle.chapters.size) {
+  if not (1 <= number <= church.archive.chapters.size) {
     return page.line("There is no chapter {number} yet. \"book\" lists them.")
   }
 
-  page.line("CHAPTER {number}: {title(church.chronicle.chapters[number - 1]).upper_ascii()}")
-  verses = church.chronicle.verses.filter(verse => verse.citation.chapter == number)
+  page.line("CHAPTER {number}: {title(church.archive.chapters[number - 1]).upper_ascii()}")
+  verses = church.archive.verses.filter(verse => verse.citation.chapter == number)
   margins = margin_notes(verses)
   for verse in verses {
     page.gap()

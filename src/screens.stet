@@ -57,7 +57,7 @@ pub fn show_day(edit page: Page, world: World, overheard: [Region]) {
     page.line("  {region.title.pad_end(5)}  {described(world.plan_in(region))}")
     if overheard.has(region) {
       words = world.utterance_in(region).spoken()
-      page.paragraph(world.church.chronicle.name.put_in(words), "         ")
+      page.paragraph(world.church.archive.name.put_in(words), "         ")
     }
   }
 }
@@ -77,14 +77,14 @@ fn described(plan: Plan) -> Text {
 pub fn show_annals(edit page: Page, world: World, region: Region) {
   page.line("THE ANNALS OF THE {region.title.upper_ascii()}")
   if world.today == 0 { page.line("  Nothing has happened yet.") }
-  for index, day in world.church.chronicle.annals_of(region).days {
+  for index, day in world.church.archive.annals_of(region).days {
     page.line("  Day {index + 1}: we {day.conduct.past}. Then the {day.sign.title}.")
   }
 }
 
 // Shows the verses from index `first` on, or the latest `most` of them.
 pub fn show_new_verses(edit page: Page, world: World, first: Size, most: Size) {
-  written = world.church.chronicle.verses[first..]
+  written = world.church.archive.verses[first..]
   if written.size > most {
     page.paragraph(
       "They write {written.size} verses meanwhile. These are the latest, and "

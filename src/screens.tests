@@ -27,9 +27,9 @@ test "every morning says which face is on top" {
 test "after long neglect, the latest verses are shown and the rest are counted" {
   var game = Game(1)
   train(edit game, :rind, :sing, "sniff rind", "Revelation")
-  before = world_of(game).church.chronicle.verses.size
+  before = world_of(game).church.archive.verses.size
   answer = say(edit game, "ignore 400")
-  verses = world_of(game).church.chronicle.verses
+  verses = world_of(game).church.archive.verses
   expect answer.contains("They write {verses.size - before} verses meanwhile.")
   expect answer.count(", day ") == 4 and answer.contains(" {verses[verses.size - 1].citation} ")
 }

@@ -16,7 +16,7 @@ spec fn Church.is_ready_to_judge(self, today: Size) -> Bool {
 spec fn Church.may_deliver(self, verdict: Draft) -> Bool {
   may_cite(verdict.evidence, @days_in(verdict.region))
     and is_grounded(verdict)
-    and is_anchored(verdict, @chronicle.verses)
+    and is_anchored(verdict, @archive.verses)
     and @faith.admits(verdict)
     and is_due_verdict(verdict, @faith, @days_in(verdict.region))
 }
@@ -43,7 +43,7 @@ spec fn names_its_schism(verdict: Draft, creeds: [Creed]) -> Bool {
 }
 
 spec fn Church.has_published(self, draft: Draft) -> Bool {
-  any verse in @chronicle.verses { verse.draft == draft }
+  any verse in @archive.verses { verse.draft == draft }
 }
 
 // Every verdict is drafted before any is heeded. Keepers leave only when all who return are back,
@@ -51,8 +51,8 @@ spec fn Church.has_published(self, draft: Draft) -> Bool {
 // draft names its schism, which therefore survives if its sides change places.
 fn Church.hold_ordeals(edit self, fate: Fate) -> List<Draft> {
   proved require @is_ready_to_judge(fate.day)
-  claim verdicts_are_heeded(old @faith, @faith, @chronicle.annals, fate.day)
-  claim verdicts_are_written(old @faith, @chronicle, fate.day)
+  claim verdicts_are_heeded(old @faith, @faith, @archive.annals, fate.day)
+  claim verdicts_are_written(old @faith, @archive, fate.day)
   claim @faith.challenges == (old @faith).challenges
   claim every doctrine: Doctrine {
     if @faith.is_split(doctrine) { (old @faith).is_split(doctrine) }
@@ -70,10 +70,10 @@ fn Church.hold_ordeals(edit self, fate: Fate) -> List<Draft> {
     defeated,
     @faith,
     verdicts,
-    @chronicle.annals,
+    @archive.annals,
     fate.day,
   )
-  proof ordeal_rules.owed_verdicts_are_written(old @faith, verdicts, @chronicle, fate.day)
+  proof ordeal_rules.owed_verdicts_are_written(old @faith, verdicts, @archive, fate.day)
   verdicts
 }
 
@@ -82,7 +82,7 @@ fn Church.draft_verdicts(self, today: Size) -> List<Draft> {
   claim is_one_each(result)
   claim every verdict in result { names_its_schism(verdict, @faith.creeds) }
   claim every verdict in result { @may_deliver(verdict) }
-  claim are_owed(result, @faith, @chronicle.annals, today)
+  claim are_owed(result, @faith, @archive.annals, today)
 
   Region.all.filter_map(region => @verdict_in(region, today))
 }
@@ -154,7 +154,7 @@ fn Church.verdict_in(self, region: Region, today: Size) -> Draft? {
   challenge = try @faith.summons(region, today)
   creed = @faith.creed_at_stake(challenge)
   is_keeper = creed.stance(region) is :believes(_)
-  (kind, evidence) = ordeal.verdict(@chronicle.annals_of(region), creed.doctrine, is_keeper)
+  (kind, evidence) = ordeal.verdict(@archive.annals_of(region), creed.doctrine, is_keeper)
   Draft { kind, region, evidence, on: challenge.verse, schism: creed.schism }
 }
 
@@ -196,7 +196,7 @@ fn Church.set_aside(edit self, fate: Fate, region: Region, doctrine: Doctrine) {
   }
 
   creed = @faith.creed(doctrine) else panic("a doctrine that's held has a creed")
-  evidence = sages.recent_tally(@chronicle.annals_of(region), doctrine)
+  evidence = sages.recent_tally(@archive.annals_of(region), doctrine)
   on = creed.profession(region)
   _ = @publish(fate, Draft { kind: :farewell, region, evidence, on, schism: creed.schism })
 }
@@ -219,6 +219,6 @@ fn Church.displaced_by(self, region: Region, regained: Doctrine) -> List<Doctrin
 // This goes back through the book, so it's only called for a region that has to choose.
 fn Church.professed_at(self, region: Region, doctrine: Doctrine) -> Int {
   profession = @faith.creed(doctrine)?.profession(region)
-  @chronicle.verses.find_last_where(verse => verse.citation == profession)
+  @archive.verses.find_last_where(verse => verse.citation == profession)
     else panic("a believer's profession is in the book")
 }

@@ -17,7 +17,7 @@ pub type World {
   claim every region: Region { @church.days_in(region).size == @today }
   claim @church.faith.is_in_order()
   claim every method {
-    @church.chronicle.verses.starts_with((old @church).chronicle.verses)
+    @church.archive.verses.starts_with((old @church).archive.verses)
   }
 
 pub fn World.new(seed: u64) -> World { World { seed, church: Church(seed) } }
@@ -63,7 +63,7 @@ pub fn World.prayer_in(self, region: Region) -> Prayer {
   claim if result.sign() is some(sign) { is_felt(sign, @church.days_in(region)) }
 
   held = @church.faith.doctrines_in(region)
-  prayer.compose(@church.chronicle.annals_of(region), held, @plan_in(region))
+  prayer.compose(@church.archive.annals_of(region), held, @plan_in(region))
 }
 
 pub fn World.utterance_in(self, region: Region) -> Utterance {
@@ -94,8 +94,8 @@ pub fn World.pass_night(edit self, act: Act) -> List<Outcome> {
 
   claim @cheese.is_upside_down == ((old @cheese).is_upside_down != (act == :turn))
   claim @cheese.previous_act == act and @today == old @today + 1
-  claim is_lawful_night((old @church).faith, @church.faith, @church.chronicle.annals, old @today)
-  claim verdicts_are_written((old @church).faith, @church.chronicle, old @today)
+  claim is_lawful_night((old @church).faith, @church.faith, @church.archive.annals, old @today)
+  claim verdicts_are_written((old @church).faith, @church.archive, old @today)
 
   outcomes = @church.pass_night(@fate(), Region.all.map(region => @day_in(region, act)))
   @cheese.undergo(act)
@@ -109,8 +109,8 @@ pub fn World.pass_night(edit self, act: Act) -> List<Outcome> {
 pub proof fn a_day_ignores_other_regions(one: World, other: World, region: Region) {
   require one.seed == other.seed and one.today == other.today
   require identical(
-    one.church.chronicle.annals[Int(region)],
-    other.church.chronicle.annals[Int(region)],
+    one.church.archive.annals[Int(region)],
+    other.church.archive.annals[Int(region)],
   )
   require one.church.faith.doctrines_in(region) == other.church.faith.doctrines_in(region)
   require one.church.faith.kept_in(region) == other.church.faith.kept_in(region)

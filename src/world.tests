@@ -8,7 +8,7 @@ fn played(seed: u64, acts: [Act]) -> World {
 }
 
 fn signs_in(world: World, region: Region) -> List<Sign> {
-  world.church.chronicle.annals_of(region).days.map(day => day.sign)
+  world.church.archive.annals_of(region).days.map(day => day.sign)
 }
 
 test "a region's annals hold only what reached it" {
@@ -23,14 +23,14 @@ test "the annals hold the conduct that the player was shown" (seed: u64, acts: L
   for today, act in acts {
     shown = Region.all.map(region => world.plan_in(region).conduct)
     _ = world.pass_night(act)
-    expect Region.all.map(region => world.church.chronicle.annals_of(region).days[today].conduct)
+    expect Region.all.map(region => world.church.archive.annals_of(region).days[today].conduct)
       == shown
   }
 }
 
 test "left alone, every region does everything" {
   world = played(u64(each(0..5)), List.filled(60, Act.ignore))
-  days = world.church.chronicle.annals_of(each(Region.all)).days
+  days = world.church.archive.annals_of(each(Region.all)).days
   expect Conduct.all.all(conduct => days.any(day => day.conduct == conduct))
 }
 
@@ -50,5 +50,5 @@ test "a region that no act reaches lives as if the cheese were ignored" (
     }
   }
 
-  expect handled.church.chronicle.annals_of(region) == ignored.church.chronicle.annals_of(region)
+  expect handled.church.archive.annals_of(region) == ignored.church.archive.annals_of(region)
 }

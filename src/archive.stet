@@ -7,7 +7,7 @@ import ./verse { Citation, Draft, Verse }
 
 pub data Chapter { subject: Doctrine?, size: Size }
 
-pub type Chronicle {
+pub type Archive {
   pub readonly annals: [Annals; 5],
   pub readonly verses: List<Verse> = [],  // in the order written
   pub readonly chapters: List<Chapter> = [],
@@ -102,21 +102,21 @@ pub spec fn profession_in(verses: [Verse], region: Region, doctrine: Doctrine) -
   profession_in(verses[..verses.size - 1], region, doctrine)
 }
 
-pub fn Chronicle.new() -> Chronicle {
-  Chronicle { annals: [Annals(), Annals(), Annals(), Annals(), Annals()] }
+pub fn Archive.new() -> Archive {
+  Archive { annals: [Annals(), Annals(), Annals(), Annals(), Annals()] }
 }
 
-pub fn Chronicle.annals_of(self, region: Region) -> read Annals { @annals[Int(region)] }
+pub fn Archive.annals_of(self, region: Region) -> read Annals { @annals[Int(region)] }
 
-pub fn Chronicle.rename(edit self, take name: Name) { @name = name }
+pub fn Archive.rename(edit self, take name: Name) { @name = name }
 
 // It has that name, and is otherwise as it was.
-pub spec fn Chronicle.is_renamed(self, was: Chronicle, name: Name) -> Bool {
-  identical(self, Chronicle { ..was, name })
+pub spec fn Archive.is_renamed(self, was: Archive, name: Name) -> Bool {
+  identical(self, Archive { ..was, name })
 }
 
 // `days` has a day for each region.
-pub fn Chronicle.record(edit self, days: [Day]) {
+pub fn Archive.record(edit self, days: [Day]) {
   require days.size == 5
   claim every i in 0..5 { @annals[i].days == (old @annals)[i].days + [days[i]] }
 
@@ -124,7 +124,7 @@ pub fn Chronicle.record(edit self, days: [Day]) {
 }
 
 // Adds the draft to the end of its subject's chapter.
-pub fn Chronicle.write(edit self, draft: Draft, sage: Str, phrasing: Size) -> Verse {
+pub fn Archive.write(edit self, draft: Draft, sage: Str, phrasing: Size) -> Verse {
   proved require may_cite(draft.evidence, @annals[Int(draft.region)].days) and is_grounded(draft)
   proved require is_anchored(draft, @verses)
   require draft.evidence.to == @annals_of(draft.region).days.size
