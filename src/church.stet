@@ -250,7 +250,7 @@ table renunciation(is_last: Bool, is_split: Bool, holds_elsewhere: Bool) -> Kind
   true  | false | _     => :recantation
   false | true  | _     => :defection
   false | false | true  => :schism
-  false | false | false => :lapse
+  false | false | false => :misgiving
 }
 
 fn Church.publish_anathema(edit self, fate: Fate, region: Region, heresy: Verse) -> Verse {

@@ -63,7 +63,7 @@ test "a doctrine that fails everywhere is recanted, in a note on its profession"
   var church = believing([:crown, :rind])
   professed = church.faith.creeds[0]
   written = church.sing(3, [])
-  expect kinds(written) == [:lapse, :recantation]
+  expect kinds(written) == [:misgiving, :recantation]
   expect written.all(verse => verse.draft.on == professed.profession(verse.draft.region))
   expect church.believers().is_empty()
 }
@@ -119,7 +119,7 @@ test "regions where it fails on the same night form one school" {
 test "there's no schism if the others have just been let down too" {
   var church = believing([:crown, :rind])
   _ = church.sing(1, [:crown])
-  expect kinds(church.sing(2, [])) == [:lapse]
+  expect kinds(church.sing(2, [])) == [:misgiving]
 }
 
 test "a schism ends when the doctrine fails its last keepers" {
@@ -181,9 +181,9 @@ test "a verdict is the same, word for word, however the other regions fare" {
 
 test "a disappointment is explained away, in a note on the profession" {
   var church = believing([:crown])
-  [excuse] = church.live(:sing, :stillness, []) else panic("expected one verse")
-  expect excuse.draft.kind == :excuse and excuse.draft.on == church.faith.creeds[0].first_verse
-  expect excuse.draft.evidence.trials == 1 and church.believers() == [:crown]
+  [verse] = church.live(:sing, :stillness, []) else panic("expected one verse")
+  expect verse.draft.kind == :explanation and verse.draft.on == church.faith.creeds[0].first_verse
+  expect verse.draft.evidence.trials == 1 and church.believers() == [:crown]
 }
 
 test "a sign that comes as foretold, or unforetold, is remarked on now and then" {
@@ -202,7 +202,7 @@ test "a remark leaves a schism as it was" {
   var church = believing([:crown, :rind])
   _ = church.sing(2, [:crown])
   before = church.faith
-  expect kinds(church.live(:sing, :stillness, [])) == [:excuse] and church.faith == before
+  expect kinds(church.live(:sing, :stillness, [])) == [:explanation] and church.faith == before
 }
 
 test "a sign's first coming is a wonder, in a chapter of its own" {

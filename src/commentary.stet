@@ -7,14 +7,14 @@ import ./sages
 import ./verse { Draft, Kind, Verse }
 
 // A run of one sign is recorded when it reaches each of these lengths.
-const ages: List<Int> = [7, 40, 365]
+const chronicled_runs: List<Int> = [7, 40, 365]
 
 // Only one remark is written in a night, and it's the most urgent.
 pub table urgency(kind: Kind) -> Int {
   :wonder               => 4
   :gloss or :retrospect => 3
-  :excuse               => 2
-  :age                  => 1
+  :explanation          => 2
+  :chronicle            => 1
   else                  => 0
 }
 
@@ -30,7 +30,7 @@ pub fn remark(region: Region, annals: Annals, held: [Creed], studied: Verse?) ->
   last_night = try annals.days.last()
   if on_wonder(region, annals, last_night) is some(wonder) { return wonder }
   if studied is some(verse) { return on_verse(region, annals, held, verse) }
-  on_doctrine(region, annals, held, last_night) else on_age(region, annals, last_night)
+  on_doctrine(region, annals, held, last_night) else on_long_run(region, annals, last_night)
 }
 
 fn on_verse(region: Region, annals: Annals, held: [Creed], verse: Verse) -> Draft {
@@ -49,11 +49,11 @@ fn on_wonder(region: Region, annals: Annals, last_night: Day) -> Draft? {
   Draft { kind: :wonder, region, evidence: sages.recent_tally(annals, Doctrine { conduct, sign }) }
 }
 
-fn on_age(region: Region, annals: Annals, last_night: Day) -> Draft? {
+fn on_long_run(region: Region, annals: Annals, last_night: Day) -> Draft? {
   Day { conduct, sign } = last_night
-  if not ages.has(annals.run_length) { return none }
+  if not chronicled_runs.has(annals.run_length) { return none }
   evidence = annals.tally(Doctrine { conduct, sign }, annals.days.size - annals.run_length)
-  Draft { kind: :age, region, evidence }
+  Draft { kind: :chronicle, region, evidence }
 }
 
 fn on_doctrine(region: Region, annals: Annals, held: [Creed], last_night: Day) -> Draft? {
@@ -67,7 +67,7 @@ fn on_doctrine(region: Region, annals: Annals, held: [Creed], last_night: Day) -
   }
 
   evidence = sages.confirmation(annals, doctrine)
-    else return Draft { kind: :excuse, region, evidence: sages.doubts(annals, doctrine), on }
+    else return Draft { kind: :explanation, region, evidence: sages.doubts(annals, doctrine), on }
 
   // A sign that comes every night confirms nothing.
   if sages.strength(evidence) > 0 {

@@ -136,7 +136,7 @@ pub spec fn Faith.admits(self, draft: Draft) -> Bool {
   match draft.kind {
     :revelation => every creed in @creeds { creed.doctrine != doctrine }
     :conversion | :revival | :homecoming => not is_believed and names_schools == is_split
-    :lapse => is_believed and is_shared and not is_split
+    :misgiving => is_believed and is_shared and not is_split
     :schism => is_believed and is_shared and not is_split and names_schools
     :defection => is_believed and is_shared and is_split and names_schools
     :recantation => is_believed and not is_shared and not is_split
@@ -146,7 +146,7 @@ pub spec fn Faith.admits(self, draft: Draft) -> Bool {
     :vindication | :defeat => is_believed and names_schools
     :returning | :refutation => @dissents(draft.region, doctrine) and names_schools
     :farewell => is_believed and names_schools == is_split
-    :fulfillment | :excuse | :difficulty | :gloss | :retrospect | :wonder | :age => true
+    :fulfillment | :explanation | :difficulty | :gloss | :retrospect | :wonder | :chronicle => true
   }
 }
 
@@ -160,7 +160,7 @@ pub spec fn Faith.stance_after(self, verse: Verse, region: Region, doctrine: Doc
   if verse.draft.region != region { return before }
   match kind.role {
     :profession => :believes(verse.citation)
-    :renunciation => if kind is :lapse | :farewell { :unmoved } else { :dissents }
+    :renunciation => if kind is :misgiving | :farewell { :unmoved } else { :dissents }
     :testimony | :discussion => before
   }
 }
@@ -346,11 +346,11 @@ fn Creed.heed(edit self, verse: Verse) {
   match verse.draft.kind {
     :revelation | :conversion | :revival | :homecoming | :returning =>
       @stances[author] = :believes(verse.citation)
-    :lapse | :recantation | :surrender | :farewell => @stances[author] = :unmoved
+    :misgiving | :recantation | :surrender | :farewell => @stances[author] = :unmoved
     :schism | :defection | :defeat => @stances[author] = :dissents
     :anathema | :challenge | :vindication | :refutation => return
-    :fulfillment | :excuse | :difficulty | :gloss | :retrospect => return
-    :wonder | :age => panic("a wonder belongs to no creed")
+    :fulfillment | :explanation | :difficulty | :gloss | :retrospect => return
+    :wonder | :chronicle => panic("a wonder belongs to no creed")
   }
 
   if not @is_alive() { @stances = [Stance.unmoved; 5] }  // There's nothing left to deny.

@@ -148,7 +148,7 @@ fn wordings(verse: Verse) -> List<Text> {
       "Does the Hand send {sign} because we {act}, or do we {act} because it will? Yes.",
       "How small we are, and yet how entirely responsible for {sign}.",
     ]
-    :excuse => if doctrine.sign.is_welcome {
+    :explanation => if doctrine.sign.is_welcome {
       [
         "We {acted}, and {sign} did not come. Someone at the back was only pretending.",
         "The text says that {law}. It does not say when.",
@@ -195,7 +195,7 @@ fn wordings(verse: Verse) -> List<Text> {
       "{wonder(doctrine.sign)} Let it be called {sign}, and let everyone think what they did.",
       "{wonder(doctrine.sign)} So there is such a thing as {sign}, and it has noticed us.",
     ]
-    :age => if doctrine.sign == :stillness {
+    :chronicle => if doctrine.sign == :stillness {
       [
         "Night after night, nothing. We tried {acting}, and that was not it either.",
         "Nothing continues to happen. Some call this an absence, and some a very slow presence.",
@@ -209,7 +209,7 @@ fn wordings(verse: Verse) -> List<Text> {
         "Always {sign}. The Hand has only one word, and is saying it louder.",
       ]
     }
-    :lapse => [
+    :misgiving => [
       "We {act}, and no {doctrine.sign.title} follows. We say nothing against those who still wait.",
       "We have not left the faith. We have merely stopped attending {ritual}.",
       "It may be that {law} somewhere. We have other things to chew.",

@@ -14,7 +14,7 @@ pub table Kind | heading: Str  | role: Role {
   conversion   | "Conversion"  | :profession    // while others hold it
   revival      | "Revival"     | :profession    // after everyone gave it up
   homecoming   | "Homecoming"  | :profession    // by dissenters
-  lapse        | "Misgiving"   | :renunciation  // while others hold it, but can't vouch for it
+  misgiving    | "Misgiving"   | :renunciation  // while others hold it, but can't vouch for it
   recantation  | "Recantation" | :renunciation  // by its last believers
   schism       | "Schism"      | :renunciation  // while it holds in another region
   defection    | "Defection"   | :renunciation  // to the dissenters' school
@@ -27,12 +27,12 @@ pub table Kind | heading: Str  | role: Role {
   refutation   | "Refutation"  | :discussion    // of dissenters who didn't
   farewell     | "Farewell"    | :renunciation  // to make room for a doctrine returned to
   fulfillment  | "Fulfillment" | :testimony     // the conduct brought the sign
-  excuse       | "Explanation" | :discussion    // the conduct didn't bring the sign
+  explanation  | "Explanation" | :discussion    // the conduct didn't bring the sign
   difficulty   | "Difficulty"  | :discussion    // the sign came without the conduct
   gloss        | "Gloss"       | :discussion    // by a new sage, on a doctrine still held
   retrospect   | "Retrospect"  | :discussion    // the same, on one given up
   wonder       | "Wonder"      | :discussion    // a sign that the region had never felt
-  age          | "Chronicle"   | :discussion    // a long run of one sign
+  chronicle    | "Chronicle"   | :discussion    // a long run of one sign
 }
 
 pub fn Kind.is_verdict(self) -> Bool { self is :vindication | :defeat | :returning | :refutation }
@@ -63,17 +63,19 @@ pub data Verse {
 
 pub fn Draft.doctrine(self) -> Doctrine { @evidence.doctrine }
 
-// The doctrine in whose chapter this belongs. Wonders and ages teach none, and share a chapter.
+// The doctrine in whose chapter this belongs. Wonders and Chronicles have none, and share a
+// chapter.
 pub fn Draft.subject(self) -> Doctrine? {
-  if @kind is :wonder | :age { none } else { @doctrine() }
+  if @kind is :wonder | :chronicle { none } else { @doctrine() }
 }
 
 pub spec fn Draft.is_remark(self) -> Bool {
   @ordeal is none
-    and @kind is :fulfillment | :excuse | :difficulty | :gloss | :retrospect | :wonder | :age
+    and @kind is :fulfillment | :explanation | :difficulty | :gloss | :retrospect | :wonder
+      | :chronicle
 }
 
 // The verse is the region's own, and is in a doctrine's chapter.
 pub spec fn may_study(region: Region, verse: Verse) -> Bool {
-  verse.draft.region == region and verse.draft.kind is not :wonder | :age
+  verse.draft.region == region and verse.draft.kind is not :wonder | :chronicle
 }
