@@ -34,12 +34,6 @@ pub fn Annals.record(edit self, day: Day) {
   @signs_felt.push_unique(day.sign)
 }
 
-pub fn Annals.has_felt(self, sign: Sign) -> Bool {
-  claim result == @days.any(day => day.sign == sign)
-
-  @signs_felt.has(sign)
-}
-
 pub fn Annals.is_untouched(self) -> Bool {
   claim result == @days.all(day => day.sign == :stillness)
 

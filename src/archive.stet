@@ -127,8 +127,6 @@ pub fn Archive.record(edit self, days: [Day]) {
 pub fn Archive.write(edit self, draft: Draft, sage: Str, phrasing: Size) -> Verse {
   proved require may_cite(draft.evidence, @annals[Int(draft.region)].days) and is_grounded(draft)
   proved require is_anchored(draft, @verses)
-  require draft.evidence.to == @annals_of(draft.region).days.size
-  require @annals_of(draft.region).has_felt(draft.doctrine().sign)
   claim @verses == old @verses + [result] and result.draft == draft
 
   citation = next_citation(edit @chapters, draft.subject())

@@ -355,8 +355,6 @@ fn Church.publish(edit self, fate: Fate, draft: Draft) -> Verse {
   proof hits_are_coincidences(draft.evidence, @days_in(draft.region))
 
   phrasing = @rotation.take_phrasing(fate, draft.kind, draft.region)
-
-  // allow(slow-guard): checking that the region has felt the sign looks at eight signs at most.
   verse = @archive.write(draft, @lineage.sage(draft.region), phrasing)
   @faith.heed(verse)
   @list_for_study(@archive.verses.size - 1)

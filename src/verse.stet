@@ -63,8 +63,7 @@ pub data Verse {
 
 pub fn Draft.doctrine(self) -> Doctrine { @evidence.doctrine }
 
-// The doctrine in whose chapter this belongs. Wonders and Chronicles have none, and share a
-// chapter.
+// The doctrine in whose chapter this belongs. Wonders and Chronicles share a chapter on none.
 pub fn Draft.subject(self) -> Doctrine? {
   if @kind is :wonder | :chronicle { none } else { @doctrine() }
 }
