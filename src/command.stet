@@ -38,10 +38,12 @@ const filler: List<Text> = [
 pub fn parse(line: Str) -> Command? {
   if line.is_blank() { return none }
 
-  // A name keeps its case and its filler.
+  // A name keeps its case and its filler, so it's taken from the line as typed. It's split at every
+  // Unicode space, or those that are also control characters, such as U+0085, would be refused.
   typed = unicode.words(line)
   if typed[0].equals_no_case_ascii("call") { return :call(parse_name(typed[1..])) }
 
+  // Any other command is all ASCII, so only ASCII spaces separate its words.
   lowered = line.lower_ascii()
   match without_filler(lowered) {
     ["chill"] => :act(:chill)
@@ -81,7 +83,12 @@ fn parse_nights(word: Str) -> Nights? { Nights.of(try word.to_int()) }
 
 fn parse_name(words: [Str]) -> Name {
   if words.is_empty() or not words[0].equals_no_case_ascii("me") { fail Mistake.bad_name }
-  Name.from_words(words[1..])
+  Name.from_words(words[1..]) catch refusal {
+    match refusal {
+      :control_character => fail Mistake.garbled_name
+      :wrong_length => fail Mistake.bad_name
+    }
+  }
 }
 
 test "commands may be written as plain sentences" {
@@ -92,6 +99,12 @@ test "commands may be written as plain sentences" {
   expect parse("ignore 100000") == :ignore(100_000)
   expect parse("read chapter 3") == :read_chapter(3)
   expect parse(" ") is none
+}
+
+test "a space such as a no-break one separates words only where a name is given" {
+  space = each("\u{b}", "\u{85}", "\u{a0}")
+  expect parse("call{space}me{space}Gerald") == parse("call me Gerald")
+  expect parse("slice{space}crown") fails :unknown
 }
 
 test "any count may be given in days or in nights" (count: Nights) {

@@ -1,6 +1,5 @@
 // What the worms call the player. Their wordings are all written for the Hand.
 import unicode
-import ./command { Mistake }
 import ./page { capitalized }
 
 const max_characters = 20
@@ -10,12 +9,20 @@ type Printable = Text where not has_control_character(it)
 
 pub type Name { given: Printable? }
 
+pub type NameError = control_character | wrong_length
+
 pub fn Name.the_hand() -> Name { Name { given: none } }
 
 pub fn Name.from_words(words: [Str]) -> Name {
   typed = words.join(" ")
-  given = Printable.of(capitalized(typed)) else fail Mistake.garbled_name
-  if typed.is_blank() or unicode.grapheme_count(typed) > max_characters { fail Mistake.bad_name }
+
+  // This refusal comes first, even if the name is too long as well. An arrow key's codes count
+  // toward the length, so a name that looks short enough would get advice that made no sense.
+  given = Printable.of(capitalized(typed)) else fail NameError.control_character
+  if typed.is_blank() or unicode.grapheme_count(typed) > max_characters {
+    fail NameError.wrong_length
+  }
+
   if typed.equals_no_case_ascii("the Hand") { return Name.the_hand() }
   Name { given }
 }

@@ -25,14 +25,18 @@ test "a name has 1 to 20 characters, however they are encoded" {
   character = each("x", "ë", "e\u{308}", "虫", "🧀")
   count = each(0, 1, 20, 21)
   typed = character.repeat(count)
-  if 1 <= count <= 20 { expect named(typed) succeeds } else { expect named(typed) fails :bad_name }
+  if 1 <= count <= 20 {
+    expect named(typed) succeeds
+  } else {
+    expect named(typed) fails :wrong_length
+  }
 }
 
 test "just the control characters are refused" {
   code = each(0..=255)
   typed = "A{Char(u8(code))}b"
   if code <= 0x1f or 0x7f <= code <= 0x9f {
-    expect named(typed) fails :garbled_name
+    expect named(typed) fails :control_character
   } else {
     expect named(typed).put_in("Hand") == typed
   }
