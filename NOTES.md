@@ -90,7 +90,8 @@ These add to SPEC.md and README.md, which explains the terms.
 - A night with no verdict and no change of mind gets at most one verse: a sign's first coming, a new
   sage's note on an old verse, an excuse for a failure, a run of 7, 40 or 365 like nights, or now
   and then a routine remark.
-- A region gets a new sage every 30 days, and whenever the Blade reaches it.
+- A region gets a new sage every 30 days, and whenever the Blade reaches it. A sage studies only its
+  own region's verses, and only the player reads the whole book.
 - After `ignore N` for several nights, the latest four new verses are shown. The rest are in the
   book.
 
