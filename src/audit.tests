@@ -1,7 +1,7 @@
 // Checks the spec's rules from the player's chair. The auditor sees only printed lines, keeps its
-// own diary of each region, and calls none of the game's logic. printed.tests reads the lines,
-// audit_model.tests says what the rules make of them, and audit_verses.tests checks each verse.
-// This file plays the games, and checks the rest of what they print.
+// own diary of each region, and calls none of the game's logic. printed.tests reads the lines, and
+// audit_model.tests says what the rules make of them. audit_verses.tests checks each verse, and
+// audit_records.tests the annals and the book. This file plays the games, and checks the rest.
 import random
 import ./audit_model { Challenge, Model, Side, title_of }
 import ./audit_records

@@ -3,7 +3,7 @@
 import ./annals { Doctrine }
 import ./kitchen { Region }
 import ./ordeal { Challenge }
-import ./schools { Schism, clash, choose_titles }
+import ./schools { Schism, choose_titles, clash }
 import ./verse { Citation, Draft, Verse }
 
 // A believer holds the verse in which it professed the doctrine.

@@ -2,7 +2,7 @@
 // differently, in ways that feel the same in that region. It has to live the same life in both,
 // for as long as it hears the same news.
 import random { Rng }
-import ./annals { Annals, Day, Doctrine, Tally }
+import ./annals { Day, Doctrine, Tally }
 import ./faith { Creed }
 import ./kitchen { Act, Region }
 import ./player { habits }
